@@ -1,0 +1,19 @@
+# Notes
+
+## Open questions
+SPEC.md doesn't settle these. Each has the answer that the program gives today.
+
+- **Does a flaky test fail the run?** No, since that's what the retries are for.
+- **Are entries with one class and name, under different suites in different reports, one test?**
+  Yes, because nothing tells `shard-1` and `retry` from `chromium` and `firefox`. They're kept
+  apart if any one report lists both.
+- **Is a well-formed report truncated if it declares more tests than it lists?** Yes, as the safer
+  answer. A runner that counts subtests without listing them can't get a pass.
+
+## Rules that must always hold
+1. Every distinct test appears once, however often it was tried and however it was nested.
+2. A suite's totals equal the tests listed beneath it.
+3. A test that both failed and passed is called flaky, and no other test is.
+4. A truncated report can never produce an overall pass.
+5. A run never passes while one of its tests failed and never passed.
+6. A test from the last good run can't go missing unnoticed.
