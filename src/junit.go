@@ -1,0 +1,170 @@
+// The Go side of junit.stet. stet adds its types and a main function to this package.
+package main
+
+import (
+	"bytes"
+	"encoding/xml"
+	"errors"
+	"fmt"
+	"io"
+	"strings"
+)
+
+// Parse reads as much of a report as it can, and says what stopped it if that isn't all.
+func Parse(source []byte) Document {
+	var document Document
+	if err := readDocument(newDecoder(source), &document); err != nil {
+		message := strings.ToValidUTF8(err.Error(), "\uFFFD")
+		document.SyntaxError = &message
+	}
+	return document
+}
+
+func newDecoder(source []byte) *xml.Decoder {
+	return xml.NewDecoder(bytes.NewReader(source))
+}
+
+// readDocument accepts exactly one root element. Reports that were joined end to end are refused,
+// since nothing would show that such a file was cut between two of them.
+func readDocument(decoder *xml.Decoder, document *Document) error {
+	for {
+		token, err := decoder.Token()
+		hasRoot := len(document.Suites) > 0
+		switch {
+		case err == io.EOF && hasRoot:
+			return nil
+		case err == io.EOF:
+			return errors.New("it ends before any test suite begins")
+		case err != nil:
+			return err
+		}
+
+		switch token := token.(type) {
+		case xml.StartElement:
+			if hasRoot {
+				return errors.New("it has more than one root element")
+			}
+			if !isSuite(token.Name) {
+				return fmt.Errorf("its root is <%s>, not a test suite", token.Name.Local)
+			}
+			if err := readRoot(decoder, token, document); err != nil {
+				return err
+			}
+		case xml.CharData:
+			if len(bytes.TrimSpace(token)) > 0 {
+				return errors.New("it has text outside its root element")
+			}
+		}
+	}
+}
+
+// readRoot reads up to the root's end tag. It looks inside elements that it doesn't know, so that
+// no test is missed.
+func readRoot(decoder *xml.Decoder, root xml.StartElement, document *Document) error {
+	// For each open element, the innermost suite at that point.
+	open := []Int{addSuite(document, root, nil)}
+	for len(open) > 0 {
+		token, err := decoder.Token()
+		if err != nil {
+			return err
+		}
+
+		suite := open[len(open)-1]
+		switch token := token.(type) {
+		case xml.EndElement:
+			open = open[:len(open)-1]
+		case xml.StartElement:
+			switch tag := token.Name.Local; {
+			case isSuite(token.Name):
+				open = append(open, addSuite(document, token, &suite))
+			case tag == "testcase":
+				err = readCase(decoder, token, suite, document)
+			case tag == "error" || tag == "failure":
+				err = readSuiteChild(decoder, token, &document.Suites[suite])
+			default:
+				open = append(open, suite)
+			}
+		}
+		if err != nil {
+			return err
+		}
+	}
+	return nil
+}
+
+func isSuite(name xml.Name) bool { return name.Local == "testsuites" || name.Local == "testsuite" }
+
+func addSuite(document *Document, element xml.StartElement, parent *Int) Int {
+	document.Suites = append(document.Suites, Suite{
+		Parent:   parent,
+		Name:     attribute(element, "name"),
+		Tests:    attribute(element, "tests"),
+		Failures: attribute(element, "failures"),
+		Errors:   attribute(element, "errors"),
+	})
+	return len(document.Suites) - 1
+}
+
+func readCase(decoder *xml.Decoder, element xml.StartElement, suite Int, document *Document) error {
+	var body struct {
+		Children []xmlChild `xml:",any"`
+	}
+	if err := decoder.DecodeElement(&body, &element); err != nil {
+		return err
+	}
+
+	testCase := Case{
+		Suite:     suite,
+		ClassName: attribute(element, "classname"),
+		Name:      attribute(element, "name"),
+		Status:    attribute(element, "status"),
+		Time:      attribute(element, "time"),
+	}
+	for _, child := range body.Children {
+		if child.XMLName.Local == "testcase" || isSuite(child.XMLName) {
+			return fmt.Errorf("it has a <%s> inside a <testcase>", child.XMLName.Local)
+		}
+		testCase.Children = append(testCase.Children, child.toChild())
+	}
+	document.Cases = append(document.Cases, testCase)
+	return nil
+}
+
+func readSuiteChild(decoder *xml.Decoder, element xml.StartElement, suite *Suite) error {
+	var child xmlChild
+	if err := decoder.DecodeElement(&child, &element); err != nil {
+		return err
+	}
+	suite.Children = append(suite.Children, child.toChild())
+	return nil
+}
+
+type xmlChild struct {
+	XMLName    xml.Name
+	Kind       string `xml:"type,attr"`
+	Message    string `xml:"message,attr"`
+	Text       string `xml:",chardata"`
+	StackTrace string `xml:"stackTrace"`
+	Stdout     string `xml:"system-out"`
+	Stderr     string `xml:"system-err"`
+}
+
+func (child xmlChild) toChild() Child {
+	return Child{
+		Tag:     child.XMLName.Local,
+		Kind:    child.Kind,
+		Message: child.Message,
+		Text:    strings.TrimSpace(child.Text + child.StackTrace),
+		Stdout:  strings.TrimSpace(child.Stdout),
+		Stderr:  strings.TrimSpace(child.Stderr),
+	}
+}
+
+func attribute(element xml.StartElement, name string) string {
+	for _, each := range element.Attr {
+		if each.Name == (xml.Name{Local: name}) {
+			return strings.TrimSpace(each.Value)
+		}
+	}
+	return ""
+}

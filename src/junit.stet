@@ -1,0 +1,33 @@
+// Parses JUnit-style XML with Go's encoding/xml. junit.go answers the port. It only says what the
+// file holds, and leaves what that means to report.stet. A missing attribute is an empty text.
+
+// If there's a `syntax_error`, the lists hold what came before it.
+pub data Document { suites: List<Suite>, cases: List<Case>, syntax_error: Text? }
+
+// A <testsuites> or <testsuite>. `parent` is the index of an earlier suite.
+pub data Suite {
+  parent: Size?,
+  name: Text,
+  tests: Text,
+  failures: Text,
+  errors: Text,
+  children: List<Child>,  // Its own <error> and <failure> elements.
+}
+
+// A <testcase> that was read up to its end tag. `suite` is the index of the suite that holds it.
+pub data Case {
+  suite: Size,
+  class_name: Text,
+  name: Text,
+  status: Text,
+  time: Text,
+  children: List<Child>,
+}
+
+// An element such as <failure>, <skipped> or <system-out>. Only Maven Surefire's elements for
+// reruns have output of their own.
+pub data Child { tag: Text, kind: Text, message: Text, text: Text, stdout: Text, stderr: Text }
+
+pub port Junit {
+  parse(xml: [u8]) readonly -> Document
+}

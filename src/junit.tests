@@ -1,0 +1,67 @@
+// These tests call the real Go code, in its sandbox.
+
+const sample = """
+  <?xml version="1.0" encoding="UTF-8"?>
+  <!-- a comment -->
+  <testsuites name="all" tests="2">
+    <testsuite name="cart" failures="1" errors="0">
+      <properties><property name="os" value="linux"/></properties>
+      <testcase classname="Cart" name=" adds &amp; removes " time="0.5"/>
+      <testcase name="totals" status="run">
+        <failure type="Assert" message="wrong"><![CDATA[1 < 2]]></failure>
+      </testcase>
+    </testsuite>
+  </testsuites>
+  """
+
+fn syntax_error(xml: [u8]) -> Text? { Junit.parse(xml).syntax_error }
+
+test "suites, cases and their children are read" {
+  document = Junit.parse(sample)
+  expect document.syntax_error is none
+  expect document.suites.map(suite => "{suite.name} {suite.tests}/{suite.failures}/{suite.errors}")
+    == ["all 2//", "cart /1/0"]
+  expect document.suites.map(suite => suite.parent) == [none, 0]
+
+  [adds, totals] = document.cases else panic("there are two cases")
+  expect adds.suite == 1 and adds.class_name == "Cart" and adds.name == "adds & removes"
+  expect adds.time == "0.5" and adds.children.is_empty()
+  expect totals.status == "run"
+  expect totals.children == [
+    Child {
+      tag: "failure",
+      kind: "Assert",
+      message: "wrong",
+      text: "1 < 2",
+      stdout: "",
+      stderr: "",
+    },
+  ]
+}
+
+test "a report that's cut at any byte has a syntax error" {
+  for size in 0..sample.size { expect syntax_error(sample.bytes[..size]) is not none }
+}
+
+test "the cases before a cut are kept, and one that was cut isn't" {
+  document = Junit.parse(`<testsuite><testcase name="a"/><testcase name="b"><fail`)
+  expect document.cases.map(case => case.name) == ["a"]
+  expect document.syntax_error == "XML syntax error on line 1: unexpected EOF"
+}
+
+test "a case inside an unknown element is still found" {
+  document = Junit.parse(`<testsuite><group><testcase name="a"/></group></testsuite>`)
+  expect document.cases.map(case => case.name) == ["a"] and document.syntax_error is none
+}
+
+test "anything but one whole suite is refused" {
+  expect syntax_error("") == "it ends before any test suite begins"
+  expect syntax_error("<html/>") == "its root is <html>, not a test suite"
+  expect syntax_error("<testsuite/><testsuite/>") == "it has more than one root element"
+  expect syntax_error("<testsuite/>Killed") == "it has text outside its root element"
+  expect syntax_error("<testsuite><testcase><testcase/></testcase></testsuite>")
+    == "it has a <testcase> inside a <testcase>"
+
+  // A crash can leave zeros where part of a file should be.
+  expect syntax_error("<testsuite>\0\0\0</testsuite>") is not none
+}
