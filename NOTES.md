@@ -17,3 +17,8 @@ SPEC.md doesn't settle these. Each has the answer that the program gives today.
 4. A truncated report can never produce an overall pass.
 5. A run never passes while one of its tests failed and never passed.
 6. A test from the last good run can't go missing unnoticed.
+
+## Other rules
+- Reports may be in UTF-8, ASCII or ISO-8859-1. Terminal color codes in them are dropped. Any other
+  character that XML forbids makes the report damaged.
+- A file with several root elements is damaged, since a cut between two of them wouldn't show.

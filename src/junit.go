@@ -7,6 +7,7 @@ import (
 	"errors"
 	"fmt"
 	"io"
+	"regexp"
 	"strings"
 )
 
@@ -20,8 +21,29 @@ func Parse(source []byte) Document {
 	return document
 }
 
+// XML forbids the escape character, but runners copy colored output into their reports anyway.
+var colorCode = regexp.MustCompile(`(?:\x1b|&#27;|&#x1[bB];)\[[0-9;]*m`)
+
 func newDecoder(source []byte) *xml.Decoder {
-	return xml.NewDecoder(bytes.NewReader(source))
+	source = bytes.TrimPrefix(source, []byte("\uFEFF"))
+	decoder := xml.NewDecoder(bytes.NewReader(colorCode.ReplaceAll(source, nil)))
+	decoder.CharsetReader = toUTF8
+	return decoder
+}
+
+func toUTF8(charset string, input io.Reader) (io.Reader, error) {
+	switch strings.ToLower(charset) {
+	case "utf8", "ascii", "us-ascii":
+		return input, nil
+	case "iso-8859-1", "latin1":
+		latin1, err := io.ReadAll(input)
+		var text bytes.Buffer
+		for _, code := range latin1 {
+			text.WriteRune(rune(code))
+		}
+		return &text, err
+	}
+	return nil, errors.New("only UTF-8, ASCII and ISO-8859-1 can be read")
 }
 
 // readDocument accepts exactly one root element. Reports that were joined end to end are refused,

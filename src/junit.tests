@@ -65,3 +65,25 @@ test "anything but one whole suite is refused" {
   // A crash can leave zeros where part of a file should be.
   expect syntax_error("<testsuite>\0\0\0</testsuite>") is not none
 }
+
+fn suite_name(xml: [u8]) -> Text {
+  document = Junit.parse(xml)
+  if document.syntax_error is some(reason) { panic("it didn't parse: {reason}") }
+  document.suites[0].name
+}
+
+test "a byte-order mark is skipped, and Latin-1 is decoded" {
+  expect suite_name("\u{feff}<testsuite name='café'/>") == "café"
+
+  declaration = `<?xml version="1.0" encoding="ISO-8859-1"?>`
+  expect suite_name(concat([declaration, "<testsuite name='caf", [0xe9], "'/>"])) == "café"
+}
+
+test "other encodings and invalid UTF-8 are refused" {
+  expect syntax_error(`<?xml version="1.0" encoding="Shift_JIS"?><testsuite/>`) is not none
+  expect syntax_error(concat(["<testsuite name='caf", [0xe9], "'/>"])) is not none
+}
+
+test "color codes are dropped" {
+  expect suite_name("<testsuite name='\x1b[1;31mred&#27;[0m'/>") == "red"
+}
