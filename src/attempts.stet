@@ -1,0 +1,44 @@
+// One try at a test, and what all of a test's tries add up to.
+
+// JUnit calls a failed assertion a failure, and any other exception an error.
+pub data Failure {
+  is_error: Bool = false,
+  kind: Text = "",
+  message: Text = "",
+  details: Text = "",
+  stdout: Text = "",
+  stderr: Text = "",
+}
+
+pub type Outcome = passed | failed(Failure) | skipped(reason: Text)
+
+// `report` is the name of the file that recorded it.
+pub data Attempt { outcome: Outcome, report: Text = "", time: Duration = 0s }
+
+pub type Status = passed | flaky | failed | skipped | never_ran
+
+pub spec fn ever_passed(attempts: [Attempt]) -> Bool {
+  any attempt in attempts { attempt.outcome is :passed }
+}
+
+pub spec fn ever_failed(attempts: [Attempt]) -> Bool {
+  any attempt in attempts { attempt.outcome is :failed(_) }
+}
+
+// The order of the attempts doesn't matter, since workers' reports arrive in any order.
+pub fn status_of(attempts: [Attempt]) -> Status {
+  claim (result == :flaky) == (ever_failed(attempts) and ever_passed(attempts))
+  claim (result == :failed) == (ever_failed(attempts) and not ever_passed(attempts))
+  claim (result == :passed) == (ever_passed(attempts) and not ever_failed(attempts))
+  claim (result == :never_ran) == attempts.is_empty()
+
+  if attempts.is_empty() { return :never_ran }
+  has_passed = attempts.any(attempt => attempt.outcome is :passed)
+  has_failed = attempts.any(attempt => attempt.outcome is :failed(_))
+  match (has_passed, has_failed) {
+    (true, true) => :flaky
+    (true, false) => :passed
+    (false, true) => :failed
+    (false, false) => :skipped
+  }
+}
