@@ -1,0 +1,118 @@
+// Turns a parsed file into the tests that it lists, and decides whether the file is whole.
+import ./attempts { Attempt, Failure, Outcome }
+import ./junit { Case, Child, Document, Junit }
+
+// A report with `damage` may be missing results, though the entries that it has are good.
+pub data Report { name: Text, entries: List<Entry> = [], damage: Text? = none }
+
+// One listing of a test. `suites` are the names around its class, from the outermost in.
+pub data Entry { suites: List<Text>, class_name: Text, name: Text, attempts: List<Attempt> }
+
+pub fn Report.read(name: Str, xml: [u8]) -> Report {
+  // Whenever Go couldn't read a file to its end, the report is damaged.
+  claim any Junit.parse(_) returned document {
+    document.syntax_error is none or result.damage is not none
+  }
+
+  document = Junit.parse(xml)
+  Report { name, entries: entries_of(document, name), damage: document.syntax_error }
+}
+
+fn entries_of(document: Document, report: Str) -> List<Entry> {
+  var entries = List<Entry>()
+  for case in document.cases {
+    (suites, class_name) = place_of(document, case.suite, case.class_name)
+    entries.push(Entry { suites, class_name, name: case.name, attempts: attempts_of(case, report) })
+  }
+
+  // A suite whose setup crashed may have no test to pin the failure on.
+  for index, suite in document.suites {
+    if suite.children.is_empty() { continue }
+    (suites, class_name) = place_of(document, index, "")
+    attempts = suite.children.map(child => Attempt { outcome: :failed(failure_of(child)), report })
+    entries.push(Entry { suites, class_name, name: "(the suite itself)", attempts })
+  }
+
+  entries
+}
+
+// Returns the suites around a test's class, and that class. The innermost suite stands in for a
+// class that isn't given.
+fn place_of(document: Document, suite: Size, class_name: Str) -> (List<Text>, Text) {
+  var names = List<Text>(), next: Size? = suite
+  while next is some(index) {
+    enclosing = document.suites[index]
+    if not enclosing.name.is_empty() { names.push(enclosing.name) }
+    next = enclosing.parent
+  }
+
+  names.reverse()
+
+  // Node's runner gives every test the class "test", which tells none of them apart.
+  if class_name is "" | "test" or names.last() == class_name {
+    innermost = names.pop() else ""
+    return (names, innermost)
+  }
+
+  (names, class_name)
+}
+
+// Maven Surefire records all of a test's tries in one <testcase>. A <flakyFailure> is a try before
+// the one that passed, and a <rerunFailure> is a further try at a test that never passed.
+fn attempts_of(case: Case, report: Str) -> List<Attempt> {
+  var attempts = List<Attempt>(), is_settled = false
+  for child in case.children {
+    outcome: Outcome = match child.tag {
+      "failure" | "error" => :failed(Failure {
+        ..failure_of(child),
+        stdout: output_of(case, "system-out"),
+        stderr: output_of(case, "system-err"),
+      })
+      "rerunFailure" | "rerunError" | "flakyFailure" | "flakyError" => :failed(failure_of(child))
+      "skipped" => :skipped(if child.message.is_empty() { child.text } else { child.message })
+      else => continue
+    }
+
+    attempts.push(Attempt { outcome, report })
+    if not child.tag.starts_with("flaky") { is_settled = true }
+  }
+
+  if not is_settled {
+    attempts.push(Attempt { outcome: outcome_of_status(case.status), report })
+  }
+
+  attempts[0].time = parse_time(case.time) else 0s
+  attempts
+}
+
+// Some runners, such as GoogleTest, give an outcome only in the `status` attribute.
+fn outcome_of_status(status: Str) -> Outcome {
+  match status.lower_ascii() {
+    "notrun" | "disabled" | "ignored" | "skip" | "skipped" => :skipped("")
+    "fail" | "failed" | "failure" => :failed(Failure {})
+    "error" => :failed(Failure { is_error: true })
+    else => :passed
+  }
+}
+
+fn failure_of(child: Child) -> Failure {
+  Failure {
+    is_error: child.tag is "error" | "rerunError" | "flakyError",
+    kind: child.kind,
+    message: child.message,
+    details: child.text,
+    stdout: child.stdout,
+    stderr: child.stderr,
+  }
+}
+
+fn output_of(case: Case, tag: Str) -> Text {
+  case.children.filter(child => child.tag == tag).map(child => child.text).join("\n")
+}
+
+// Surefire groups thousands, as in 1,234.5. With no point, a comma could mean either thing.
+fn parse_time(text: Str) -> Duration? {
+  digits: Text = if text.has('.') { text.replace(",", "") } else { text }
+  time = try Duration.from_float_seconds(try digits.to_float())
+  if time < 0s { none } else { time }
+}

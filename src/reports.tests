@@ -1,0 +1,82 @@
+import ./attempts { Status, status_of }
+
+fn read(xml: Str) -> Report { Report.read("a.xml", xml) }
+
+// Each entry as its suites, class and name.
+fn places(xml: Str) -> List<Text> {
+  read(xml).entries.map(entry => "{entry.suites.join("/")}|{entry.class_name}|{entry.name}")
+}
+
+fn attempts_in(case: Str) -> List<Attempt> {
+  read("<testsuite>{case}</testsuite>").entries[0].attempts
+}
+
+fn status_with(children: Str) -> Status {
+  status_of(attempts_in("<testcase>{children}</testcase>"))
+}
+
+test "a test's class is its classname, or else its innermost named suite" {
+  expect places("""
+    <testsuites><testsuite name="shard"><testsuite name="Cart"><testsuite>
+      <testcase classname="Other" name="a"/>
+      <testcase classname="Cart" name="b"/>
+      <testcase name="c"/>
+      <testcase classname="test" name="d"/>
+    </testsuite></testsuite></testsuite><testcase name="e"/></testsuites>
+    """)
+    == ["shard/Cart|Other|a", "shard|Cart|b", "shard|Cart|c", "shard|Cart|d", "||e"]
+}
+
+test "a case's children give its outcome" {
+  expect status_with("<system-out>hello</system-out>") == :passed
+  expect status_with("<failure/>") == :failed
+  expect status_with("<error/>") == :failed
+  expect status_with("<skipped/>") == :skipped
+  expect status_with("<skipped/><error/>") == :failed
+}
+
+test "Surefire's reruns are attempts" {
+  expect status_with("<flakyFailure/><flakyError/>") == :flaky
+  expect status_with("<failure/><rerunFailure/>") == :failed
+  expect status_with("<rerunError/>") == :failed
+  expect status_with("<flakyFailure/><skipped/>") == :failed
+  expect attempts_in("<testcase><flakyFailure/><flakyError/></testcase>").size == 3
+}
+
+test "a status attribute counts if no child gives the outcome" {
+  expect status_of(attempts_in(`<testcase status="run"/>`)) == :passed
+  expect status_of(attempts_in(`<testcase status="notrun"/>`)) == :skipped
+  expect status_of(attempts_in(`<testcase status="FAILED"/>`)) == :failed
+  expect status_of(attempts_in(`<testcase status="passed"><failure/></testcase>`)) == :failed
+}
+
+test "each failure keeps its own details and output" {
+  outcomes = attempts_in("""
+    <testcase>
+      <error type="Boom" message="first">at 1</error>
+      <rerunFailure message="second"><stackTrace>at 2</stackTrace><system-err>two</system-err></rerunFailure>
+      <system-out>one</system-out>
+    </testcase>
+    """)
+    .map(attempt => attempt.outcome)
+
+  first = Failure { is_error: true, kind: "Boom", message: "first", details: "at 1", stdout: "one" }
+  second = Failure { message: "second", details: "at 2", stderr: "two" }
+  expect outcomes == [:failed(first), :failed(second)]
+}
+
+test "a suite's own error is a failed test" {
+  xml = `<testsuite name="Db"><error message="no database"/></testsuite>`
+  expect places(xml) == ["|Db|(the suite itself)"]
+  expect status_of(read(xml).entries[0].attempts) == :failed
+}
+
+test "a truncated report is damaged, and keeps the tests before the cut" {
+  report = read(`<testsuite><testcase name="a"/><testca`)
+  expect report.damage is not none and report.entries.size == 1
+}
+
+test "times" {
+  expect parse_time("0.25") == 250ms and parse_time("1,234.5") == 1234.5s
+  expect parse_time(each("", "0,5", "-1", "NaN", "1e300", "soon")) is none
+}
