@@ -22,3 +22,8 @@ SPEC.md doesn't settle these. Each has the answer that the program gives today.
 - Reports may be in UTF-8, ASCII or ISO-8859-1. Terminal color codes in them are dropped. Any other
   character that XML forbids makes the report damaged.
 - A file with several root elements is damaged, since a cut between two of them wouldn't show.
+- A report is also damaged if a suite declares failures and lists none, or has a total that isn't
+  a count.
+- An `<error>` or `<failure>` directly in a suite is a failed test named `(the suite itself)`.
+- A skip never cancels a failure or a pass.
+- A time that's negative or can't be read counts as zero.

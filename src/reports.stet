@@ -15,7 +15,63 @@ pub fn Report.read(name: Str, xml: [u8]) -> Report {
   }
 
   document = Junit.parse(xml)
-  Report { name, entries: entries_of(document, name), damage: document.syntax_error }
+  damage = document.syntax_error else shortfall(document)
+  Report { name, entries: entries_of(document, name), damage }
+}
+
+// A runner that's stopped early may still close its tags, and then only its totals give it away.
+// Runners differ on how they count reruns and errors, so listing too many is allowed, and one
+// listed failure is enough.
+fn shortfall(document: Document) -> Text? {
+  for index, listed in listed_by_suite(document) {
+    suite = document.suites[index]
+    label = if suite.name.is_empty() { "a suite" } else { "the suite {suite.name}" }
+    (some(tests), some(failures), some(errors)) = (
+      parse_total(suite.tests),
+      parse_total(suite.failures),
+      parse_total(suite.errors),
+    ) else return "{label} has a total that isn't a count"
+
+    if listed.tests < tests {
+      return "{label} declares {tests.with_noun("test", "tests")}, but lists {listed.tests}"
+    }
+
+    if (failures > 0 or errors > 0) and not listed.has_failure {
+      return "{label} declares failures, but lists none"
+    }
+  }
+
+  none
+}
+
+fn parse_total(text: Str) -> Int? {
+  if text.is_empty() { 0 } else { text.parse_digits(10) }
+}
+
+data Listed { tests: Int, has_failure: Bool }
+
+// Returns what's listed beneath each suite, at any depth.
+fn listed_by_suite(document: Document) -> List<Listed> {
+  var listed = document.suites.map(suite => {
+    has_failure = not suite.children.is_empty()
+    Listed { tests: if has_failure { 1 } else { 0 }, has_failure }
+  })
+
+  for case in document.cases {
+    edit holder = listed[case.suite]
+    holder.tests += 1
+    if attempts_of(case, "").any(attempt => attempt.outcome is :failed(_)) {
+      holder.has_failure = true
+    }
+  }
+
+  for index, suite in reverse document.suites {
+    parent = suite.parent else continue
+    listed[parent].tests += listed[index].tests
+    if listed[index].has_failure { listed[parent].has_failure = true }
+  }
+
+  listed
 }
 
 fn entries_of(document: Document, report: Str) -> List<Entry> {

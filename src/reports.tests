@@ -80,3 +80,25 @@ test "times" {
   expect parse_time("0.25") == 250ms and parse_time("1,234.5") == 1234.5s
   expect parse_time(each("", "0,5", "-1", "NaN", "1e300", "soon")) is none
 }
+
+test "a well-formed report that lists less than it declares is damaged" {
+  expect read(`<testsuite name="Cart" tests="2"><testcase/></testsuite>`).damage
+    == "the suite Cart declares 2 tests, but lists 1"
+  expect read(
+    `<testsuites tests="2"><testsuite tests="1"><testcase/></testsuite></testsuites>`
+  ).damage == "a suite declares 2 tests, but lists 1"
+  expect read("<testsuite {each("errors", "failures")}='1'><testcase/></testsuite>").damage
+    == "a suite declares failures, but lists none"
+  expect read("<testsuite tests='{each("-1", "many", "99999999999999999999")}'/>").damage
+    == "a suite has a total that isn't a count"
+}
+
+test "totals count the tests in inner suites, and may be too low" {
+  expect read("""
+    <testsuites tests="2" failures="1" errors="1">
+      <testsuite tests="1"><testsuite><testcase><error/></testcase></testsuite></testsuite>
+      <testsuite tests="0"><testcase/></testsuite>
+    </testsuites>
+    """).damage
+    is none
+}
