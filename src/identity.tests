@@ -1,0 +1,75 @@
+// An entry from a path such as suite/class/name.
+fn entry_at(path: Str) -> Entry {
+  var suites = path.split('/').map(part => "{part}")
+  name = suites.pop() else panic("a path has a name")
+  class_name = suites.pop() else panic("a path has a class")
+  Entry { suites, class_name, name, attempts: [] }
+}
+
+// Each report is given as its paths, with spaces between them.
+fn reports_of(listings: [Text]) -> List<Report> {
+  listings.map(listing => Report { name: "", entries: listing.words().map(entry_at) })
+}
+
+// The label of every entry, in order.
+fn labels(listings: [Text], separate: [Text] = []) -> List<Text> {
+  reports = reports_of(listings)
+  naming = Naming.learn(reports, separate)
+  reports.flat_map(report => report.entries.map(entry => naming.identify(entry).label()))
+}
+
+test "the suites around a class don't matter" {
+  expect labels(["all/shard-1/Cart/adds", "retry/Cart/adds", "Cart/adds"])
+    == ["Cart > adds", "Cart > adds", "Cart > adds"]
+}
+
+test "classes and names do" {
+  expect labels(["Cart/adds", "List/adds Cart/removes"])
+    == ["Cart > adds", "List > adds", "Cart > removes"]
+}
+
+test "one report's two places are two tests, and a retry finds the right one" {
+  expect labels([
+    "retry/firefox/Login/works",
+    "shard/chromium/ui/Login/works shard/firefox/ui/Login/works",
+  ]) == ["firefox > Login > works", "chromium > Login > works", "firefox > Login > works"]
+}
+
+test "a retry that names neither place matches neither" {
+  expect labels(["a/Login/works b/Login/works", "Login/works"])
+    == ["a > Login > works", "b > Login > works", "Login > works"]
+}
+
+test "a suite distinguishes only the tests that were listed twice" {
+  expect labels(["a/Login/works b/Login/works a/Login/fails"])[2] == "Login > fails"
+}
+
+test "the user can name suites that always distinguish" {
+  expect labels(["1/linux/Cart/adds", "2/windows/Cart/adds"], separate: ["linux", "windows"])
+    == ["linux > Cart > adds", "windows > Cart > adds"]
+}
+
+type SuiteName = a | b | c
+
+fn entry_in(place: [SuiteName]) -> Entry {
+  Entry { suites: place.map(suite => "{suite.name}"), class_name: "C", name: "t", attempts: [] }
+}
+
+test "entries in one report are the same test only if they're in the same place" (
+  places: List<List<SuiteName>>,
+  elsewhere: List<List<SuiteName>>,
+) {
+  report = Report { name: "", entries: places.map(place => entry_in(place)) }
+  other = Report { name: "", entries: elsewhere.map(place => entry_in(place)) }
+  naming = Naming.learn([other, report], [])
+  for first in report.entries {
+    for second in report.entries {
+      expect (naming.identify(first) == naming.identify(second)) == (first == second)
+    }
+  }
+}
+
+// Comparing each place with only the first would leave out `n`, and confuse the other two.
+test "three places that differ only in order are three tests" {
+  expect labels(["n/C/t a/n/C/t n/a/C/t"]) == ["n > C > t", "a > n > C > t", "n > a > C > t"]
+}
