@@ -1,0 +1,120 @@
+// Merges reports into one run, and gives the verdict on it.
+import ./attempts { Attempt, ever_failed, ever_passed, status_of }
+import ./identity { Naming, TestId }
+import ./reports { Entry, Report }
+
+pub table Verdict | exit_code: u8 {
+  passed          | 0
+  failed          | 1
+  incomplete      | 3
+}
+
+pub data Damage { report: Text, reason: Text }
+
+pub type Tests = Map<TestId, List<Attempt>>
+
+pub data Run { tests: Tests, damage: List<Damage>, verdict: Verdict }
+
+pub data Rules { fails_on_flaky: Bool = false }
+
+pub fn merge(reports: [Report], naming: Naming, rules: Rules) -> Run {
+  // **A truncated report never passes.**
+  claim if result.verdict == :passed {
+    every report in reports { report.damage is none }
+  }
+
+  // **Each test appears once,** with all of its attempts and no others.
+  claim every id: TestId {
+    result.tests.has(id) == any entry in entries_in(reports) { naming.identify(entry) == id }
+  }
+
+  claim every id, attempts in result.tests {
+    attempts == attempts_at(id, entries_in(reports), naming)
+  }
+
+  // **No failure is overlooked.** A run only passes if whatever failed in it also passed.
+  claim if result.verdict == :passed {
+    every entry in entries_in(reports) {
+      if ever_failed(entry.attempts) {
+        has_pass(naming.identify(entry), entries_in(reports), naming)
+      }
+    }
+  }
+
+  tests = gather(reports.flat_map(report => report.entries), naming)
+  damage = damage_in(reports)
+  Run { tests, damage, verdict: verdict_on(tests, damage, rules) }
+}
+
+spec fn entries_in(reports: [Report]) -> [Entry] { reports.flat_map(report => report.entries) }
+
+spec fn attempts_at(id: TestId, entries: [Entry], naming: Naming) -> [Attempt] {
+  claim ever_passed(result) == has_pass(id, entries, naming)
+  claim every entry in entries {
+    if naming.identify(entry) == id and ever_failed(entry.attempts) { ever_failed(result) }
+  }
+
+  claim result.is_empty()
+    == every entry in entries { naming.identify(entry) != id or entry.attempts.is_empty() }
+
+  last = entries.last() else return []
+  earlier = attempts_at(id, entries[..entries.size - 1], naming)
+  if naming.identify(last) == id { earlier + last.attempts } else { earlier }
+}
+
+spec fn has_pass(id: TestId, entries: [Entry], naming: Naming) -> Bool {
+  any entry in entries { naming.identify(entry) == id and ever_passed(entry.attempts) }
+}
+
+fn gather(entries: [Entry], naming: Naming) -> Tests {
+  claim every id: TestId {
+    result.has(id) == any entry in entries { naming.identify(entry) == id }
+  }
+
+  claim every id, attempts in result { attempts == attempts_at(id, entries, naming) }
+
+  var tests: Tests = Map()
+  for at, entry in entries {
+    invariant every id: TestId {
+      tests.has(id) == any done in entries[..at] { naming.identify(done) == id }
+    }
+
+    invariant every id, attempts in tests { attempts == attempts_at(id, entries[..at], naming) }
+
+    tests.get_or_insert(naming.identify(entry), []).extend(entry.attempts)
+  }
+
+  tests
+}
+
+fn damage_in(reports: [Report]) -> List<Damage> {
+  claim result.is_empty() == every report in reports { report.damage is none }
+
+  reports.filter_map(report => report.damage.map(reason => Damage { report: report.name, reason }))
+}
+
+// A known failure outranks missing results, since it's the first thing to mend.
+fn verdict_on(tests: Tests, damage: [Damage], rules: Rules) -> Verdict {
+  claim (result == :failed) == any _, attempts in tests {
+    ever_failed(attempts) and (rules.fails_on_flaky or not ever_passed(attempts))
+  }
+
+  claim (result == :passed)
+    == (result != :failed
+      and damage.is_empty()
+      and (any _, attempts in tests { ever_passed(attempts) })
+      and (every _, attempts in tests { not attempts.is_empty() }))
+
+  var has_pass_so_far = false, is_whole = damage.is_empty()
+  for _, attempts in tests {
+    match status_of(attempts) {
+      :failed => return :failed
+      :flaky if rules.fails_on_flaky => return :failed
+      :passed | :flaky => has_pass_so_far = true
+      :never_ran => is_whole = false
+      :skipped => {}
+    }
+  }
+
+  if is_whole and has_pass_so_far { :passed } else { :incomplete }
+}

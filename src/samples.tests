@@ -1,0 +1,21 @@
+// Builds reports for the other tests.
+import ./identity { Naming }
+import ./reports { Report }
+import ./runs { Rules, Run }
+
+pub fn suite(name: Str, body: Str) -> Text { "<testsuite name='{name}'>{body}</testsuite>" }
+
+pub fn passing(name: Str) -> Text { "<testcase name='{name}'/>" }
+
+pub fn skipping(name: Str) -> Text { "<testcase name='{name}'><skipped/></testcase>" }
+
+pub fn failing(name: Str, message: Str = "wrong") -> Text {
+  "<testcase name='{name}'><failure message='{message}'/></testcase>"
+}
+
+// Merges files named 1.xml, 2.xml and so on.
+pub fn run_of(files: [Text], rules: Rules = Rules {}) -> Run {
+  var reports = List<Report>()
+  for index, xml in files { reports.push(Report.read("{index + 1}.xml", xml)) }
+  runs.merge(reports, Naming.learn(reports, []), rules)
+}
