@@ -42,3 +42,7 @@ pub fn status_of(attempts: [Attempt]) -> Status {
     (false, false) => :skipped
   }
 }
+
+pub fn failures_in(attempts: [Attempt]) -> List<Failure> {
+  attempts.filter_map(attempt => if attempt.outcome is :failed(failure) { failure } else { none })
+}

@@ -1,5 +1,5 @@
 // Merges reports into one run, and gives the verdict on it.
-import ./attempts { Attempt, ever_failed, ever_passed, status_of }
+import ./attempts { Attempt, Status, ever_failed, ever_passed, status_of }
 import ./identity { Naming, TestId }
 import ./reports { Entry, Report }
 
@@ -14,6 +14,14 @@ pub data Damage { report: Text, reason: Text }
 pub type Tests = Map<TestId, List<Attempt>>
 
 pub data Run { tests: Tests, damage: List<Damage>, verdict: Verdict }
+
+pub data Test { id: TestId, status: Status, attempts: List<Attempt> }
+
+pub fn Run.sorted_tests(self) -> List<Test> {
+  var tests = @tests.map((id, attempts) => Test { id, status: status_of(attempts), attempts })
+  tests.sort_with((a, b) => a.id < b.id)
+  tests
+}
 
 pub data Rules { fails_on_flaky: Bool = false }
 

@@ -1,0 +1,45 @@
+import ./reports { Report }
+import ./samples { failing, passing, run_of, suite }
+
+fn mixed_run() -> Run {
+  first = """
+    <testsuite name="shard" tests="1">
+      <testcase classname="Cart" name="totals" time="1.0004">
+        <failure type="Assert" message="1 &lt; &quot;2&quot;&#10;">at 7</failure>
+        <system-out>log</system-out>
+      </testcase>
+      <testcase classname="Cart" name="adds" time="0.25"><error message="slow"/></testcase>
+      <testcase classname="Cart" name="saves"><skipped message="later"/></testcase>
+      <testcase classname="Api" name="starts"><error/></testcase>
+    </testsuite>
+    """
+  retry = suite("Cart", "<testcase name='adds' time='0.5'/>" + failing("totals", "again"))
+  login = suite("Login", passing("works"))
+  run_of([first, retry, suite("all", suite("linux", login) + suite("mac", login))])
+}
+
+const mixed_xml: [u8] = embed "../test/data/mixed.xml"
+
+test "each test is listed once, under totals that count it" {
+  expect xml(mixed_run()) == mixed_xml.utf8_lossy()
+}
+
+test "merging a merged report changes nothing" {
+  once = xml(mixed_run())
+  expect xml(run_of([once])) == once
+}
+
+test "a merged report shows the damage, and can't pass when it's merged again" {
+  text = xml(run_of([suite("Cart", passing("adds")), "<testsuite"]))
+  expect text.contains(`<testsuites verdict="incomplete" tests="2" failures="0" errors="1"`)
+  expect text.contains(`<testcase classname="(damaged reports)" name="2.xml"`)
+  expect run_of([text]).verdict == :failed
+}
+
+test "any text can be written" (name: Text, reason: Text) {
+  run = Run { tests: Map(), damage: [Damage { report: name, reason }], verdict: :incomplete }
+  report = Report.read("merged.xml", xml(run))
+  expect report.damage is none and report.entries.size == 1
+}
+
+expect quoted("<a & \"b\">\r\n\t\x1b") == `"&lt;a &amp; &quot;b&quot;&gt;&#13;&#10;&#9;�"`
