@@ -1,0 +1,89 @@
+// Describes a run for a person: what went wrong, and then the verdict.
+import printf
+import ./attempts { Failure, Outcome, Status, failures_in }
+import ./masking
+import ./runs { Run, Test }
+
+pub fn text(run: Run) -> Text {
+  tests = run.sorted_tests()
+  var out = ""
+  add_section(edit out, "Damaged reports", run.damage.map(each => "{each.report}: {each.reason}"))
+  add_grouped(edit out, "Failed", having(tests, :failed))
+  add_grouped(edit out, "Flaky", having(tests, :flaky))
+  out.add("{run.verdict.name.upper_ascii()}: {tally(run, tests)}\n")
+  out
+}
+
+fn having(tests: [Test], status: Status) -> List<Test> {
+  tests.filter(test => test.status == status)
+}
+
+fn tally(run: Run, tests: [Test]) -> Text {
+  var parts: List<Text> = [tests.size.with_noun("test", "tests")]
+  for status in Status.all {
+    count = tests.count(test => test.status == status)
+    if count > 0 { parts.push("{count} {status.name.replace("_", " ")}") }
+  }
+
+  if not run.damage.is_empty() {
+    parts.push(run.damage.size.with_noun("damaged report", "damaged reports"))
+  }
+
+  parts.join(", ")
+}
+
+fn add_section(edit out: Text, title: Str, lines: [Text]) {
+  if lines.is_empty() { return }
+  out.add("{title} ({lines.size}):\n")
+  for line in lines { add_line(edit out, "  {line}") }
+  out.add("\n")
+}
+
+// A test is listed once, under its first failure. The largest group comes first.
+fn add_grouped(edit out: Text, title: Str, tests: [Test]) {
+  if tests.is_empty() { return }
+  by_message = tests.group_by(test => masking.mask(message_of(failures_in(test.attempts)[0])))
+  out.add("{title} ({tests.size}):\n")
+  for group in by_message.entry_list().sorted_by(group => -group.value.size) {
+    add_line(edit out, "  {shortened(group.key)} ({group.value.size})")
+    for test in group.value {
+      add_line(edit out, "    {test.id.label()} ({history(test)})")
+    }
+  }
+
+  out.add("\n")
+}
+
+// Go's reports give every failure the message "Failed", and put the real one in the details, among
+// lines such as "=== RUN" and "--- FAIL".
+fn message_of(failure: Failure) -> Text {
+  if not failure.message.is_blank() and failure.message != "Failed" { return failure.message }
+  for line in failure.details.lines().map(line => line.trim()) {
+    if not (line.is_empty() or line.starts_with("=== ") or line.starts_with("--- ")) { return line }
+  }
+
+  if failure.kind.is_blank() { "(no message)" } else { failure.kind }
+}
+
+// A message can be a whole diff. The merged report has all of it.
+const shown_message_bytes = 200
+
+fn shortened(message: Str) -> Text {
+  if message.size <= shown_message_bytes { return message }
+  "{message.first_bytes(shown_message_bytes)}..."
+}
+
+fn history(test: Test) -> Text {
+  failed_in = "failed in {reports_where(test, outcome => outcome is :failed(_))}"
+  if test.status != :flaky { return failed_in }
+  "{failed_in}; passed in {reports_where(test, outcome => outcome is :passed)}"
+}
+
+fn reports_where(test: Test, is_wanted: fn(Outcome) -> Bool) -> Text {
+  var names = test.attempts.filter(each => is_wanted(each.outcome)).map(each => each.report)
+  names.dedup()
+  names.join(", ")
+}
+
+// Names and messages come from the reports, and mustn't be able to forge a line of the summary.
+fn add_line(edit out: Text, line: Str) { out.add("{printf.replace_control_chars(line)}\n") }
