@@ -27,3 +27,7 @@ SPEC.md doesn't settle these. Each has the answer that the program gives today.
 - An `<error>` or `<failure>` directly in a suite is a failed test named `(the suite itself)`.
 - A skip never cancels a failure or a pass.
 - A time that's negative or can't be read counts as zero.
+- A report that doesn't exist is damaged. If one can't be read for another reason, there's no
+  verdict, and `--out` is left as it was.
+- The summary lists a test once, under the message of its first failure in the order of the
+  arguments. It shows a message's first 200 bytes, but groups by all of it.
