@@ -7,6 +7,8 @@ SPEC.md doesn't settle these. Each has the answer that the program gives today.
 - **Are entries with one class and name, under different suites in different reports, one test?**
   Yes, because nothing tells `shard-1` and `retry` from `chromium` and `firefox`. They're kept
   apart if any one report lists both.
+- **Does a test that's missing since the last good run stop a pass?** Yes, even if it was skipped
+  then. A test that was deleted or renamed on purpose has to be named with `--removed`.
 - **Is a well-formed report truncated if it declares more tests than it lists?** Yes, as the safer
   answer. A runner that counts subtests without listing them can't get a pass.
 

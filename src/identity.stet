@@ -26,9 +26,10 @@ pub type Naming {
   distinguishing: Map<Title, Set<Text>>,
 }
 
-pub fn Naming.learn(reports: [Report], separate: [Text]) -> Naming {
+pub fn Naming.learn(reports: [Report], baseline: [Report], separate: [Text]) -> Naming {
   var naming = Naming { separate: Set.of(separate), distinguishing: Map() }
   for report in reports { naming.learn_distinguishing(report) }
+  for report in baseline { naming.learn_distinguishing(report) }
   naming
 }
 

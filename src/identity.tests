@@ -14,7 +14,7 @@ fn reports_of(listings: [Text]) -> List<Report> {
 // The label of every entry, in order.
 fn labels(listings: [Text], separate: [Text] = []) -> List<Text> {
   reports = reports_of(listings)
-  naming = Naming.learn(reports, separate)
+  naming = Naming.learn(reports, [], separate)
   reports.flat_map(report => report.entries.map(entry => naming.identify(entry).label()))
 }
 
@@ -61,7 +61,7 @@ test "entries in one report are the same test only if they're in the same place"
 ) {
   report = Report { name: "", entries: places.map(place => entry_in(place)) }
   other = Report { name: "", entries: elsewhere.map(place => entry_in(place)) }
-  naming = Naming.learn([other, report], [])
+  naming = Naming.learn([other, report], [], [])
   for first in report.entries {
     for second in report.entries {
       expect (naming.identify(first) == naming.identify(second)) == (first == second)

@@ -1,4 +1,4 @@
-// merge-reports REPORT... --out FILE
+// merge-reports REPORT... --out FILE [--baseline REPORT]
 //
 // Reads the reports, saves the merged one, prints the summary, and exits with the verdict.
 import cli
@@ -13,15 +13,21 @@ import ./summary
 // run passed, 1 if it failed, 3 if it's incomplete, and 2 if there's no verdict.
 data Options {
   reports: Files,
-  out: cli.File,         // where to write the merged report
+  out: cli.File,  // where to write the merged report
+  baseline: List<cli.File>,  // a report of the last good run, whose tests are all expected
+  removed: List<Text>,  // a class, or a test as the summary names it, that's no longer expected
   separate: List<Text>,  // a suite, such as a browser's, whose tests are never those outside it
-  fail_on_flaky: Bool,   // fail the run if a test is flaky
+  fail_on_flaky: Bool,  // fail the run if a test is flaky
 }
 
 type Files = List<cli.File> where it.size > 0
 
 Options is cli.Cli {
-  reports as "REPORT", out as "-o --out FILE", separate as "--separate SUITE"
+  reports as "REPORT",
+  out as "-o --out FILE",
+  baseline as "--baseline REPORT",
+  removed as "--removed NAME",
+  separate as "--separate SUITE"
 }
 
 const no_verdict: u8 = 2
@@ -39,6 +45,16 @@ fn read_report(name: Str, path: Path) -> Report {
 fn conflict(options: Options) -> LogLine? {
   for report in options.reports {
     if io.is_within(options.out.path(), report.path()) { return "--out is among the reports" }
+
+    // The baseline's passes would make this run's failures look flaky.
+    for good in options.baseline {
+      if io.is_within(good.path(), report.path()) { return "--baseline is among the reports" }
+    }
+  }
+
+  // A bad run would replace the last good one.
+  for good in options.baseline {
+    if io.is_within(options.out.path(), good.path()) { return "--out is in the baseline" }
   }
 
   none
@@ -47,14 +63,16 @@ fn conflict(options: Options) -> LogLine? {
 fn merge_files(options: Options) -> u8 {
   // The exit code is 0 only for a run that passed and was saved.
   claim if succeeds and result == 0 {
-    (any runs.merge(_, _, _) returned run { run.verdict == :passed }) and io.save returned _
+    (any runs.merge(_, _, _, _) returned run { run.verdict == :passed }) and io.save returned _
   }
 
   if conflict(options) is some(reason) { return io.report(no_verdict, "merge-reports: {reason}") }
 
   reports = options.reports.map(file => read_report(file.text(), file.path()))
-  naming = Naming.learn(reports, options.separate)
-  run = runs.merge(reports, naming, Rules { fails_on_flaky: options.fail_on_flaky })
+  baseline = options.baseline.map(file => read_report(file.text(), file.path()))
+  naming = Naming.learn(reports, baseline, options.separate)
+  rules = Rules { fails_on_flaky: options.fail_on_flaky, removed: Set.of(options.removed) }
+  run = runs.merge(reports, baseline, naming, rules)
   io.save(options.out.path(), merged.xml(run))
   io.write_stdout(summary.text(run))
   run.verdict.exit_code

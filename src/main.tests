@@ -64,3 +64,22 @@ test "whatever fails, the merged report is never half written" with scenarios {
     check_all_or_nothing("first.xml retry.xml -o out.xml")
   })
 }
+
+test "a merged report is the next run's baseline" with scenarios {
+  with_tool(() => {
+    expect run_command("first.xml retry.xml -o good.xml").exit_code == 0
+    result = run_command("retry.xml --baseline good.xml -o out.xml")
+    expect result.exit_code == 3 and result.stdout.starts_with("Never ran (1):\n  Cart > adds\n")
+    expect exit_code("retry.xml --baseline good.xml --removed 'Cart > adds'") == 0
+    expect exit_code("retry.xml --baseline lost.xml") == 3
+  })
+}
+
+test "the baseline can be neither a report nor the output" with scenarios {
+  with_tool(() => {
+    expect run_command("first.xml retry.xml --baseline retry.xml -o out.xml")
+      == refusal("--baseline is among the reports")
+    expect run_command("first.xml --baseline retry.xml -o retry.xml")
+      == refusal("--out is in the baseline")
+  })
+}

@@ -2,7 +2,10 @@
 // Surefire writes them, so a viewer that knows no better shows a flaky test as a pass.
 import ./attempts { Attempt, Failure, failures_in }
 import ./identity { TestId }
+import ./reports { never_ran_kind }
 import ./runs { Damage, Run, Test }
+
+const never_ran_message = "this test is in the last good run, but has no result in this one"
 
 pub fn xml(run: Run) -> Text {
   tests = damage_as_tests(run.damage) + run.sorted_tests()
@@ -113,7 +116,7 @@ fn children_of(test: Test) -> List<Text> {
     :passed => []
     :flaky => failures.map(failure => rerun_element("flaky", failure))
     :skipped => ["<skipped{attribute("message", skip_reason(test))}/>"]
-    :never_ran => [`<error type="NeverRan" message="this test never ran"/>`]
+    :never_ran => ["<error type=\"{never_ran_kind}\" message=\"{never_ran_message}\"/>"]
     :failed => {
       first = failures[0]
       tag = if first.is_error { "error" } else { "failure" }

@@ -37,9 +37,18 @@ test "a merged report shows the damage, and can't pass when it's merged again" {
 }
 
 test "any text can be written" (name: Text, reason: Text) {
-  run = Run { tests: Map(), damage: [Damage { report: name, reason }], verdict: :incomplete }
+  run = Run { ..run_of([]), damage: [Damage { report: name, reason }] }
   report = Report.read("merged.xml", xml(run))
   expect report.damage is none and report.entries.size == 1
 }
 
 expect quoted("<a & \"b\">\r\n\t\x1b") == `"&lt;a &amp; &quot;b&quot;&gt;&#13;&#10;&#9;�"`
+
+test "a test that never ran is an error, until a late report has its result" {
+  late = suite("Cart", passing("adds"))
+  text = xml(run_of([suite("Db", passing("opens"))], baseline: [late]))
+  expect text.contains(`<testsuite name="Cart" tests="1" failures="0" errors="1"`)
+  expect xml(run_of([text])) == text
+  expect xml(run_of([text, late]))
+    .contains(`verdict="passed" tests="2" failures="0" errors="0" skipped="0" flakes="0"`)
+}

@@ -8,6 +8,12 @@ pub data Report { name: Text, entries: List<Entry> = [], damage: Text? = none }
 // One listing of a test. `suites` are the names around its class, from the outermost in.
 pub data Entry { suites: List<Text>, class_name: Text, name: Text, attempts: List<Attempt> }
 
+// The type of the <error> that marks a test that never ran, in a merged report. It's read back as a
+// test with no attempts, so that a late report's pass doesn't make it look flaky.
+pub const never_ran_kind = "merge-reports.NeverRan"
+
+fn never_ran(case: Case) -> Bool { case.children is [only] and only.kind == never_ran_kind }
+
 pub fn Report.read(name: Str, xml: [u8]) -> Report {
   // Whenever Go couldn't read a file to its end, the report is damaged.
   claim any Junit.parse(_) returned document {
@@ -60,7 +66,7 @@ fn listed_by_suite(document: Document) -> List<Listed> {
   for case in document.cases {
     edit holder = listed[case.suite]
     holder.tests += 1
-    if attempts_of(case, "").any(attempt => attempt.outcome is :failed(_)) {
+    if never_ran(case) or attempts_of(case, "").any(attempt => attempt.outcome is :failed(_)) {
       holder.has_failure = true
     }
   }
@@ -116,6 +122,8 @@ fn place_of(document: Document, suite: Size, class_name: Str) -> (List<Text>, Te
 // Maven Surefire records all of a test's tries in one <testcase>. A <flakyFailure> is a try before
 // the one that passed, and a <rerunFailure> is a further try at a test that never passed.
 fn attempts_of(case: Case, report: Str) -> List<Attempt> {
+  if never_ran(case) { return [] }
+
   var attempts = List<Attempt>(), is_settled = false
   for child in case.children {
     outcome: Outcome = match child.tag {

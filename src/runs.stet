@@ -13,7 +13,8 @@ pub data Damage { report: Text, reason: Text }
 
 pub type Tests = Map<TestId, List<Attempt>>
 
-pub data Run { tests: Tests, damage: List<Damage>, verdict: Verdict }
+// A test that never ran has no attempts. `last_good` is empty if there's no baseline.
+pub data Run { tests: Tests, last_good: Tests, damage: List<Damage>, verdict: Verdict }
 
 pub data Test { id: TestId, status: Status, attempts: List<Attempt> }
 
@@ -23,17 +24,26 @@ pub fn Run.sorted_tests(self) -> List<Test> {
   tests
 }
 
-pub data Rules { fails_on_flaky: Bool = false }
+// `removed` has the classes and labels of tests that were deleted on purpose.
+pub data Rules { fails_on_flaky: Bool = false, removed: Set<Text> = Set() }
 
-pub fn merge(reports: [Report], naming: Naming, rules: Rules) -> Run {
+fn Rules.excuses(self, id: TestId) -> Bool {
+  @removed.has(id.class_name) or @removed.has(id.label())
+}
+
+// `baseline` is the last good run. It says which tests to expect, and its results count for
+// nothing.
+pub fn merge(reports: [Report], baseline: [Report], naming: Naming, rules: Rules) -> Run {
   // **A truncated report never passes.**
   claim if result.verdict == :passed {
-    every report in reports { report.damage is none }
+    every report in reports + baseline { report.damage is none }
   }
 
   // **Each test appears once,** with all of its attempts and no others.
   claim every id: TestId {
-    result.tests.has(id) == any entry in entries_in(reports) { naming.identify(entry) == id }
+    result.tests.has(id)
+      == (lists(entries_in(reports), id, naming)
+        or (lists(entries_in(baseline), id, naming) and not rules.excuses(id)))
   }
 
   claim every id, attempts in result.tests {
@@ -49,9 +59,27 @@ pub fn merge(reports: [Report], naming: Naming, rules: Rules) -> Run {
     }
   }
 
-  tests = gather(reports.flat_map(report => report.entries), naming)
-  damage = damage_in(reports)
-  Run { tests, damage, verdict: verdict_on(tests, damage, rules) }
+  // **No test goes missing.** A run only passes if it has a result for all that the baseline lists.
+  claim if result.verdict == :passed {
+    every expected in entries_in(baseline) {
+      rules.excuses(naming.identify(expected)) or any entry in entries_in(reports) {
+        naming.identify(entry) == naming.identify(expected) and not entry.attempts.is_empty()
+      }
+    }
+  }
+
+  var tests = gather(reports.flat_map(report => report.entries), naming)
+  last_good = gather(baseline.flat_map(report => report.entries), naming)
+  for id, _ in last_good {
+    if not tests.has(id) and not rules.excuses(id) { tests[id] = [] }
+  }
+
+  damage = damage_in(reports) + damage_in(baseline)
+  Run { tests, last_good, damage, verdict: verdict_on(tests, damage, rules) }
+}
+
+spec fn lists(entries: [Entry], id: TestId, naming: Naming) -> Bool {
+  any entry in entries { naming.identify(entry) == id }
 }
 
 spec fn entries_in(reports: [Report]) -> [Entry] { reports.flat_map(report => report.entries) }
@@ -75,18 +103,12 @@ spec fn has_pass(id: TestId, entries: [Entry], naming: Naming) -> Bool {
 }
 
 fn gather(entries: [Entry], naming: Naming) -> Tests {
-  claim every id: TestId {
-    result.has(id) == any entry in entries { naming.identify(entry) == id }
-  }
-
+  claim every id: TestId { result.has(id) == lists(entries, id, naming) }
   claim every id, attempts in result { attempts == attempts_at(id, entries, naming) }
 
   var tests: Tests = Map()
   for at, entry in entries {
-    invariant every id: TestId {
-      tests.has(id) == any done in entries[..at] { naming.identify(done) == id }
-    }
-
+    invariant every id: TestId { tests.has(id) == lists(entries[..at], id, naming) }
     invariant every id, attempts in tests { attempts == attempts_at(id, entries[..at], naming) }
 
     tests.get_or_insert(naming.identify(entry), []).extend(entry.attempts)

@@ -39,3 +39,39 @@ test "a run in which nothing ran is incomplete" {
   expect run_of([]).verdict == :incomplete
   expect run_of([suite("Cart", each("", skipping("adds")))]).verdict == :incomplete
 }
+
+fn last_good() -> List<Text> {
+  [suite("old", suite("Cart", passing("adds") + passing("totals")))]
+}
+
+test "a test in the baseline that has no result never ran" {
+  run = run_of([suite("Cart", passing("adds") + passing("new"))], baseline: last_good())
+  expect statuses(run) == ["Cart > adds: passed", "Cart > new: passed", "Cart > totals: never_ran"]
+  expect run.verdict == :incomplete
+}
+
+test "a pass in the baseline doesn't make a failure flaky" {
+  expect run_of([first_try()], baseline: last_good()).verdict == :failed
+}
+
+test "a truncated baseline stops a pass" {
+  expect run_of([suite("Cart", passing("adds"))], baseline: ["<testsuite>"]).verdict == :incomplete
+}
+
+test "a removed test isn't expected, but counts if it runs" {
+  rules = Rules { removed: Set.of([each("Cart", "Cart > totals")]) }
+  expect run_of([suite("Cart", passing("adds"))], rules, last_good()).verdict == :passed
+  expect run_of([first_try()], rules, last_good()).verdict == :failed
+}
+
+test "removing one test excuses no other" {
+  rules = Rules { removed: Set.of([each("Car", "totals", "Cart > adds")]) }
+  expect run_of([suite("Cart", passing("adds"))], rules, last_good()).verdict == :incomplete
+}
+
+test "the baseline can show that two reports' entries are different tests" {
+  linux = suite("linux", suite("Cart", passing("adds")))
+  mac = suite("mac", suite("Cart", passing("adds")))
+  run = run_of([linux], baseline: [suite("all", linux + mac)])
+  expect statuses(run) == ["linux > Cart > adds: passed", "mac > Cart > adds: never_ran"]
+}

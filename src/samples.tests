@@ -14,8 +14,9 @@ pub fn failing(name: Str, message: Str = "wrong") -> Text {
 }
 
 // Merges files named 1.xml, 2.xml and so on.
-pub fn run_of(files: [Text], rules: Rules = Rules {}) -> Run {
+pub fn run_of(files: [Text], rules: Rules = Rules {}, baseline: [Text] = []) -> Run {
   var reports = List<Report>()
   for index, xml in files { reports.push(Report.read("{index + 1}.xml", xml)) }
-  runs.merge(reports, Naming.learn(reports, []), rules)
+  last_good = baseline.map(xml => Report.read("good.xml", xml))
+  runs.merge(reports, last_good, Naming.learn(reports, last_good, []), rules)
 }

@@ -10,6 +10,7 @@ pub fn text(run: Run) -> Text {
   add_section(edit out, "Damaged reports", run.damage.map(each => "{each.report}: {each.reason}"))
   add_grouped(edit out, "Failed", having(tests, :failed))
   add_grouped(edit out, "Flaky", having(tests, :flaky))
+  add_section(edit out, "Never ran", having(tests, :never_ran).map(test => test.id.label()))
   out.add("{run.verdict.name.upper_ascii()}: {tally(run, tests)}\n")
   out
 }
