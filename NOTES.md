@@ -9,6 +9,8 @@ SPEC.md doesn't settle these. Each has the answer that the program gives today.
   apart if any one report lists both.
 - **Does a test that's missing since the last good run stop a pass?** Yes, even if it was skipped
   then. A test that was deleted or renamed on purpose has to be named with `--removed`.
+- **Does a test that ran in the last good run and is skipped now stop a pass?** No, since a skip
+  isn't silent. The summary lists it as newly skipped.
 - **Is a well-formed report truncated if it declares more tests than it lists?** Yes, as the safer
   answer. A runner that counts subtests without listing them can't get a pass.
 

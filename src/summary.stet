@@ -1,6 +1,6 @@
 // Describes a run for a person: what went wrong, and then the verdict.
 import printf
-import ./attempts { Failure, Outcome, Status, failures_in }
+import ./attempts { Failure, Outcome, Status, failures_in, status_of }
 import ./masking
 import ./runs { Run, Test }
 
@@ -11,8 +11,25 @@ pub fn text(run: Run) -> Text {
   add_grouped(edit out, "Failed", having(tests, :failed))
   add_grouped(edit out, "Flaky", having(tests, :flaky))
   add_section(edit out, "Never ran", having(tests, :never_ran).map(test => test.id.label()))
+  add_changes(edit out, run, tests)
   out.add("{run.verdict.name.upper_ascii()}: {tally(run, tests)}\n")
   out
+}
+
+// These differences from the last good run don't affect the verdict.
+fn add_changes(edit out: Text, run: Run, tests: [Test]) {
+  if run.last_good.is_empty() { return }
+
+  newly_skipped = having(tests, :skipped).filter(
+    test => run.last_good.get(test.id) is some(attempts) and status_of(attempts) is :passed | :flaky
+  )
+  add_section(edit out, "Newly skipped", newly_skipped.map(test => test.id.label()))
+
+  removed = run.last_good.keys().filter(id => not run.tests.has(id)).sorted()
+  add_section(edit out, "Removed", removed.map(id => id.label()))
+
+  added = tests.count(test => not run.last_good.has(test.id))
+  out.add("Since the last good run: {added.with_noun("new test", "new tests")}\n")
 }
 
 fn having(tests: [Test], status: Status) -> List<Test> {

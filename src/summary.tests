@@ -1,3 +1,4 @@
+import ./runs { Rules }
 import ./samples { failing, passing, run_of, skipping, suite }
 
 test "a clean run takes one line" {
@@ -45,4 +46,24 @@ test "long messages are shortened, but grouped by all of their text" {
 test "a name can't forge a verdict" {
   lines = text(run_of([suite("Cart", failing("a&#10;PASSED: 1 test"))])).lines()
   expect not lines.any(line => line.starts_with("PASSED"))
+}
+
+test "the run is compared with the last good one" {
+  before = passing("kept") + passing("lost") + passing("gone") + passing("off") + skipping("wip")
+  now = passing("kept") + passing("new") + skipping("off") + skipping("wip")
+  rules = Rules { removed: Set.of(["Cart > gone"]) }
+  expect text(run_of([suite("Cart", now)], rules, [suite("Cart", before)])) == """
+    Never ran (1):
+      Cart > lost
+
+    Newly skipped (1):
+      Cart > off
+
+    Removed (1):
+      Cart > gone
+
+    Since the last good run: 1 new test
+    INCOMPLETE: 5 tests, 2 passed, 2 skipped, 1 never ran
+
+    """
 }
