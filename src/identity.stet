@@ -4,6 +4,7 @@
 // mostly named for a worker or a retry. But if one report lists that class and name in two places,
 // as under `chromium` and `firefox`, then they're two tests. The suites in which the places differ
 // are *distinguishing*, and become part of the identity of that class and name in every report.
+import ./classes { Classes, Title }
 import ./reports { Entry, Report }
 
 // `suites` has only the distinguishing ones, so it's usually empty.
@@ -15,19 +16,16 @@ pub fn TestId.label(self) -> Text {
   (@suites + [@class_name, @name]).filter(part => not part.is_empty()).join(" > ")
 }
 
-// A class and a name.
-type Title = (Text, Text)
-
-fn title_of(entry: Entry) -> Title { (entry.class_name, entry.name) }
-
 // What the reports, taken together, show about how their tests are named.
 pub type Naming {
+  classes: Classes,
   separate: Set<Text>,  // These suites always distinguish, because the user said so.
   distinguishing: Map<Title, Set<Text>>,
 }
 
 pub fn Naming.learn(reports: [Report], baseline: [Report], separate: [Text]) -> Naming {
-  var naming = Naming { separate: Set.of(separate), distinguishing: Map() }
+  classes = Classes.learn(reports, baseline)
+  var naming = Naming { classes, separate: Set.of(separate), distinguishing: Map() }
   for report in reports { naming.learn_distinguishing(report) }
   for report in baseline { naming.learn_distinguishing(report) }
   naming
@@ -36,7 +34,13 @@ pub fn Naming.learn(reports: [Report], baseline: [Report], separate: [Text]) -> 
 fn Naming.learn_distinguishing(edit self, report: Report) {
   var places_by_title = Map<Title, List<[Text]>>()
   for entry in report.entries {
-    places_by_title.get_or_insert(title_of(entry), []).push(entry.suites)
+    places_by_title.get_or_insert((entry.class_name, entry.name), []).push(entry.suites)
+
+    // It may have namesakes under either spelling of its class.
+    place = @classes.place_of(entry)
+    if place.class_name != entry.class_name {
+      places_by_title.get_or_insert((place.class_name, entry.name), []).push(place.suites)
+    }
   }
 
   for title, places in places_by_title {
@@ -62,10 +66,11 @@ fn differing_suites(places: [[Text]]) -> List<Text> {
 }
 
 pub fn Naming.identify(self, entry: Entry) -> TestId {
-  distinguishing = @distinguishing.get(title_of(entry))
-  suites = entry.suites.filter(
+  place = @classes.place_of(entry)
+  distinguishing = @distinguishing.get((place.class_name, entry.name))
+  suites = place.suites.filter(
     suite => @separate.has(suite) or (distinguishing is some(names) and names.has(suite))
   )
 
-  TestId { suites, class_name: entry.class_name, name: entry.name }
+  TestId { suites, class_name: place.class_name, name: entry.name }
 }

@@ -11,11 +11,14 @@ fn reports_of(listings: [Text]) -> List<Report> {
   listings.map(listing => Report { name: "", entries: listing.words().map(entry_at) })
 }
 
-// The label of every entry, in order.
-fn labels(listings: [Text], separate: [Text] = []) -> List<Text> {
+// The label of every entry, in order, with the baseline's last.
+fn labels(listings: [Text], separate: [Text] = [], baseline: [Text] = []) -> List<Text> {
   reports = reports_of(listings)
-  naming = Naming.learn(reports, [], separate)
-  reports.flat_map(report => report.entries.map(entry => naming.identify(entry).label()))
+  last_good = reports_of(baseline)
+  naming = Naming.learn(reports, last_good, separate)
+  (reports + last_good).flat_map(
+    report => report.entries.map(entry => naming.identify(entry).label())
+  )
 }
 
 test "the suites around a class don't matter" {
@@ -47,6 +50,28 @@ test "a suite distinguishes only the tests that were listed twice" {
 test "the user can name suites that always distinguish" {
   expect labels(["1/linux/Cart/adds", "2/windows/Cart/adds"], separate: ["linux", "windows"])
     == ["linux > Cart > adds", "windows > Cart > adds"]
+}
+
+test "nested suites match a dotted class" {
+  expect labels(["shard/com/shop/Cart/adds", "com.shop/Cart/adds", "retry/com.shop.Cart/adds"])
+    == List.filled(3, "com.shop.Cart > adds")
+}
+
+test "classes in different packages stay apart" {
+  expect labels(["api.Utils/t", "web.Utils/t", "Utils/t"])
+    == ["api.Utils > t", "web.Utils > t", "Utils > t"]
+  expect labels(["api/Utils/t web/Utils/t", "web.Utils/t", "Utils/t"])
+    == ["api > Utils > t", "web.Utils > t", "web.Utils > t", "Utils > t"]
+}
+
+test "a baseline follows when a class is first spelled in full" {
+  expect labels(["shop/Cart/adds", "shop.Cart/adds"], baseline: ["Cart/adds"])
+    == List.filled(3, "shop.Cart > adds")
+}
+
+test "but not if it has both spellings, since one of them is then missing" {
+  expect labels(["shop/Cart/adds"], baseline: ["Cart/adds shop.Cart/adds"])
+    == ["shop.Cart > adds", "Cart > adds", "shop.Cart > adds"]
 }
 
 type SuiteName = a | b | c

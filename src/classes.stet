@@ -1,0 +1,75 @@
+// Settles on one spelling of a class that reports nest differently. One may have the class
+// com.shop.Cart, and another Cart inside the suite com.shop, or inside shop inside com.
+import ./reports { Entry, Report }
+
+// A class and a name.
+pub type Title = (Text, Text)
+
+// Where an entry is, once its class is spelled in full.
+pub data Place { suites: [Text], class_name: Text }
+
+pub type Classes { known: Set<Text>, longest: Size, renamed: Map<Title, Text> }
+
+pub fn Classes.learn(reports: [Report], baseline: [Report]) -> Classes {
+  var classes = Classes { known: Set(), longest: 0, renamed: Map() }
+  for report in reports { classes.add_known(report) }
+  for report in baseline { classes.add_known(report) }
+  classes.renamed = classes.renames(reports, baseline)
+  classes
+}
+
+fn Classes.add_known(edit self, report: Report) {
+  for entry in report.entries {
+    @known.add(entry.class_name)
+    @longest = max(@longest, entry.class_name.size)
+  }
+}
+
+// A merged baseline has lost the suites around its classes. So if this run is the first to spell a
+// class in full, the baseline's tests have to follow, or they'd seem never to have run.
+fn Classes.renames(self, reports: [Report], baseline: [Report]) -> Map<Title, Text> {
+  var renames = Map<Title, Text>()
+  if baseline.is_empty() { return renames }
+
+  current = @titles_in(reports)
+  expected = @titles_in(baseline)
+  for report in reports {
+    for entry in report.entries {
+      short: Title = (entry.class_name, entry.name)
+      full: Title = (@joined(entry).class_name, entry.name)
+      if not current.has(short) and not expected.has(full) { renames[short] = full.0 }
+    }
+  }
+
+  renames
+}
+
+fn Classes.titles_in(self, reports: [Report]) -> Set<Title> {
+  var titles = Set<Title>()
+  for report in reports {
+    for entry in report.entries { titles.add((@joined(entry).class_name, entry.name)) }
+  }
+
+  titles
+}
+
+// Joins on as many of the innermost suites as make the name of a class that some report has.
+fn Classes.joined(self, entry: Entry) -> Place {
+  var place = Place { suites: entry.suites, class_name: entry.class_name }
+  var dotted = entry.class_name
+  for index, suite in reverse entry.suites {
+    dotted = "{suite}.{dotted}"
+    if dotted.size > @longest { break }
+    if @known.has(dotted) {
+      place = Place { suites: entry.suites[..index], class_name: dotted }
+    }
+  }
+
+  place
+}
+
+pub fn Classes.place_of(self, entry: Entry) -> Place {
+  place = @joined(entry)
+  class_name = @renamed.get((place.class_name, entry.name)) else return place
+  Place { suites: place.suites, class_name }
+}
