@@ -120,6 +120,7 @@ func addSuite(document *Document, element xml.StartElement, parent *Int) Int {
 	document.Suites = append(document.Suites, Suite{
 		Parent:   parent,
 		Name:     attribute(element, "name"),
+		Hostname: attribute(element, "hostname"),
 		Tests:    attribute(element, "tests"),
 		Failures: attribute(element, "failures"),
 		Errors:   attribute(element, "errors"),

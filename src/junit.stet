@@ -8,6 +8,7 @@ pub data Document { suites: List<Suite>, cases: List<Case>, syntax_error: Text? 
 pub data Suite {
   parent: Size?,
   name: Text,
+  hostname: Text,
   tests: Text,
   failures: Text,
   errors: Text,

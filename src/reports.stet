@@ -99,23 +99,23 @@ fn entries_of(document: Document, report: Str) -> List<Entry> {
 }
 
 // Returns the suites around a test's class, and that class. The innermost suite stands in for a
-// class that isn't given.
-fn place_of(document: Document, suite: Size, class_name: Str) -> (List<Text>, Text) {
-  var names = List<Text>(), next: Size? = suite
+// class that isn't given. A hostname counts as an outermost suite, since Playwright puts the
+// browser there and nowhere else.
+fn place_of(document: Document, suite: Size, given_class: Str) -> (List<Text>, Text) {
+  var names = List<Text>(), hostname = "", next: Size? = suite
   while next is some(index) {
     enclosing = document.suites[index]
     if not enclosing.name.is_empty() { names.push(enclosing.name) }
+    if hostname.is_empty() { hostname = enclosing.hostname }
     next = enclosing.parent
   }
 
   names.reverse()
 
   // Node's runner gives every test the class "test", which tells none of them apart.
-  if class_name is "" | "test" or names.last() == class_name {
-    innermost = names.pop() else ""
-    return (names, innermost)
-  }
-
+  is_suite_the_class = given_class is "" | "test" or names.last() == given_class
+  class_name: Text = if is_suite_the_class { names.pop() else "" } else { given_class }
+  if not hostname.is_empty() { names.insert(0, hostname) }
   (names, class_name)
 }
 

@@ -24,6 +24,21 @@ test "a failure stands if its retry fails, is skipped or is of another test" {
   expect run_of([first_try(), suite("Cart", retry)]).verdict == :failed
 }
 
+fn on_host(host: Str, case: Str) -> Text {
+  "<testsuite name='Login' hostname='{host}'>{case}</testsuite>"
+}
+
+test "a retry on another host is the same test" {
+  run = run_of([on_host("ci-1", failing("works")), on_host("ci-2", passing("works"))])
+  expect statuses(run) == ["Login > works: flaky"]
+}
+
+test "but two hosts in one report are two tests" {
+  browsers = on_host("chromium", passing("works")) + on_host("firefox", failing("works"))
+  expect statuses(run_of(["<testsuites>{browsers}</testsuites>"]))
+    == ["chromium > Login > works: passed", "firefox > Login > works: failed"]
+}
+
 test "a truncated report stops a pass, even if another report has all of its tests" {
   whole = suite("Cart", passing("adds"))
   expect run_of([whole, whole]).verdict == :passed
