@@ -35,3 +35,5 @@ SPEC.md doesn't settle these. Each has the answer that the program gives today.
   verdict, and `--out` is left as it was.
 - The summary lists a test once, under the message of its first failure in the order of the
   arguments. It shows a message's first 200 bytes, but groups by all of it.
+- A folder with no `.xml` file is a damaged report, and so is a link that leads out of a folder.
+- `--out`, `--baseline` and the reports mustn't overlap, or old results would count as attempts.

@@ -4,15 +4,15 @@
 import cli
 import io
 import ./identity { Naming }
+import ./inputs
 import ./merged
-import ./reports { Report }
 import ./runs { Rules }
 import ./summary
 
 // Merges JUnit XML reports from parallel workers and reruns into one verdict. Exits with 0 if the
 // run passed, 1 if it failed, 3 if it's incomplete, and 2 if there's no verdict.
 data Options {
-  reports: Files,
+  reports: Files,  // a report, or a folder with .xml files below it
   out: cli.File,  // where to write the merged report
   baseline: List<cli.File>,  // a report of the last good run, whose tests are all expected
   removed: List<Text>,  // a class, or a test as the summary names it, that's no longer expected
@@ -32,23 +32,17 @@ Options is cli.Cli {
 
 const no_verdict: u8 = 2
 
-// A worker that died may have left no file, which is no better than half of one.
-fn read_report(name: Str, path: Path) -> Report {
-  xml = io.reader(path).read_all() catch io.Error { reason: :missing, .. } {
-    return Report { name, damage: "no such file or folder" }
-  }
-
-  Report.read(name, xml)
-}
-
 // Says why the command line names files that mustn't be used together, if it does.
 fn conflict(options: Options) -> LogLine? {
   for report in options.reports {
+    // The next run would read this one's results as attempts.
     if io.is_within(options.out.path(), report.path()) { return "--out is among the reports" }
 
     // The baseline's passes would make this run's failures look flaky.
     for good in options.baseline {
-      if io.is_within(good.path(), report.path()) { return "--baseline is among the reports" }
+      if io.is_within(good.path(), report.path()) or io.is_within(report.path(), good.path()) {
+        return "--baseline is among the reports"
+      }
     }
   }
 
@@ -68,8 +62,8 @@ fn merge_files(options: Options) -> u8 {
 
   if conflict(options) is some(reason) { return io.report(no_verdict, "merge-reports: {reason}") }
 
-  reports = options.reports.map(file => read_report(file.text(), file.path()))
-  baseline = options.baseline.map(file => read_report(file.text(), file.path()))
+  reports = inputs.read_all(options.reports)
+  baseline = inputs.read_all(options.baseline)
   naming = Naming.learn(reports, baseline, options.separate)
   rules = Rules { fails_on_flaky: options.fail_on_flaky, removed: Set.of(options.removed) }
   run = runs.merge(reports, baseline, naming, rules)

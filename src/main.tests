@@ -7,6 +7,9 @@ fn with_tool(scene: fn()) {
     write_file("first.xml", suite("linux", suite("Cart", passing("adds") + failing("totals"))))
     write_file("retry.xml", suite("retry", suite("Cart", passing("totals"))))
     write_file("cut.xml", "<testsuite name='Cart'>{passing("adds")}")
+    write_file("shards/1/a.xml", suite("Cart", failing("totals")))
+    write_file("shards/b.XML", suite("Cart", passing("adds")))
+    write_file("shards/logs/output.txt", "not a report")
     scene()
   })
 }
@@ -81,5 +84,31 @@ test "the baseline can be neither a report nor the output" with scenarios {
       == refusal("--baseline is among the reports")
     expect run_command("first.xml --baseline retry.xml -o retry.xml")
       == refusal("--out is in the baseline")
+  })
+}
+
+test "a folder stands for the .xml files below it" with scenarios {
+  with_tool(() => {
+    result = run_command("shards/ -o out.xml")
+    expect result.stdout.contains("Cart > totals (failed in shards/1/a.xml)")
+    expect result.stdout.ends_with("FAILED: 2 tests, 1 passed, 1 failed\n")
+    expect exit_code("retry.xml --baseline shards") == 3
+  })
+}
+
+test "a folder with no reports is a damaged report" with scenarios {
+  with_tool(() => {
+    result = run_command("retry.xml shards/logs -o out.xml")
+    expect result.exit_code == 3 and result.stdout.contains("shards/logs: it has no .xml files")
+  })
+}
+
+test "a folder of reports can't hold the output or the baseline" with scenarios {
+  with_tool(() => {
+    expect run_command("shards -o shards/out.xml") == refusal("--out is among the reports")
+    expect run_command("shards --baseline shards/b.XML -o out.xml")
+      == refusal("--baseline is among the reports")
+    expect run_command("shards/b.XML --baseline shards -o out.xml")
+      == refusal("--baseline is among the reports")
   })
 }

@@ -35,5 +35,15 @@ expect_text out 'cut.xml: XML syntax error on line 1: unexpected EOF'
 expect_exit 3 "$PROGRAM" retry.xml lost.xml -o merged.xml
 expect_exit 2 "$PROGRAM" retry.xml -o retry.xml
 
+# A link out of a folder can't hide a failure.
+mkdir shards elsewhere
+cp retry.xml shards/
+cp first.xml elsewhere/
+ln -s retry.xml shards/latest
+expect_exit 0 "$PROGRAM" shards -o merged.xml
+ln -s ../elsewhere shards/more
+expect_exit 3 "$PROGRAM" shards -o merged.xml
+expect_text out "shards/more: it's a link that leads out of the folder"
+
 expect_exit 0 "$PROGRAM" --help
 expect_text out usage
