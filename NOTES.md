@@ -37,3 +37,5 @@ SPEC.md doesn't settle these. Each has the answer that the program gives today.
   arguments. It shows a message's first 200 bytes, but groups by all of it.
 - A folder with no `.xml` file is a damaged report, and so is a link that leads out of a folder.
 - `--out`, `--baseline` and the reports mustn't overlap, or old results would count as attempts.
+- A baseline's test that has no match is matched with a new test of the same name whose class only
+  adds a package in front, as `shop.Cart` does to `Cart`.

@@ -25,19 +25,24 @@ fn Classes.add_known(edit self, report: Report) {
   }
 }
 
-// A merged baseline has lost the suites around its classes. So if this run is the first to spell a
-// class in full, the baseline's tests have to follow, or they'd seem never to have run.
+// A merged baseline has lost the suites around its classes, so its Cart may be this run's
+// shop.Cart. A test that would seem missing is taken to be a new one whose class only adds a
+// package.
 fn Classes.renames(self, reports: [Report], baseline: [Report]) -> Map<Title, Text> {
   var renames = Map<Title, Text>()
   if baseline.is_empty() { return renames }
 
   current = @titles_in(reports)
   expected = @titles_in(baseline)
-  for report in reports {
-    for entry in report.entries {
-      short: Title = (entry.class_name, entry.name)
-      full: Title = (@joined(entry).class_name, entry.name)
-      if not current.has(short) and not expected.has(full) { renames[short] = full.0 }
+  missing = expected.difference(current)
+  for (full, name) in current.difference(expected) {
+    var short: Str = full
+    while short.cut('.') is (_, some(rest)) {
+      short = rest
+      if missing.has((short, name)) {
+        renames[(short, name)] = full
+        break
+      }
     }
   }
 

@@ -67,11 +67,18 @@ test "classes in different packages stay apart" {
 test "a baseline follows when a class is first spelled in full" {
   expect labels(["shop/Cart/adds", "shop.Cart/adds"], baseline: ["Cart/adds"])
     == List.filled(3, "shop.Cart > adds")
+  expect labels(["com.shop.Cart/adds"], baseline: ["Cart/adds"])
+    == List.filled(2, "com.shop.Cart > adds")
 }
 
 test "but not if it has both spellings, since one of them is then missing" {
   expect labels(["shop/Cart/adds"], baseline: ["Cart/adds shop.Cart/adds"])
     == ["shop.Cart > adds", "Cart > adds", "shop.Cart > adds"]
+}
+
+test "one test can't stand for two of the baseline's" {
+  expect labels(["com.shop.Cart/adds"], baseline: ["Cart/adds shop.Cart/adds"])
+    == ["com.shop.Cart > adds", "Cart > adds", "com.shop.Cart > adds"]
 }
 
 type SuiteName = a | b | c
