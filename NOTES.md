@@ -25,6 +25,7 @@ SPEC.md doesn't settle these. Each has the answer that the program gives today.
 ## Other rules
 - Reports may be in UTF-8, ASCII or ISO-8859-1. Terminal color codes in them are dropped. Any other
   character that XML forbids makes the report damaged.
+- A report that's nested deeper than Go's encoding/xml allows, 10,000 levels, is damaged.
 - A file with several root elements is damaged, since a cut between two of them wouldn't show.
 - A report is also damaged if a suite declares failures and lists none, or has a total that isn't
   a count.

@@ -1,0 +1,81 @@
+#!/usr/bin/env python3
+# Merges a large run with the built program, $PROGRAM, and checks the result with another XML
+# parser. An argument sets the number of tests.
+import os
+import subprocess
+import sys
+import xml.etree.ElementTree as ElementTree
+
+TEST_COUNT = int(sys.argv[1]) if len(sys.argv) > 1 else 100_000
+SHARD_COUNT = 100
+
+
+def case(number, has_failed):
+    failure = f'<failure message="no /tmp/{number}/db after {number}ms">at line 7</failure>'
+    return (
+        f'<testcase classname="shop.Class{number // 20}" name="test{number}" time="0.0125">'
+        f'{failure if has_failed else ""}</testcase>\n'
+    )
+
+
+def write(path, suite, body):
+    with open(path, "w") as file:
+        file.write(f'<testsuites><testsuite name="{suite}">{body}</testsuite></testsuites>')
+
+
+def nested(depth):
+    return '<testsuite name="a">' * depth + case(1, False) + "</testsuite>" * depth
+
+
+def merge(expected_code, *arguments):
+    done = subprocess.run([os.environ["PROGRAM"], *arguments], capture_output=True, text=True)
+    assert done.returncode == expected_code, (done.returncode, done.stdout[-500:], done.stderr)
+    return done.stdout.splitlines()
+
+
+def check_merged(path):
+    root = ElementTree.parse(path).getroot()
+    names = [each.get("name") for each in root.iter("testcase")]
+    assert sorted(names) == sorted(f"test{number}" for number in range(TEST_COUNT))
+    for suite in [root, *root.iter("testsuite")]:
+        cases = list(suite.iter("testcase"))
+        assert int(suite.get("tests")) == len(cases)
+        tags = {"failures": "failure", "errors": "error", "skipped": "skipped", "flakes": "flakyFailure"}
+        for total, tag in tags.items():
+            assert int(suite.get(total)) == sum(each.find(tag) is not None for each in cases)
+        assert milliseconds(suite) == sum(milliseconds(each) for each in cases)
+
+
+def milliseconds(element):
+    return int(element.get("time").replace(".", ""))
+
+
+os.mkdir("shards")
+for shard in range(SHARD_COUNT):
+    numbers = range(shard, TEST_COUNT, SHARD_COUNT)
+    write(f"shards/{shard}.xml", f"shard-{shard}", "".join(case(n, n % 10 == 0) for n in numbers))
+retried = range(0, TEST_COUNT, 10)
+write("retry.xml", "retry", "".join(case(number, False) for number in retried))
+
+summary = merge(0, "shards", "retry.xml", "-o", "good.xml")
+assert summary[1] == f"  no <path> after <n>ms ({len(retried)})", summary[1]
+check_merged("good.xml")
+
+# One worker's report is lost, and so is the retry.
+os.remove("shards/7.xml")
+summary = merge(1, "shards", "--baseline", "good.xml", "-o", "bad.xml")
+lost = len(range(7, TEST_COUNT, SHARD_COUNT))
+assert summary[-1].endswith(f"{len(retried)} failed, {lost} never ran"), summary[-1]
+check_merged("bad.xml")
+
+# Odd shapes: deep nesting, one test that's tried very often, and a huge message.
+write("deep.xml", "deep", nested(9_000))
+write("often.xml", "often", case(2, True) * TEST_COUNT + case(2, False))
+message = "a1-/" * TEST_COUNT + " " + "f" * TEST_COUNT + " " + "1-" * TEST_COUNT
+write("huge.xml", "huge", f'<testcase name="t"><flakyFailure message="{message}"/></testcase>')
+summary = merge(0, "deep.xml", "often.xml", "huge.xml", "-o", "odd.xml")
+assert summary[-1] == "PASSED: 3 tests, 1 passed, 2 flaky", summary[-1]
+
+# Go's encoding/xml stops at 10,000 levels.
+write("deeper.xml", "deep", nested(TEST_COUNT + 10_000))
+assert merge(3, "deeper.xml", "-o", "odd.xml")[1] == "  deeper.xml: exceeded max depth"
