@@ -19,6 +19,13 @@ pub data Run { tests: Tests, last_good: Tests, damage: List<Damage>, verdict: Ve
 pub data Test { id: TestId, status: Status, attempts: List<Attempt> }
 
 pub fn Run.sorted_tests(self) -> List<Test> {
+  claim result.size == @tests.size
+  claim every id, attempts in @tests {
+    any test in result { test.id == id and test.attempts == attempts }
+  }
+
+  claim every test in result { test.status == status_of(test.attempts) }
+
   var tests = @tests.map((id, attempts) => Test { id, status: status_of(attempts), attempts })
   tests.sort_with((a, b) => a.id < b.id)
   tests
