@@ -3,10 +3,13 @@
 ## Open questions
 SPEC.md doesn't settle these. Each has the answer that the program gives today.
 
-- **Does a flaky test fail the run?** No, since that's what the retries are for.
+- **Does a flaky test fail the run?** No, since that's what the retries are for, unless
+  `--fail-on-flaky` is given.
 - **Are entries with one class and name, under different suites in different reports, one test?**
   Yes, because nothing tells `shard-1` and `retry` from `chromium` and `firefox`. They're kept
-  apart if any one report lists both.
+  apart if any one report lists both, or if `--separate` names them.
+- **Are two entries with one name, in the same suite of one report, one test?** Yes, since many
+  runners record a rerun that way. So two tests that share a name can look like one flaky test.
 - **Does a test that's missing since the last good run stop a pass?** Yes, even if it was skipped
   then. A test that was deleted or renamed on purpose has to be named with `--removed`.
 - **Does a test that ran in the last good run and is skipped now stop a pass?** No, since a skip
@@ -30,6 +33,9 @@ SPEC.md doesn't settle these. Each has the answer that the program gives today.
 - A report is also damaged if a suite declares failures and lists none, or has a total that isn't
   a count.
 - An `<error>` or `<failure>` directly in a suite is a failed test named `(the suite itself)`.
+  No rerun lists it as passing, so the run fails until that report is left out.
+- The classname `test`, which Node's runner gives to everything, counts as none.
+- A `status` attribute, such as `notrun` or `failed`, gives the outcome if no element does.
 - A skip never cancels a failure or a pass.
 - A time that's negative or can't be read counts as zero.
 - A report that doesn't exist is damaged. If one can't be read for another reason, there's no

@@ -16,7 +16,7 @@ data Options {
   out: cli.File,  // where to write the merged report
   baseline: List<cli.File>,  // a report of the last good run, whose tests are all expected
   removed: List<Text>,  // a class, or a test as the summary names it, that's no longer expected
-  separate: List<Text>,  // a suite, such as a browser's, whose tests are never those outside it
+  separate: List<Text>,  // a suite or host, such as firefox, that tells tests apart
   fail_on_flaky: Bool,  // fail the run if a test is flaky
 }
 
