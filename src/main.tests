@@ -1,6 +1,6 @@
 // These tests run the real main on a simulated machine.
 import server/scenarios { CommandResult, check_all_or_nothing, read_file, run_command, write_file }
-import ./samples { failing, passing, suite }
+import ./samples { failing, node_case, node_failure, passing, suite }
 
 fn with_tool(scene: fn()) {
   scenarios.run(main, autostart: false, () => {
@@ -110,5 +110,57 @@ test "a folder of reports can't hold the output or the baseline" with scenarios 
       == refusal("--baseline is among the reports")
     expect run_command("shards/b.XML --baseline shards -o out.xml")
       == refusal("--baseline is among the reports")
+  })
+}
+
+// Checks a command's exit code, and the lines that it prints.
+fn expect_summary(arguments: Str, exit_code: Int, lines: [Text]) {
+  expect run_command(arguments) == CommandResult { exit_code, stdout: lines.join("\n") + "\n" }
+}
+
+// A Node report with the one test `group > when empty > is valid`.
+fn node_shard(root: Str, host: Str, group: Str, children: Str) -> Text {
+  totals = "tests='1' failures='{if children.is_empty() { 0 } else { 1 }}' hostname='{host}'"
+  inner = "<testsuite name='when empty' {totals}>{node_case("is valid", children)}</testsuite>"
+  "<testsuites name='{root}'><testsuite name='{group}' {totals}>{inner}</testsuite></testsuites>"
+}
+
+test "all the suites around a Node test are its class" with scenarios {
+  with_tool(() => {
+    write_file("a.xml", node_shard("", "w1", "Cart", node_failure))
+    write_file("b.xml", node_shard("", "w2", "Orders", ""))
+    write_file("retry.xml", node_shard("retry", "w3", "Cart", ""))
+    expect_summary("a.xml b.xml -o merged.xml", 1, [
+      "Failed (1):",
+      "  <n> == <n> (1)",
+      "    Cart > when empty > is valid (failed in a.xml)",
+      "",
+      "FAILED: 2 tests, 1 passed, 1 failed",
+    ])
+    expect_summary("a.xml b.xml retry.xml -o good.xml", 0, [
+      "Flaky (1):",
+      "  <n> == <n> (1)",
+      "    Cart > when empty > is valid (failed in a.xml; passed in retry.xml)",
+      "",
+      "PASSED: 2 tests, 1 passed, 1 flaky",
+    ])
+    expect read_file("good.xml") is some(xml)
+      and xml.contains(`classname="Cart &gt; when empty" name="is valid"`)
+
+    expect_summary("retry.xml --baseline good.xml -o merged.xml", 3, [
+      "Never ran (1):",
+      "  Orders > when empty > is valid",
+      "",
+      "Since the last good run: 0 new tests",
+      "INCOMPLETE: 2 tests, 1 passed, 1 never ran",
+    ])
+    expect_summary("retry.xml --baseline good.xml --removed 'Orders > when empty' -o out.xml", 0, [
+      "Removed (1):",
+      "  Orders > when empty > is valid",
+      "",
+      "Since the last good run: 0 new tests",
+      "PASSED: 1 test, 1 passed",
+    ])
+    expect exit_code("a.xml retry.xml --separate {each("w1", "retry")}") == 1
   })
 }

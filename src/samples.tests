@@ -20,3 +20,10 @@ pub fn run_of(files: [Text], rules: Rules = Rules {}, baseline: [Text] = []) -> 
   last_good = baseline.map(xml => Report.read("good.xml", xml))
   runs.merge(reports, last_good, Naming.learn(reports, last_good, []), rules)
 }
+
+// These two are as `node --test` writes them.
+pub fn node_case(name: Str, children: Str = "") -> Text {
+  "<testcase name='{name}' classname='test'>{children}</testcase>"
+}
+
+pub const node_failure = "<failure type='testCodeFailure' message='1 == 2'>at line 3</failure>"
