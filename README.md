@@ -57,6 +57,14 @@ If one report lists a class and name under different suites or hosts, such as `c
 report, name its suite with `--separate`, or merge each by itself.** Otherwise a pass on one makes a
 failure on another look flaky.
 
+## Reports from `node --test`
+A *Node entry* is one whose `classname` is `test`. Its class is the names of all the `<testsuite>`
+elements around it, as in `Cart > when empty`, or empty if there are none. That's its class in the
+summary, for `--removed` and in the merged report. A hostname or the name of a `<testsuites>` is no
+part of it, so a retry on another machine matches. Those two still tell tests apart if one report
+lists several, or by `--separate`. If a baseline has Node tests under only their innermost suite, as
+earlier versions wrote them, merge it again from its reports.
+
 ## The merged report
 It has a suite for each class, with totals counted afresh. Further failed attempts are Maven
 Surefire's `<flakyFailure>` and `<rerunFailure>`, or their `Error` forms. Each test that never ran

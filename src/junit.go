@@ -118,6 +118,7 @@ func isSuite(name xml.Name) bool { return name.Local == "testsuites" || name.Loc
 
 func addSuite(document *Document, element xml.StartElement, parent *Int) Int {
 	document.Suites = append(document.Suites, Suite{
+		Tag:      element.Name.Local,
 		Parent:   parent,
 		Name:     attribute(element, "name"),
 		Hostname: attribute(element, "hostname"),

@@ -6,6 +6,7 @@ pub data Document { suites: List<Suite>, cases: List<Case>, syntax_error: Text? 
 
 // A <testsuites> or <testsuite>. `parent` is the index of an earlier suite.
 pub data Suite {
+  tag: Text,
   parent: Size?,
   name: Text,
   hostname: Text,

@@ -1,8 +1,8 @@
 // Makes up reports as `node --test` writes them, and compares their merge with a slow model that's
 // written from the rules for Node entries.
 import ./merged
-import ./runs { Rules }
-import ./samples { node_case, run_of, suite }
+import ./runs { Rules, Run }
+import ./samples { node_case, node_failure, run_of, suite }
 
 // These names could be taken for parts of one another, or for the classname that Node gives.
 table Word | spelling: Str {
@@ -55,4 +55,25 @@ test "Node entries are one test exactly when their classes and names are the sam
   for id, attempts in run.tests {
     expect attempts.is_empty() == not ran.has((id.class_name, id.name))
   }
+}
+
+fn labels(run: Run) -> List<Text> {
+  run.sorted_tests().map(test => "{test.id.label()}: {test.status.name}")
+}
+
+test "two hosts or two <testsuites> in one report are two Node tests" {
+  wrapper = each("testsuite hostname", "testsuites name")
+  (tag, _) = wrapper.cut(' ')
+  first = "<{wrapper}='a'>{suite("Cart", node_case("works", node_failure))}</{tag}>"
+  second = "<{wrapper}='b'>{suite("Cart", node_case("works"))}</{tag}>"
+  expect labels(run_of(["<testsuites>{first}{second}</testsuites>"]))
+    == ["a > Cart > works: failed", "b > Cart > works: passed"]
+}
+
+test "a dot in a Node test's class doesn't make a package of what's before it" {
+  short = "<testsuites name='shop'>{suite("Cart", node_case("works", node_failure))}</testsuites>"
+  dotted = suite("shop.Cart", node_case("works"))
+  expect labels(run_of([short, dotted])) == ["Cart > works: failed", "shop.Cart > works: passed"]
+  expect labels(run_of([dotted], baseline: [each("{short}", merged.xml(run_of([short])))]))
+    == ["Cart > works: never_ran", "shop.Cart > works: passed"]
 }

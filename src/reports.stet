@@ -6,7 +6,18 @@ import ./junit { Case, Child, Document, Junit }
 pub data Report { name: Text, entries: List<Entry> = [], damage: Text? = none }
 
 // One listing of a test. `suites` are the names around its class, from the outermost in.
-pub data Entry { suites: List<Text>, class_name: Text, name: Text, attempts: List<Attempt> }
+pub data Entry {
+  suites: List<Text>,
+  class_name: Text,
+  name: Text,
+  attempts: List<Attempt>,
+  is_class_exact: Bool = false,  // If so, it's never taken for another spelling of some class.
+}
+
+// Node's runner gives every test this classname, which tells none of them apart.
+const node_classname = "test"
+
+fn is_node(case: Case) -> Bool { case.class_name == node_classname }
 
 // The type of the <error> that marks a test that never ran, in a merged report. It's read back as a
 // test with no attempts, so that a late report's pass doesn't make it look flaky.
@@ -83,14 +94,21 @@ fn listed_by_suite(document: Document) -> List<Listed> {
 fn entries_of(document: Document, report: Str) -> List<Entry> {
   var entries = List<Entry>()
   for case in document.cases {
-    (suites, class_name) = place_of(document, case.suite, case.class_name)
-    entries.push(Entry { suites, class_name, name: case.name, attempts: attempts_of(case, report) })
+    (suites, class_name) = place_of(document, case.suite, case.class_name, is_node(case))
+    attempts = attempts_of(case, report)
+    entries.push(Entry {
+      suites,
+      class_name,
+      name: case.name,
+      attempts,
+      is_class_exact: is_node(case),
+    })
   }
 
   // A suite whose setup crashed may have no test to pin the failure on.
   for index, suite in document.suites {
     if suite.children.is_empty() { continue }
-    (suites, class_name) = place_of(document, index, "")
+    (suites, class_name) = place_of(document, index, "", false)
     attempts = suite.children.map(child => Attempt { outcome: :failed(failure_of(child)), report })
     entries.push(Entry { suites, class_name, name: "(the suite itself)", attempts })
   }
@@ -98,23 +116,37 @@ fn entries_of(document: Document, report: Str) -> List<Entry> {
   entries
 }
 
-// Returns the suites around a test's class, and that class. The innermost suite stands in for a
-// class that isn't given. A hostname counts as an outermost suite, since Playwright puts the
-// browser there and nowhere else.
-fn place_of(document: Document, suite: Size, given_class: Str) -> (List<Text>, Text) {
-  var names = List<Text>(), hostname = "", next: Size? = suite
+// Returns the suites around a test's class, and that class. A Node test's class is made of every
+// <testsuite> around it. For any other, the innermost suite stands in for a class that isn't given.
+// A hostname counts as an outermost suite, since Playwright puts the browser there and nowhere
+// else.
+fn place_of(
+  document: Document,
+  suite: Size,
+  given_class: Str,
+  is_node_test: Bool,
+) -> (List<Text>, Text) {
+  var names = List<Text>(), node_groups = List<Text>(), hostname = "", next: Size? = suite
   while next is some(index) {
     enclosing = document.suites[index]
-    if not enclosing.name.is_empty() { names.push(enclosing.name) }
+    if not enclosing.name.is_empty() {
+      edit list = if is_node_test and enclosing.tag == "testsuite" { node_groups } else { names }
+      list.push(enclosing.name)
+    }
+
     if hostname.is_empty() { hostname = enclosing.hostname }
     next = enclosing.parent
   }
 
   names.reverse()
+  class_name: Text = if is_node_test {
+    node_groups.reversed().join(" > ")
+  } else if given_class.is_empty() or names.last() == given_class {
+    names.pop() else ""
+  } else {
+    given_class
+  }
 
-  // Node's runner gives every test the class "test", which tells none of them apart.
-  is_suite_the_class = given_class is "" | "test" or names.last() == given_class
-  class_name: Text = if is_suite_the_class { names.pop() else "" } else { given_class }
   if not hostname.is_empty() { names.insert(0, hostname) }
   (names, class_name)
 }
