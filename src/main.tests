@@ -164,3 +164,27 @@ test "all the suites around a Node test are its class" with scenarios {
     expect exit_code("a.xml retry.xml --separate {each("w1", "retry")}") == 1
   })
 }
+
+test "a Node test's namesake in the same report doesn't cancel its failure" with scenarios {
+  with_tool(() => {
+    works = node_case("works")
+    write_file("all.xml", "<testsuites>{works}{node_case("works", node_failure)}</testsuites>")
+    write_file("retry.xml", "<testsuites>{works}{works}</testsuites>")
+    write_file("other.xml", suite("Cart", failing("adds", "1 == 2") + passing("adds")))
+    expect_summary("all.xml -o merged.xml", 1, [
+      "Failed (1):",
+      "  <n> == <n> (1)",
+      "    works (failed in all.xml)",
+      "",
+      "FAILED: 1 test, 1 failed",
+    ])
+    expect_summary("all.xml retry.xml other.xml -o merged.xml", 0, [
+      "Flaky (2):",
+      "  <n> == <n> (2)",
+      "    works (failed in all.xml; passed in retry.xml)",
+      "    Cart > adds (failed in other.xml; passed in other.xml)",
+      "",
+      "PASSED: 2 tests, 2 flaky",
+    ])
+  })
+}
