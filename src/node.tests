@@ -1,5 +1,6 @@
 // Makes up reports as `node --test` writes them, and compares their merge with a slow model that's
 // written from the rules for Node entries.
+import ./attempts { Status }
 import ./merged
 import ./runs { Rules, Run }
 import ./samples { node_case, node_failure, run_of, suite }
@@ -16,13 +17,20 @@ table Word | spelling: Str {
 type Groups = List<Word> where it.size <= 3
 type Name = works | saves
 
-data Try { groups: Groups, name: Name }
+table Result       | children: Str {
+  pass             | ""
+  failure          | "<failure/>"
+  skip             | "<skipped type='skipped'/>"
+  skip_and_failure | "<skipped type='skipped'/><failure/>"
+}
+
+data Try { groups: Groups, name: Name, result: Result }
 data Shard { root: Word, host: Word, tries: List<Try> }
 
 fn xml_of(shard: Shard) -> Text {
   var body = ""
   for each in shard.tries {
-    var nested = node_case(each.name.name)
+    var nested = node_case(each.name.name, each.result.children)
     for _, group in reverse each.groups { nested = suite(group.spelling, nested) }
     body += nested
   }
@@ -55,6 +63,40 @@ test "Node entries are one test exactly when their classes and names are the sam
   for id, attempts in run.tests {
     expect attempts.is_empty() == not ran.has((id.class_name, id.name))
   }
+}
+
+fn is_failure(result: Result) -> Bool { result is :failure | :skip_and_failure }
+
+// Each list has one report's results for the test.
+fn modeled_status(by_report: [List<Result>]) -> Status {
+  has_failed = by_report.any(results => results.any(is_failure))
+  has_passed = by_report.any(results => results.has(:pass) and not results.any(is_failure))
+  if has_failed {
+    return if has_passed { :flaky } else { :failed }
+  }
+
+  if has_passed { :passed } else { :skipped }
+}
+
+test "a Node test has passed only if some report has its pass and no failure" (
+  shards: List<Shard>,
+) {
+  run = run_of(shards.map(shard => xml_of(shard)))
+  var statuses = List<Status>()
+  for test in run.sorted_tests() {
+    title = (test.id.class_name, test.id.name)
+    status = modeled_status(
+      shards.map(
+        shard => shard.tries.filter(each => title_of(each) == title).map(each => each.result)
+      )
+    )
+    expect test.status == status
+    statuses.push(status)
+  }
+
+  has_pass = statuses.has(:passed) or statuses.has(:flaky)
+  expect (run.verdict == :failed) == statuses.has(:failed)
+  expect (run.verdict == :passed) == (has_pass and not statuses.has(:failed))
 }
 
 fn labels(run: Run) -> List<Text> {
