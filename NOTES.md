@@ -15,7 +15,8 @@ None.
 
 ## Other rules
 - Two entries with one name, in the same suite of one report, are one test, since many runners
-  record a rerun that way. So two tests that share a name can look like one flaky test.
+  record a rerun that way. So two tests that share a name can look like one flaky test, unless
+  both are Node entries.
 - A test that's missing since the last good run stops a pass, even if it was skipped then.
 - A test that ran in the last good run and is skipped now doesn't stop a pass. The summary lists it
   as newly skipped.

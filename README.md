@@ -65,6 +65,12 @@ part of it, so a retry on another machine matches. Those two still tell tests ap
 lists several, or by `--separate`. If a baseline has Node tests under only their innermost suite, as
 earlier versions wrote them, merge it again from its reports.
 
+Node entries with one class and name are one test, even if they came from different test files. That
+runner never lists a rerun in the same report, so if one of them failed, another's pass in that
+report doesn't count. A pass in another report makes the test flaky. **Nothing tells such namesakes
+in different shards from a retry, so there one's pass hides the other's failure.** Give each test
+file a `describe` of its own to keep them apart.
+
 ## The merged report
 It has a suite for each class, with totals counted afresh. Further failed attempts are Maven
 Surefire's `<flakyFailure>` and `<rerunFailure>`, or their `Error` forms. Each test that never ran

@@ -3,7 +3,7 @@
 import ./attempts { Status }
 import ./merged
 import ./runs { Rules, Run }
-import ./samples { node_case, node_failure, run_of, suite }
+import ./samples { failing, node_case, node_failure, passing, run_of, suite }
 
 // These names could be taken for parts of one another, or for the classname that Node gives.
 table Word | spelling: Str {
@@ -118,4 +118,19 @@ test "a dot in a Node test's class doesn't make a package of what's before it" {
   expect labels(run_of([short, dotted])) == ["Cart > works: failed", "shop.Cart > works: passed"]
   expect labels(run_of([dotted], baseline: [each("{short}", merged.xml(run_of([short])))]))
     == ["Cart > works: never_ran", "shop.Cart > works: passed"]
+}
+
+test "a Node entry's failure discounts only the passes of other Node entries" {
+  failure = node_case("works", node_failure)
+  expect labels(run_of([suite("Cart", failure + passing("works"))])) == ["Cart > works: flaky"]
+  expect labels(run_of([suite("Cart", failing("works") + node_case("works"))]))
+    == ["Cart > works: flaky"]
+  expect labels(run_of([suite("Cart", node_case("works", "<flakyFailure/>"))]))
+    == ["Cart > works: flaky"]
+}
+
+test "a namesake's time still counts" {
+  namesake = "<testcase name='works' classname='test' time='2'/>"
+  expect merged.xml(run_of([suite("Cart", node_case("works", node_failure) + namesake)]))
+    .contains(`failures="1" errors="0" skipped="0" flakes="0" time="2.000"`)
 }

@@ -1,5 +1,5 @@
 // Turns a parsed file into the tests that it lists, and decides whether the file is whole.
-import ./attempts { Attempt, Failure, Outcome }
+import ./attempts { Attempt, Failure, Outcome, status_of }
 import ./junit { Case, Child, Document, Junit }
 
 // A report with `damage` may be missing results, though the entries that it has are good.
@@ -105,6 +105,8 @@ fn entries_of(document: Document, report: Str) -> List<Entry> {
     })
   }
 
+  discount_namesakes(edit entries, document.cases)
+
   // A suite whose setup crashed may have no test to pin the failure on.
   for index, suite in document.suites {
     if suite.children.is_empty() { continue }
@@ -114,6 +116,25 @@ fn entries_of(document: Document, report: Str) -> List<Entry> {
   }
 
   entries
+}
+
+// Node's runner never lists a rerun in the same report, so a pass beside a failure is a namesake's.
+// It becomes a skip, which cancels nothing but still adds its time. There's an entry for each case.
+fn discount_namesakes(edit entries: [Entry], cases: [Case]) {
+  var failed = Set<(List<Text>, Text, Text)>()
+  for index, entry in entries {
+    if is_node(cases[index]) and status_of(entry.attempts) == :failed {
+      failed.add((entry.suites, entry.class_name, entry.name))
+    }
+  }
+
+  for index, edit entry in entries {
+    if is_node(cases[index]) and failed.has((entry.suites, entry.class_name, entry.name)) {
+      for edit attempt in entry.attempts {
+        if attempt.outcome is :passed { attempt.outcome = :skipped("") }
+      }
+    }
+  }
 }
 
 // Returns the suites around a test's class, and that class. A Node test's class is made of every
