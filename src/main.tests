@@ -188,3 +188,15 @@ test "a Node test's namesake in the same report doesn't cancel its failure" with
     ])
   })
 }
+
+test "a to-do test is an ordinary skip, even if it holds a failure" with scenarios {
+  with_tool(() => {
+    todo = node_case("splits", "<skipped type='todo' message='not built yet'/>{node_failure}")
+    totals = "tests='2' failures='1' skipped='1' hostname='w1'"
+    write_file("todo.xml", "<testsuite name='Cart' {totals}>{node_case("adds")}{todo}</testsuite>")
+    expect_summary("todo.xml -o merged.xml", 0, ["PASSED: 2 tests, 1 passed, 1 skipped"])
+
+    xml = read_file("merged.xml") else panic("it was saved")
+    expect xml.contains(`<skipped message="not built yet"/>`) and not xml.contains("<failure")
+  })
+}
