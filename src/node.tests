@@ -17,11 +17,14 @@ table Word | spelling: Str {
 type Groups = List<Word> where it.size <= 3
 type Name = works | saves
 
-table Result       | children: Str {
-  pass             | ""
-  failure          | "<failure/>"
-  skip             | "<skipped type='skipped'/>"
-  skip_and_failure | "<skipped type='skipped'/><failure/>"
+table Result        | children: Str {
+  pass              | ""
+  failure           | "<failure/>"
+  skip              | "<skipped type='skipped'/>"
+  skip_and_failure  | "<skipped type='skipped'/><failure/>"
+  todo              | "<skipped type='todo'/>"
+  todo_and_failure  | "<skipped type='todo'/><failure/>"
+  todo_among_others | "<error/><skipped/><skipped type='todo'/><flakyFailure/>"
 }
 
 data Try { groups: Groups, name: Name, result: Result }
@@ -31,7 +34,11 @@ fn xml_of(shard: Shard) -> Text {
   var body = ""
   for each in shard.tries {
     var nested = node_case(each.name.name, each.result.children)
-    for _, group in reverse each.groups { nested = suite(group.spelling, nested) }
+    totals = "tests='1' failures='{if each.result.children.contains("<failure") { 1 } else { 0 }}'"
+    for _, group in reverse each.groups {
+      nested = "<testsuite name='{group.spelling}' {totals}>{nested}</testsuite>"
+    }
+
     body += nested
   }
 
@@ -65,6 +72,7 @@ test "Node entries are one test exactly when their classes and names are the sam
   }
 }
 
+// A to-do test hasn't failed.
 fn is_failure(result: Result) -> Bool { result is :failure | :skip_and_failure }
 
 // Each list has one report's results for the test.
