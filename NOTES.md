@@ -8,7 +8,7 @@ None.
 2. A suite's totals equal the tests listed beneath it.
 3. A test that both failed and passed is called flaky, and no other test is.
 4. A truncated report can never produce an overall pass.
-5. A run never passes while one of its tests failed and never passed.
+5. A run never passes while one of its tests failed and never passed. A to-do test hasn't failed.
 6. A test from the last good run can't go missing unnoticed.
 7. Node tests whose classes or names differ are never taken for one test, however they are divided
    among reports.
@@ -28,11 +28,12 @@ None.
 - A report that's nested deeper than Go's encoding/xml allows, 10,000 levels, is damaged.
 - A file with several root elements is damaged, since a cut between two of them wouldn't show.
 - A report is also damaged if a suite declares failures and lists none, or has a total that isn't
-  a count.
+  a count. Each to-do test may explain one of its `failures`, and one of its `errors` if it holds
+  an `<error>`.
 - An `<error>` or `<failure>` directly in a suite is a failed test named `(the suite itself)`.
   No rerun lists it as passing, so the run fails until that report is left out.
 - A `status` attribute, such as `notrun` or `failed`, gives the outcome if no element does.
-- A skip never cancels a failure or a pass.
+- A skip never cancels a failure or a pass, apart from a to-do's skip in its own Node entry.
 - A time that's negative or can't be read counts as zero.
 - A report that doesn't exist is damaged. If one can't be read for another reason, there's no
   verdict, and `--out` is left as it was.

@@ -71,6 +71,9 @@ report doesn't count. A pass in another report makes the test flaky. **Nothing t
 in different shards from a retry, so there one's pass hides the other's failure.** Give each test
 file a `describe` of its own to keep them apart.
 
+A Node entry with a `<skipped type="todo">` is skipped, whatever else it holds, and is written as an
+ordinary skip.
+
 ## The merged report
 It has a suite for each class, with totals counted afresh. Further failed attempts are Maven
 Surefire's `<flakyFailure>` and `<rerunFailure>`, or their `Error` forms. Each test that never ran

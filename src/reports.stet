@@ -19,6 +19,12 @@ const node_classname = "test"
 
 fn is_node(case: Case) -> Bool { case.class_name == node_classname }
 
+// Returns the skip that marks a Node test as to-do. Such a test is run, but is expected to fail.
+fn todo_of(case: Case) -> read Child? {
+  if not is_node(case) { return none }
+  case.children.first_where(child => child.tag == "skipped" and child.kind == "todo")
+}
+
 // The type of the <error> that marks a test that never ran, in a merged report. It's read back as a
 // test with no attempts, so that a late report's pass doesn't make it look flaky.
 pub const never_ran_kind = "merge-reports.NeverRan"
@@ -38,7 +44,7 @@ pub fn Report.read(name: Str, xml: [u8]) -> Report {
 
 // A runner that's stopped early may still close its tags, and then only its totals give it away.
 // Runners differ on how they count reruns and errors, so listing too many is allowed, and one
-// listed failure is enough.
+// listed failure is enough. A to-do test explains only one, since it won't fail the run.
 fn shortfall(document: Document) -> Text? {
   for index, listed in listed_by_suite(document) {
     suite = document.suites[index]
@@ -53,7 +59,7 @@ fn shortfall(document: Document) -> Text? {
       return "{label} declares {tests.with_noun("test", "tests")}, but lists {listed.tests}"
     }
 
-    if (failures > 0 or errors > 0) and not listed.has_failure {
+    if (failures > listed.todos or errors > listed.todo_errors) and not listed.has_failure {
       return "{label} declares failures, but lists none"
     }
   }
@@ -65,7 +71,8 @@ fn parse_total(text: Str) -> Int? {
   if text.is_empty() { 0 } else { text.parse_digits(10) }
 }
 
-data Listed { tests: Int, has_failure: Bool }
+// `todo_errors` counts the to-do tests that hold an <error>.
+data Listed { tests: Int, has_failure: Bool, todos: Int = 0, todo_errors: Int = 0 }
 
 // Returns what's listed beneath each suite, at any depth.
 fn listed_by_suite(document: Document) -> List<Listed> {
@@ -79,12 +86,17 @@ fn listed_by_suite(document: Document) -> List<Listed> {
     holder.tests += 1
     if never_ran(case) or attempts_of(case, "").any(attempt => attempt.outcome is :failed(_)) {
       holder.has_failure = true
+    } else if todo_of(case) is not none {
+      holder.todos += 1
+      if case.children.any(child => child.tag == "error") { holder.todo_errors += 1 }
     }
   }
 
   for index, suite in reverse document.suites {
     parent = suite.parent else continue
     listed[parent].tests += listed[index].tests
+    listed[parent].todos += listed[index].todos
+    listed[parent].todo_errors += listed[index].todo_errors
     if listed[index].has_failure { listed[parent].has_failure = true }
   }
 
@@ -177,6 +189,9 @@ fn place_of(
 fn attempts_of(case: Case, report: Str) -> List<Attempt> {
   if never_ran(case) { return [] }
 
+  time = parse_time(case.time) else 0s
+  if todo_of(case) is some(skip) { return [Attempt { outcome: skip_of(skip), report, time }] }
+
   var attempts = List<Attempt>(), is_settled = false
   for child in case.children {
     outcome: Outcome = match child.tag {
@@ -186,7 +201,7 @@ fn attempts_of(case: Case, report: Str) -> List<Attempt> {
         stderr: output_of(case, "system-err"),
       })
       "rerunFailure" | "rerunError" | "flakyFailure" | "flakyError" => :failed(failure_of(child))
-      "skipped" => :skipped(if child.message.is_empty() { child.text } else { child.message })
+      "skipped" => skip_of(child)
       else => continue
     }
 
@@ -198,7 +213,7 @@ fn attempts_of(case: Case, report: Str) -> List<Attempt> {
     attempts.push(Attempt { outcome: outcome_of_status(case.status), report })
   }
 
-  attempts[0].time = parse_time(case.time) else 0s
+  attempts[0].time = time
   attempts
 }
 
@@ -210,6 +225,10 @@ fn outcome_of_status(status: Str) -> Outcome {
     "error" => :failed(Failure { is_error: true })
     else => :passed
   }
+}
+
+fn skip_of(child: Child) -> Outcome {
+  :skipped(if child.message.is_empty() { child.text } else { child.message })
 }
 
 fn failure_of(child: Child) -> Failure {

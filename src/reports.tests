@@ -113,3 +113,25 @@ test "totals count the tests in inner suites, and may be too low" {
     """).damage
     is none
 }
+
+fn todo_case(class_name: Str, children: Str) -> Text {
+  "<testcase classname='{class_name}' time='2'>{children}<skipped type='todo'>soon</skipped></testcase>"
+}
+
+test "only a Node entry's to-do cancels a failure" {
+  expect attempts_in(todo_case("test", "<failure/>"))
+    == [Attempt { outcome: :skipped("soon"), report: "a.xml", time: 2s }]
+  expect status_of(attempts_in(todo_case(each("", "Cart"), "<failure/>"))) == :failed
+}
+
+fn damage_with(totals: Str, cases: Str) -> Text? {
+  read("<testsuites {totals}><testsuite>{cases}</testsuite></testsuites>").damage
+}
+
+test "a to-do test explains one declared failure, and no more" {
+  failing = todo_case("test", "<failure/>")
+  expect damage_with("failures='2'", failing + todo_case("test", "")) is none
+  expect damage_with("errors='1'", todo_case("test", "<error/>")) is none
+  expect damage_with(each("failures='2'", "errors='1'"), failing)
+    == "a suite declares failures, but lists none"
+}
