@@ -200,3 +200,18 @@ test "a to-do test is an ordinary skip, even if it holds a failure" with scenari
     expect xml.contains(`<skipped message="not built yet"/>`) and not xml.contains("<failure")
   })
 }
+
+test "counts of a thousand or more are plain digits" with scenarios {
+  with_tool(() => {
+    cases = List.filled_by(1001, number => passing("{number}")).join("")
+    write_file("many.xml", "<testsuite name='A' tests='1200'>{cases}</testsuite>")
+    write_file("good.xml", suite("A", passing("0")))
+    expect_summary("many.xml --baseline good.xml -o merged.xml", 3, [
+      "Damaged reports (1):",
+      "  many.xml: the suite A declares 1200 tests, but lists 1001",
+      "",
+      "Since the last good run: 1000 new tests",
+      "INCOMPLETE: 1001 tests, 1001 passed, 1 damaged report",
+    ])
+  })
+}

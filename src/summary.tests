@@ -67,3 +67,8 @@ test "the run is compared with the last good one" {
 
     """
 }
+
+test "a thousand damaged reports are counted in plain digits" {
+  expect text(run_of(List.filled(1000, ""))).lines().last()
+    == "INCOMPLETE: 0 tests, 1000 damaged reports"
+}
