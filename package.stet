@@ -5,5 +5,7 @@ limits src/main.stet
   may read args
   may edit $--out
   only src/main, src/inputs may use files
+  // These group a number's digits with commas, and scripts read the counts that are printed.
+  nobody may use prelude.Int.with_noun, prelude.Int.with_commas
 
 foreign src/junit sandboxed
