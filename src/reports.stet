@@ -1,5 +1,6 @@
 // Turns a parsed file into the tests that it lists, and decides whether the file is whole.
 import ./attempts { Attempt, Failure, Outcome, status_of }
+import ./counts { counted }
 import ./junit { Case, Child, Document, Junit }
 
 // A report with `damage` may be missing results, though the entries that it has are good.
@@ -56,7 +57,7 @@ fn shortfall(document: Document) -> Text? {
     ) else return "{label} has a total that isn't a count"
 
     if listed.tests < tests {
-      return "{label} declares {tests.with_noun("test", "tests")}, but lists {listed.tests}"
+      return "{label} declares {counted(tests, "test")}, but lists {listed.tests}"
     }
 
     if (failures > listed.todos or errors > listed.todo_errors) and not listed.has_failure {

@@ -1,6 +1,7 @@
 // Describes a run for a person: what went wrong, and then the verdict.
 import printf
 import ./attempts { Failure, Outcome, Status, failures_in, status_of }
+import ./counts { counted }
 import ./masking
 import ./runs { Run, Test }
 
@@ -29,7 +30,7 @@ fn add_changes(edit out: Text, run: Run, tests: [Test]) {
   add_section(edit out, "Removed", removed.map(id => id.label()))
 
   added = tests.count(test => not run.last_good.has(test.id))
-  out.add("Since the last good run: {added.with_noun("new test", "new tests")}\n")
+  out.add("Since the last good run: {counted(added, "new test")}\n")
 }
 
 fn having(tests: [Test], status: Status) -> List<Test> {
@@ -37,15 +38,13 @@ fn having(tests: [Test], status: Status) -> List<Test> {
 }
 
 fn tally(run: Run, tests: [Test]) -> Text {
-  var parts: List<Text> = [tests.size.with_noun("test", "tests")]
+  var parts: List<Text> = [counted(tests.size, "test")]
   for status in Status.all {
     count = tests.count(test => test.status == status)
     if count > 0 { parts.push("{count} {status.name.replace("_", " ")}") }
   }
 
-  if not run.damage.is_empty() {
-    parts.push(run.damage.size.with_noun("damaged report", "damaged reports"))
-  }
+  if not run.damage.is_empty() { parts.push(counted(run.damage.size, "damaged report")) }
 
   parts.join(", ")
 }
