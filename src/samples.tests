@@ -14,11 +14,16 @@ pub fn failing(name: Str, message: Str = "wrong") -> Text {
 }
 
 // Merges files named 1.xml, 2.xml and so on.
-pub fn run_of(files: [Text], rules: Rules = Rules {}, baseline: [Text] = []) -> Run {
+pub fn run_of(
+  files: [Text],
+  rules: Rules = Rules {},
+  baseline: [Text] = [],
+  separate: [Text] = [],
+) -> Run {
   var reports = List<Report>()
   for index, xml in files { reports.push(Report.read("{index + 1}.xml", xml)) }
   last_good = baseline.map(xml => Report.read("good.xml", xml))
-  runs.merge(reports, last_good, Naming.learn(reports, last_good, []), rules)
+  runs.merge(reports, last_good, Naming.learn(reports, last_good, separate), rules)
 }
 
 // These two are as `node --test` writes them.
