@@ -30,3 +30,48 @@ test "a test whose host and class spell another class matches itself" {
   cart = "<testsuites name='all'>{suite("Cart", case)}</testsuites>"
   expect_no_change([on_two_hosts(cart), suite("shop.Cart", case)])
 }
+
+// These names could be taken for parts of one another, or for the classname that Node gives.
+table Word | spelling: Str {
+  unnamed  | ""
+  cart     | "Cart"
+  shop     | "shop"
+  dotted   | "shop.Cart"
+  generic  | "test"
+}
+
+type Tag = testsuite | testsuites
+
+data Wrapper { tag: Tag, name: Word, host: Word }
+
+type Wrappers = List<Wrapper> where it.size <= 3
+
+// All of them have one name, so that they often clash.
+data Listing { wrappers: Wrappers, class: Word }
+
+fn xml_of(listings: [Listing]) -> Text {
+  var body = ""
+  for listing in listings {
+    var nested = "<testcase classname='{listing.class.spelling}' name='works'/>"
+    for each in listing.wrappers {
+      names = "name='{each.name.spelling}' hostname='{each.host.spelling}'"
+      nested = "<{each.tag.name} {names}>{nested}</{each.tag.name}>"
+    }
+
+    body += nested
+  }
+
+  "<testsuites>{body}</testsuites>"
+}
+
+test "every test matches itself, and is still its own test when it's merged again" (
+  reports: List<List<Listing>>,
+  separate: List<Word>,
+) {
+  files = reports.map(listings => xml_of(listings))
+  names = separate.map(word => "{word.spelling}")
+  expect_no_change(files, names)
+
+  first = run_of(files, separate: names)
+  expect run_of([merged.xml(first)]).tests.size == first.tests.size
+}
