@@ -12,6 +12,8 @@ None.
 6. A test from the last good run can't go missing unnoticed.
 7. Node tests whose classes or names differ are never taken for one test, however they are divided
    among reports.
+8. A merged report, used as the baseline for the same reports, shows no test as new and none as
+   never run.
 
 ## Other rules
 - Two entries with one name, in the same suite of one report, are one test, since many runners

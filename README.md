@@ -80,6 +80,9 @@ Surefire's `<flakyFailure>` and `<rerunFailure>`, or their `Error` forms. Each t
 and each damaged report is a `<testcase>` with an `<error>`, so that any viewer shows it. Failures
 keep their details and output. Properties, and the output of passing attempts, are dropped.
 
+A Node test has the attribute `exact="true"`, and so does any other whose class might be misread. It
+says that the `classname` is the whole class, for when the report is merged again or is a baseline.
+
 ## What's proved
 These hold of the entries that were read, once each has been matched to a test:
 - Every distinct test appears once in the merged run, with all of its attempts and no others.

@@ -86,3 +86,10 @@ pub fn Classes.place_of(self, entry: Entry) -> Place {
   class_name = @renamed.get((place.class_name, entry.name)) else return place
   Place { suites: place.suites, class_name }
 }
+
+// Whether a test that's been placed must keep its class when it's read back from a merged report.
+// Its suites may now spell another class with it, since the ones between them have been dropped.
+pub fn Classes.is_exact(self, suites: [Text], class_name: Str, name: Str) -> Bool {
+  @exact.has((class_name, name))
+    or @joined(Entry { suites, class_name, name, attempts: [] }).class_name != class_name
+}

@@ -74,3 +74,7 @@ pub fn Naming.identify(self, entry: Entry) -> TestId {
 
   TestId { suites, class_name: place.class_name, name: entry.name }
 }
+
+pub fn Naming.is_class_exact(self, id: TestId) -> Bool {
+  @classes.is_exact(id.suites, id.class_name, id.name)
+}

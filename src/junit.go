@@ -143,6 +143,7 @@ func readCase(decoder *xml.Decoder, element xml.StartElement, suite Int, documen
 		Name:      attribute(element, "name"),
 		Status:    attribute(element, "status"),
 		Time:      attribute(element, "time"),
+		Exact:     attribute(element, "exact"),
 	}
 	for _, child := range body.Children {
 		if child.XMLName.Local == "testcase" || isSuite(child.XMLName) {

@@ -23,6 +23,7 @@ pub data Case {
   name: Text,
   status: Text,
   time: Text,
+  exact: Text,  // Only a merged report has this attribute.
   children: List<Child>,
 }
 

@@ -2,7 +2,7 @@
 // Surefire writes them, so a viewer that knows no better shows a flaky test as a pass.
 import ./attempts { Attempt, Failure, failures_in }
 import ./identity { TestId }
-import ./reports { never_ran_kind }
+import ./reports { never_ran_kind, node_classname }
 import ./runs { Damage, Run, Test }
 
 const never_ran_message = "this test is in the last good run, but has no result in this one"
@@ -101,13 +101,21 @@ fn add_class(edit out: Text, depth: Int, tests: [Test]) {
 
 fn add_test(edit out: Text, depth: Int, test: Test) {
   names = "classname={quoted(test.id.class_name)} name={quoted(test.id.name)}"
-  start = "<testcase {names} time=\"{seconds(time_of(test))}\""
+  exact = if needs_exact_class(test) { ` exact="true"` } else { "" }
+  start = "<testcase {names} time=\"{seconds(time_of(test))}\"{exact}"
   children = children_of(test)
   if children.is_empty() { return add_line(edit out, depth, "{start}/>") }
 
   add_line(edit out, depth, "{start}>")
   for child in children { add_line(edit out, depth + 1, child) }
   add_line(edit out, depth, "</testcase>")
+}
+
+// Without the mark, the suites around such a test could become its class when it's read back.
+fn needs_exact_class(test: Test) -> Bool {
+  test.is_class_exact
+    or test.id.class_name == node_classname
+    or (test.id.class_name.is_empty() and not test.id.suites.is_empty())
 }
 
 fn children_of(test: Test) -> List<Text> {

@@ -142,3 +142,12 @@ test "a namesake's time still counts" {
   expect merged.xml(run_of([suite("Cart", node_case("works", node_failure) + namesake)]))
     .contains(`failures="1" errors="0" skipped="0" flakes="0" time="2.000"`)
 }
+
+test "Node tests stay apart when they're merged in stages" {
+  short = "<testsuites name='shop'>{suite("Cart", node_case("works", node_failure))}</testsuites>"
+  first = merged.xml(run_of([short], separate: ["shop"]))
+  second = merged.xml(run_of([suite("shop.Cart", node_case("works"))]))
+  expect labels(run_of([first, second])) == ["Cart > works: failed", "shop.Cart > works: passed"]
+  expect labels(run_of([second], baseline: [first]))
+    == ["Cart > works: never_ran", "shop.Cart > works: passed"]
+}

@@ -16,9 +16,17 @@ pub data Entry {
 }
 
 // Node's runner gives every test this classname, which tells none of them apart.
-const node_classname = "test"
+pub const node_classname = "test"
 
-fn is_node(case: Case) -> Bool { case.class_name == node_classname }
+// How a <testcase> gives its class. A merged report can mark its classname as exact.
+type ClassForm = ordinary | node | exact
+
+fn form_of(case: Case) -> ClassForm {
+  if case.exact == "true" { return :exact }
+  if case.class_name == node_classname { :node } else { :ordinary }
+}
+
+fn is_node(case: Case) -> Bool { form_of(case) == :node }
 
 // Returns the skip that marks a Node test as to-do. Such a test is run, but is expected to fail.
 fn todo_of(case: Case) -> read Child? {
@@ -107,14 +115,14 @@ fn listed_by_suite(document: Document) -> List<Listed> {
 fn entries_of(document: Document, report: Str) -> List<Entry> {
   var entries = List<Entry>()
   for case in document.cases {
-    (suites, class_name) = place_of(document, case.suite, case.class_name, is_node(case))
-    attempts = attempts_of(case, report)
+    form = form_of(case)
+    (suites, class_name) = place_of(document, case.suite, case.class_name, form)
     entries.push(Entry {
       suites,
       class_name,
       name: case.name,
-      attempts,
-      is_class_exact: is_node(case),
+      attempts: attempts_of(case, report),
+      is_class_exact: form != :ordinary,
     })
   }
 
@@ -123,7 +131,7 @@ fn entries_of(document: Document, report: Str) -> List<Entry> {
   // A suite whose setup crashed may have no test to pin the failure on.
   for index, suite in document.suites {
     if suite.children.is_empty() { continue }
-    (suites, class_name) = place_of(document, index, "", false)
+    (suites, class_name) = place_of(document, index, "", :ordinary)
     attempts = suite.children.map(child => Attempt { outcome: :failed(failure_of(child)), report })
     entries.push(Entry { suites, class_name, name: "(the suite itself)", attempts })
   }
@@ -151,20 +159,19 @@ fn discount_namesakes(edit entries: [Entry], cases: [Case]) {
 }
 
 // Returns the suites around a test's class, and that class. A Node test's class is made of every
-// <testsuite> around it. For any other, the innermost suite stands in for a class that isn't given.
-// A hostname counts as an outermost suite, since Playwright puts the browser there and nowhere
-// else.
+// <testsuite> around it. The innermost suite stands in for an ordinary class that isn't given. A
+// hostname counts as an outermost suite, since Playwright puts the browser there and nowhere else.
 fn place_of(
   document: Document,
   suite: Size,
   given_class: Str,
-  is_node_test: Bool,
+  form: ClassForm,
 ) -> (List<Text>, Text) {
   var names = List<Text>(), node_groups = List<Text>(), hostname = "", next: Size? = suite
   while next is some(index) {
     enclosing = document.suites[index]
     if not enclosing.name.is_empty() {
-      edit list = if is_node_test and enclosing.tag == "testsuite" { node_groups } else { names }
+      edit list = if form == :node and enclosing.tag == "testsuite" { node_groups } else { names }
       list.push(enclosing.name)
     }
 
@@ -173,9 +180,9 @@ fn place_of(
   }
 
   names.reverse()
-  class_name: Text = if is_node_test {
+  class_name: Text = if form == :node {
     node_groups.reversed().join(" > ")
-  } else if given_class.is_empty() or names.last() == given_class {
+  } else if (form == :ordinary and given_class.is_empty()) or names.last() == given_class {
     names.pop() else ""
   } else {
     given_class

@@ -14,9 +14,15 @@ pub data Damage { report: Text, reason: Text }
 pub type Tests = Map<TestId, List<Attempt>>
 
 // A test that never ran has no attempts. `last_good` is empty if there's no baseline.
-pub data Run { tests: Tests, last_good: Tests, damage: List<Damage>, verdict: Verdict }
+pub data Run {
+  tests: Tests,
+  last_good: Tests,
+  exact: Set<TestId>,  // The classes of these tests must never be spelled another way.
+  damage: List<Damage>,
+  verdict: Verdict,
+}
 
-pub data Test { id: TestId, status: Status, attempts: List<Attempt> }
+pub data Test { id: TestId, status: Status, attempts: List<Attempt>, is_class_exact: Bool = false }
 
 pub fn Run.sorted_tests(self) -> List<Test> {
   claim result.size == @tests.size
@@ -26,7 +32,13 @@ pub fn Run.sorted_tests(self) -> List<Test> {
 
   claim every test in result { test.status == status_of(test.attempts) }
 
-  var tests = @tests.map((id, attempts) => Test { id, status: status_of(attempts), attempts })
+  var tests = @tests.map((id, attempts) => Test {
+    id,
+    status: status_of(attempts),
+    attempts,
+    is_class_exact: @exact.has(id),
+  })
+
   tests.sort_with((a, b) => a.id < b.id)
   tests
 }
@@ -81,8 +93,9 @@ pub fn merge(reports: [Report], baseline: [Report], naming: Naming, rules: Rules
     if not tests.has(id) and not rules.excuses(id) { tests[id] = [] }
   }
 
+  exact = Set.of(tests.keys().filter(id => naming.is_class_exact(id)))
   damage = damage_in(reports) + damage_in(baseline)
-  Run { tests, last_good, damage, verdict: verdict_on(tests, damage, rules) }
+  Run { tests, last_good, exact, damage, verdict: verdict_on(tests, damage, rules) }
 }
 
 spec fn lists(entries: [Entry], id: TestId, naming: Naming) -> Bool {
