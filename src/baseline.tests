@@ -31,6 +31,10 @@ test "a test whose host and class spell another class matches itself" {
   expect_no_change([on_two_hosts(cart), suite("shop.Cart", case)])
 }
 
+test "a report that's still damaged isn't a test that never ran" {
+  expect_no_change([suite("Cart", passing("works")), "<testsuite"])
+}
+
 // These names could be taken for parts of one another, or for the classname that Node gives.
 table Word | spelling: Str {
   unnamed  | ""
