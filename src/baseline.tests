@@ -71,10 +71,14 @@ fn xml_of(listings: [Listing]) -> Text {
 test "every test matches itself, and is still its own test when it's merged again" (
   reports: List<List<Listing>>,
   separate: List<Word>,
+  cut_at: u8?,
 ) {
   files = reports.map(listings => xml_of(listings))
   names = separate.map(word => "{word.spelling}")
   expect_no_change(files, names)
+  if cut_at is some(size) {
+    expect_no_change(files + files.map(xml => "{xml.first_bytes(size)}"), names)
+  }
 
   first = run_of(files, separate: names)
   expect run_of([merged.xml(first)]).tests.size == first.tests.size
