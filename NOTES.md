@@ -13,7 +13,7 @@ None.
 7. Node tests whose classes or names differ are never taken for one test, however they are divided
    among reports.
 8. A merged report, used as the baseline for the same reports, shows no test as new and none as
-   never run.
+   never run. Rule 6 outranks this: a test that it already marks as never run is still missing.
 
 ## Other rules
 - Two entries with one name, in the same suite of one report, are one test, since many runners
@@ -44,5 +44,7 @@ None.
 - Every count that's printed is plain digits, with no separators.
 - A folder with no `.xml` file is a damaged report, and so is a link that leads out of a folder.
 - `--out`, `--baseline` and the reports mustn't overlap, or old results would count as attempts.
+- A damaged report that a merged baseline lists is shown as a test that never ran, so that it stops
+  a pass, unless this run has a damaged report of its own.
 - A baseline's test that has no match is matched with a new test of the same name whose class only
   adds a package in front, as `shop.Cart` does to `Cart`. That never applies to a Node test.

@@ -35,6 +35,13 @@ test "a report that's still damaged isn't a test that never ran" {
   expect_no_change([suite("Cart", passing("works")), "<testsuite"])
 }
 
+test "but a baseline that lost results still stops a pass" {
+  works = suite("Cart", passing("works"))
+  damaged = run_of([works, "<testsuite"])
+  missing = run_of([works], baseline: [suite("Db", passing("opens"))])
+  expect run_of([works], baseline: [merged.xml(each(damaged, missing))]).verdict == :incomplete
+}
+
 // These names could be taken for parts of one another, or for the classname that Node gives.
 table Word | spelling: Str {
   unnamed  | ""

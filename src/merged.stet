@@ -3,7 +3,7 @@
 import ./attempts { Attempt, Failure, failures_in }
 import ./identity { TestId }
 import ./reports { never_ran_kind, node_classname }
-import ./runs { Damage, Run, Test }
+import ./runs { Damage, Run, Test, damage_class }
 
 const never_ran_message = "this test is in the last good run, but has no result in this one"
 
@@ -30,7 +30,7 @@ fn damage_as_tests(damage: [Damage]) -> List<Test> {
   damage.map(each => {
     failure = Failure { is_error: true, kind: "DamagedReport", message: each.reason }
     Test {
-      id: TestId { suites: [], class_name: "(damaged reports)", name: each.report },
+      id: TestId { suites: [], class_name: damage_class, name: each.report },
       status: :failed,
       attempts: [Attempt { outcome: :failed(failure) }],
     }

@@ -11,6 +11,9 @@ pub table Verdict | exit_code: u8 {
 
 pub data Damage { report: Text, reason: Text }
 
+// A merged report lists each damaged report as a test of this class.
+pub const damage_class = "(damaged reports)"
+
 pub type Tests = Map<TestId, List<Attempt>>
 
 // A test that never ran has no attempts. `last_good` is empty if there's no baseline.
@@ -50,6 +53,11 @@ fn Rules.excuses(self, id: TestId) -> Bool {
   @removed.has(id.class_name) or @removed.has(id.label())
 }
 
+// A baseline's damage isn't also listed as a missing test while this run has damage of its own.
+fn repeats_damage(id: TestId, reports: [Report]) -> Bool {
+  id.class_name == damage_class and reports.any(report => report.damage is not none)
+}
+
 // `baseline` is the last good run. It says which tests to expect, and its results count for
 // nothing.
 pub fn merge(reports: [Report], baseline: [Report], naming: Naming, rules: Rules) -> Run {
@@ -62,7 +70,9 @@ pub fn merge(reports: [Report], baseline: [Report], naming: Naming, rules: Rules
   claim every id: TestId {
     result.tests.has(id)
       == (lists(entries_in(reports), id, naming)
-        or (lists(entries_in(baseline), id, naming) and not rules.excuses(id)))
+        or (lists(entries_in(baseline), id, naming)
+          and not rules.excuses(id)
+          and not repeats_damage(id, reports)))
   }
 
   claim every id, attempts in result.tests {
@@ -88,7 +98,8 @@ pub fn merge(reports: [Report], baseline: [Report], naming: Naming, rules: Rules
   }
 
   var tests = gather(reports.flat_map(report => report.entries), naming)
-  last_good = gather(baseline.flat_map(report => report.entries), naming)
+  var last_good = gather(baseline.flat_map(report => report.entries), naming)
+  last_good.retain((id, _) => tests.has(id) or not repeats_damage(id, reports))
   for id, _ in last_good {
     if not tests.has(id) and not rules.excuses(id) { tests[id] = [] }
   }
