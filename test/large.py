@@ -68,6 +68,25 @@ lost = len(range(7, TEST_COUNT, SHARD_COUNT))
 assert summary[-1].endswith(f"{len(retried)} failed, {lost} never ran"), summary[-1]
 check_merged("bad.xml")
 
+# A Node run, whose tests differ only in their outermost suite. Every tenth has a failing namesake,
+# and every tenth is to-do.
+def node_group(number):
+    children = {0: ["", "<failure/>"], 1: ['<skipped type="todo"/><failure/>']}.get(number % 10, [""])
+    cases = "".join(f'<testcase classname="test" name="works">{each}</testcase>' for each in children)
+    return f'<testsuite name="Group{number}"><testsuite name="inner">{cases}</testsuite></testsuite>'
+
+
+os.mkdir("node")
+for shard in range(SHARD_COUNT):
+    write(f"node/{shard}.xml", "", "".join(map(node_group, range(shard, TEST_COUNT, SHARD_COUNT))))
+merge(1, "node", "-o", "node.xml")
+todos = len(range(1, TEST_COUNT, 10))
+passes = TEST_COUNT - len(retried) - todos
+assert merge(1, "node", "--baseline", "node.xml", "-o", "again.xml")[-2:] == [
+    "Since the last good run: 0 new tests",
+    f"FAILED: {TEST_COUNT} tests, {passes} passed, {len(retried)} failed, {todos} skipped",
+]
+
 # Odd shapes: deep nesting, one test that's tried very often, and a huge message.
 write("deep.xml", "deep", nested(9_000))
 write("often.xml", "often", case(2, True) * TEST_COUNT + case(2, False))
