@@ -2,7 +2,7 @@
 // never run.
 import ./merged
 import ./runs { Rules }
-import ./samples { node_case, passing, run_of, suite }
+import ./samples { Word, node_case, passing, run_of, suite }
 
 fn expect_no_change(files: [Text], separate: [Text] = []) {
   first = run_of(files, separate: separate)
@@ -40,15 +40,6 @@ test "but a baseline that lost results still stops a pass" {
   damaged = run_of([works, "<testsuite"])
   missing = run_of([works], baseline: [suite("Db", passing("opens"))])
   expect run_of([works], baseline: [merged.xml(each(damaged, missing))]).verdict == :incomplete
-}
-
-// These names could be taken for parts of one another, or for the classname that Node gives.
-table Word | spelling: Str {
-  unnamed  | ""
-  cart     | "Cart"
-  shop     | "shop"
-  dotted   | "shop.Cart"
-  generic  | "test"
 }
 
 type Tag = testsuite | testsuites

@@ -3,16 +3,7 @@
 import ./attempts { Status }
 import ./merged
 import ./runs { Rules, Run }
-import ./samples { failing, node_case, node_failure, passing, run_of, suite }
-
-// These names could be taken for parts of one another, or for the classname that Node gives.
-table Word | spelling: Str {
-  unnamed  | ""
-  cart     | "Cart"
-  shop     | "shop"
-  dotted   | "shop.Cart"
-  generic  | "test"
-}
+import ./samples { Word, failing, node_case, node_failure, passing, run_of, suite }
 
 type Groups = List<Word> where it.size <= 3
 type Name = works | saves

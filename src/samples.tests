@@ -32,3 +32,12 @@ pub fn node_case(name: Str, children: Str = "") -> Text {
 }
 
 pub const node_failure = "<failure type='testCodeFailure' message='1 == 2'>at line 3</failure>"
+
+// These names could be taken for parts of one another, or for the classname that Node gives.
+pub table Word | spelling: Str {
+  unnamed      | ""
+  cart         | "Cart"
+  shop         | "shop"
+  dotted       | "shop.Cart"
+  generic      | "test"
+}
