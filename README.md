@@ -50,7 +50,7 @@ A run that's both failed and incomplete exits with 1.
 ## Which entries are the same test
 Entries with the same `classname` and `name` are attempts at one test, whatever suites they're in.
 With no `classname`, the innermost suite is the class. `Cart` inside the suite `shop` is the class
-`shop.Cart`, if any report has that class.
+`shop.Cart`, if any report has that class. Node's entries have rules of their own, below.
 
 If one report lists a class and name under different suites or hosts, such as `chromium` and
 `firefox`, those are different tests, in every report. **If each browser or platform has its own
@@ -99,8 +99,13 @@ These hold of the entries that were read, once each has been matched to a test:
   of a sample, and the check of a report's declared totals.
 - Reading an entry's outcome, and matching entries to tests and to `--removed`. The tests compare
   whole merges with a simple model, on generated runs.
+- All the rules for Node entries, since they apply before the proofs begin: their classes, to-do
+  tests, and which of their passes count. Those have a model of their own.
+- That a merged report, as the baseline for the same reports, shows no test as new or never run.
+  That's tried on generated reports.
 - Dividing the tests into suites, adding up times and writing the XML. test/large.py checks the
   totals of 100,000 tests with a second parser.
 - Masking, grouping and the rest of the summary.
 
-Everything is held in memory. A million tests, with a baseline, took 20 seconds and 1.7 GB.
+Everything is held in memory. A million tests, with a baseline, took 23 seconds and 1.7 GB. A
+million Node tests, each in a class of its own, took 43 seconds and 2 GB.
