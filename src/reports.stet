@@ -1,7 +1,8 @@
 // Turns a parsed file into the tests that it lists, and decides whether the file is whole.
-import ./attempts { Attempt, Failure, Outcome, status_of }
+import ./attempts { Attempt, Failure, Outcome, ever_failed, ever_passed, status_of }
 import ./counts { counted }
 import ./junit { Case, Child, Document, Junit }
+import ./meaning { is_placeholder, records_failure, records_pass }
 
 // A report with `damage` may be missing results, though the entries that it has are good.
 pub data Report { name: Text, entries: List<Entry> = [], damage: Text? = none }
@@ -38,7 +39,9 @@ fn todo_of(case: Case) -> read Child? {
 // test with no attempts, so that a late report's pass doesn't make it look flaky.
 pub const never_ran_kind = "merge-reports.NeverRan"
 
-fn never_ran(case: Case) -> Bool { case.children is [only] and only.kind == never_ran_kind }
+fn never_ran(case: Case) -> Bool {
+  case.children is [only] and only.tag == "error" and only.kind == never_ran_kind
+}
 
 pub fn Report.read(name: Str, xml: [u8]) -> Report {
   // Whenever Go couldn't read a file to its end, the report is damaged.
@@ -195,13 +198,27 @@ fn place_of(
 // Maven Surefire records all of a test's tries in one <testcase>. A <flakyFailure> is a try before
 // the one that passed, and a <rerunFailure> is a further try at a test that never passed.
 fn attempts_of(case: Case, report: Str) -> List<Attempt> {
+  claim ever_failed(result) == records_failure(case)
+  claim ever_passed(result) == records_pass(case)
+  claim result.is_empty() == is_placeholder(case)
+
+  // Whatever those rules say, a <failure> is never a pass, and only a to-do can cancel it.
+  claim if case.children.any(child => child.tag == "failure") {
+    not ever_passed(result)
+      and (ever_failed(result) or case.children.any(child => child.kind == "todo"))
+  }
+
   if never_ran(case) { return [] }
 
   time = parse_time(case.time) else 0s
   if todo_of(case) is some(skip) { return [Attempt { outcome: skip_of(skip), report, time }] }
 
   var attempts = List<Attempt>(), is_settled = false
-  for child in case.children {
+  for at, child in case.children {
+    invariant ever_failed(attempts) == meaning.has_failure(case.children[..at])
+    invariant is_settled == meaning.has_ending(case.children[..at])
+    invariant not ever_passed(attempts)
+
     outcome: Outcome = match child.tag {
       "failure" | "error" => :failed(Failure {
         ..failure_of(child),

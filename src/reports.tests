@@ -46,6 +46,11 @@ test "a case's children give its outcome" {
   expect status_with("<skipped/><error/>") == :failed
 }
 
+test "only an <error> can mark a test that never ran" {
+  expect status_with("<error type='{never_ran_kind}'/>") == :never_ran
+  expect status_with("<{each("failure", "rerunError")} type='{never_ran_kind}'/>") == :failed
+}
+
 test "Surefire's reruns are attempts" {
   expect status_with("<flakyFailure/><flakyError/>") == :flaky
   expect status_with("<failure/><rerunFailure/>") == :failed
@@ -58,6 +63,7 @@ test "a status attribute counts if no child gives the outcome" {
   expect status_of(attempts_in(`<testcase status="run"/>`)) == :passed
   expect status_of(attempts_in(`<testcase status="notrun"/>`)) == :skipped
   expect status_of(attempts_in(`<testcase status="FAILED"/>`)) == :failed
+  expect status_of(attempts_in(`<testcase status="error"/>`)) == :failed
   expect status_of(attempts_in(`<testcase status="passed"><failure/></testcase>`)) == :failed
 }
 
