@@ -1,8 +1,11 @@
 // Parses JUnit-style XML with Go's encoding/xml. junit.go answers the port. It only says what the
-// file holds, and leaves what that means to report.stet. A missing attribute is an empty text.
+// file holds, and leaves what that means to reports.stet. A missing attribute is an empty text.
 
 // If there's a `syntax_error`, the lists hold what came before it.
 pub data Document { suites: List<Suite>, cases: List<Case>, syntax_error: Text? }
+  where (every index, suite in suites {
+    if suite.parent is some(parent) { parent < index }
+  }) and (every case in cases { case.suite < suites.size })
 
 // A <testsuites> or <testsuite>. `parent` is the index of an earlier suite.
 pub data Suite {

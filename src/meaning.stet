@@ -1,6 +1,8 @@
 // What a parsed report means, in the words of README.md and NOTES.md. Only claims use this. It
 // shares nothing with reports.stet, so that one slip can't change both.
-import ./junit { Case, Child }
+import ./attempts { ever_failed, ever_passed }
+import ./junit { Case, Child, Document }
+import ./reports { Entry }
 
 pub spec fn is_node_entry(case: Case) -> Bool { case.class_name == "test" and case.exact != "true" }
 
@@ -45,4 +47,88 @@ pub spec fn records_failure(case: Case) -> Bool {
 
 pub spec fn records_pass(case: Case) -> Bool {
   not has_ending(case.children) and not has_failing_status(case) and not has_skipping_status(case)
+}
+
+// The names of a suite and of those around it, from the outermost in, if they have one of `tags`.
+pub spec fn names_around(document: Document, index: Size?, tags: Tags) -> [Text] {
+  decreases if index is some(at) { at + 1 } else { 0 }
+
+  at = index else return []
+  suite = document.suites.get(at) else return []
+  is_wanted = tags == :all or (tags == :testsuite) == (suite.tag == "testsuite")
+  outer = names_around(document, suite.parent, tags)
+  if is_wanted and not suite.name.is_empty() { outer + [suite.name] } else { outer }
+}
+
+pub type Tags = all | testsuite | testsuites
+
+// The innermost hostname, as a list of one or none.
+pub spec fn host_around(document: Document, index: Size?) -> [Text] {
+  decreases if index is some(at) { at + 1 } else { 0 }
+
+  at = index else return []
+  suite = document.suites.get(at) else return []
+  if suite.hostname.is_empty() { host_around(document, suite.parent) } else { [suite.hostname] }
+}
+
+// Whether the innermost suite is an entry's class, and so isn't around it.
+spec fn is_suite_its_class(document: Document, case: Case) -> Bool {
+  names_around(document, case.suite, :all).last() is some(innermost)
+    and (innermost == case.class_name or (case.class_name.is_empty() and case.exact != "true"))
+}
+
+spec fn class_of(document: Document, case: Case) -> [u8] {
+  if is_node_entry(case) {
+    return names_around(document, case.suite, :testsuite).join(" > ")
+  }
+
+  names = names_around(document, case.suite, :all)
+  if is_suite_its_class(document, case) { names[names.size - 1] } else { case.class_name }
+}
+
+spec fn suites_of(document: Document, case: Case) -> [Text] {
+  host = host_around(document, case.suite)
+  if is_node_entry(case) {
+    return host + names_around(document, case.suite, :testsuites)
+  }
+
+  names = names_around(document, case.suite, :all)
+  host + if is_suite_its_class(document, case) { names[..names.size - 1] } else { names }
+}
+
+pub spec fn is_placed_as(entry: Entry, case: Case, document: Document) -> Bool {
+  entry.name == case.name
+    and entry.class_name == class_of(document, case)
+    and entry.suites == suites_of(document, case)
+    and entry.is_class_exact == (is_node_entry(case) or case.exact == "true")
+}
+
+// Whether a Node entry in this place, with this name, failed and didn't go on to pass.
+pub spec fn has_failed_namesake(entry: Entry, document: Document) -> Bool {
+  any other in document.cases {
+    is_node_entry(other)
+      and records_failure(other)
+      and not records_pass(other)
+      and is_placed_as(entry, other, document)
+  }
+}
+
+pub spec fn is_entry_for(entry: Entry, case: Case, document: Document) -> Bool {
+  is_placed_as(entry, case, document)
+    and entry.attempts.is_empty() == is_placeholder(case)
+    and ever_failed(entry.attempts) == records_failure(case)
+    and ever_passed(entry.attempts)
+      == (records_pass(case) and not (is_node_entry(case) and has_failed_namesake(entry, document)))
+}
+
+// Each <testcase> has its entry, and after those comes a failure for each suite that has its own.
+pub spec fn are_entries_of(entries: [Entry], document: Document) -> Bool {
+  entries.size
+      == document.cases.size + document.suites.count(suite => not suite.children.is_empty())
+    and (every at, case in document.cases { is_entry_for(entries[at], case, document) })
+    and every at in document.cases.size..entries.size {
+      entries[at].name == "(the suite itself)"
+        and ever_failed(entries[at].attempts)
+        and not ever_passed(entries[at].attempts)
+    }
 }

@@ -2,7 +2,7 @@
 import ./attempts { Attempt, Failure, Outcome, ever_failed, ever_passed, status_of }
 import ./counts { counted }
 import ./junit { Case, Child, Document, Junit }
-import ./meaning { is_placeholder, records_failure, records_pass }
+import ./meaning { host_around, is_node_entry, names_around, records_failure, records_pass }
 
 // A report with `damage` may be missing results, though the entries that it has are good.
 pub data Report { name: Text, entries: List<Entry> = [], damage: Text? = none }
@@ -47,6 +47,11 @@ pub fn Report.read(name: Str, xml: [u8]) -> Report {
   // Whenever Go couldn't read a file to its end, the report is damaged.
   claim any Junit.parse(_) returned document {
     document.syntax_error is none or result.damage is not none
+  }
+
+  // No entry is lost, misplaced or given another outcome.
+  claim any Junit.parse(parsed) returned document {
+    parsed == xml and meaning.are_entries_of(result.entries, document)
   }
 
   document = Junit.parse(xml)
@@ -116,8 +121,17 @@ fn listed_by_suite(document: Document) -> List<Listed> {
 }
 
 fn entries_of(document: Document, report: Str) -> List<Entry> {
+  claim meaning.are_entries_of(result, document)
+
   var entries = List<Entry>()
   for case in document.cases {
+    invariant every index, entry in entries {
+      meaning.is_placed_as(entry, document.cases[index], document)
+        and entry.attempts.is_empty() == meaning.is_placeholder(document.cases[index])
+        and ever_failed(entry.attempts) == records_failure(document.cases[index])
+        and ever_passed(entry.attempts) == records_pass(document.cases[index])
+    }
+
     form = form_of(case)
     (suites, class_name) = place_of(document, case.suite, case.class_name, form)
     entries.push(Entry {
@@ -130,9 +144,18 @@ fn entries_of(document: Document, report: Str) -> List<Entry> {
   }
 
   discount_namesakes(edit entries, document.cases)
+  prove every at, case in document.cases { meaning.is_entry_for(entries[at], case, document) }
 
   // A suite whose setup crashed may have no test to pin the failure on.
   for index, suite in document.suites {
+    invariant entries.size
+      == document.cases.size + document.suites[..index].count(each => not each.children.is_empty())
+    invariant every at in document.cases.size..entries.size {
+      entries[at].name == "(the suite itself)"
+        and ever_failed(entries[at].attempts)
+        and not ever_passed(entries[at].attempts)
+    }
+
     if suite.children.is_empty() { continue }
     (suites, class_name) = place_of(document, index, "", :ordinary)
     attempts = suite.children.map(child => Attempt { outcome: :failed(failure_of(child)), report })
@@ -145,20 +168,78 @@ fn entries_of(document: Document, report: Str) -> List<Entry> {
 // Node's runner never lists a rerun in the same report, so a pass beside a failure is a namesake's.
 // It becomes a skip, which cancels nothing but still adds its time. There's an entry for each case.
 fn discount_namesakes(edit entries: [Entry], cases: [Case]) {
+  proved require entries.size == cases.size
+  spec given = old entries
+  claim every index, entry in entries {
+    is_discounted(
+      entry,
+      given[index],
+      is_node_entry(cases[index]) and is_beside_failure(entry, given, cases),
+    )
+  }
+
   var failed = Set<(List<Text>, Text, Text)>()
   for index, entry in entries {
+    invariant every key: (List<Text>, Text, Text) {
+      failed.has(key) == any at in 0..index {
+        is_node_failure(entries[at], cases[at])
+          and key.0 == entries[at].suites
+          and key.1 == entries[at].class_name
+          and key.2 == entries[at].name
+      }
+    }
+
     if is_node(cases[index]) and status_of(entry.attempts) == :failed {
       failed.add((entry.suites, entry.class_name, entry.name))
     }
   }
 
   for index, edit entry in entries {
+    invariant every at in 0..index {
+      is_discounted(
+        entries[at],
+        given[at],
+        is_node_entry(cases[at]) and is_beside_failure(given[at], given, cases),
+      )
+    }
+
+    invariant every at in index..entries.size { entries[at] == given[at] }
+
     if is_node(cases[index]) and failed.has((entry.suites, entry.class_name, entry.name)) {
-      for edit attempt in entry.attempts {
-        if attempt.outcome is :passed { attempt.outcome = :skipped("") }
-      }
+      discount_passes(edit entry.attempts)
     }
   }
+}
+
+fn discount_passes(edit attempts: [Attempt]) {
+  claim not ever_passed(attempts) and ever_failed(attempts) == ever_failed(old attempts)
+
+  for edit attempt in attempts {
+    if attempt.outcome is :passed { attempt.outcome = :skipped("") }
+  }
+}
+
+spec fn is_node_failure(entry: Entry, case: Case) -> Bool {
+  is_node_entry(case) and ever_failed(entry.attempts) and not ever_passed(entry.attempts)
+}
+
+spec fn is_namesake(a: Entry, b: Entry) -> Bool {
+  a.suites == b.suites and a.class_name == b.class_name and a.name == b.name
+}
+
+spec fn is_beside_failure(entry: Entry, entries: [Entry], cases: [Case]) -> Bool {
+  any at in 0..min(entries.size, cases.size) {
+    is_node_failure(entries[at], cases[at]) and is_namesake(entry, entries[at])
+  }
+}
+
+// Whether `entry` is `given`, but for any passes that it loses.
+spec fn is_discounted(entry: Entry, given: Entry, loses_passes: Bool) -> Bool {
+  is_namesake(entry, given)
+    and entry.is_class_exact == given.is_class_exact
+    and entry.attempts.size == given.attempts.size
+    and ever_failed(entry.attempts) == ever_failed(given.attempts)
+    and ever_passed(entry.attempts) == (ever_passed(given.attempts) and not loses_passes)
 }
 
 // Returns the suites around a test's class, and that class. A Node test's class is made of every
@@ -170,8 +251,30 @@ fn place_of(
   given_class: Str,
   form: ClassForm,
 ) -> (List<Text>, Text) {
+  spec host = host_around(document, suite)
+  spec around = names_around(document, suite, :all)
+  claim if form == :node {
+    result.1 == names_around(document, suite, :testsuite).join(" > ")
+      and result.0 == host + names_around(document, suite, :testsuites)
+  } else if around.last() is some(innermost)
+      and (innermost == given_class or (form == :ordinary and given_class.is_empty())) {
+    result.1 == innermost and result.0 == host + around[..around.size - 1]
+  } else {
+    result.1 == given_class and result.0 == host + around
+  }
+
   var names = List<Text>(), node_groups = List<Text>(), hostname = "", next: Size? = suite
   while next is some(index) {
+    invariant host == if hostname.is_empty() { host_around(document, next) } else { [hostname] }
+    invariant if form == :node {
+      names_around(document, suite, :testsuite)
+          == names_around(document, next, :testsuite) + node_groups.reversed()
+        and names_around(document, suite, :testsuites)
+          == names_around(document, next, :testsuites) + names.reversed()
+    } else {
+      around == names_around(document, next, :all) + names.reversed()
+    }
+
     enclosing = document.suites[index]
     if not enclosing.name.is_empty() {
       edit list = if form == :node and enclosing.tag == "testsuite" { node_groups } else { names }
@@ -200,7 +303,7 @@ fn place_of(
 fn attempts_of(case: Case, report: Str) -> List<Attempt> {
   claim ever_failed(result) == records_failure(case)
   claim ever_passed(result) == records_pass(case)
-  claim result.is_empty() == is_placeholder(case)
+  claim result.is_empty() == meaning.is_placeholder(case)
 
   // Whatever those rules say, a <failure> is never a pass, and only a to-do can cancel it.
   claim if case.children.any(child => child.tag == "failure") {
