@@ -1,6 +1,7 @@
 // Settles on one spelling of a class that reports nest differently. One may have the class
 // com.shop.Cart, and another Cart inside the suite com.shop, or inside shop inside com.
 import ./reports { Entry, Report }
+import ./spelling { dotted_from, full_class, has_class, outer_suites }
 
 // A class and a name.
 pub type Title = (Text, Text)
@@ -13,52 +14,144 @@ pub type Classes {
   longest: Size,
   exact: Set<Title>,  // Some entry says that these have no other spelling.
   renamed: Map<Title, Text>,
+  reports: ProofOnly<List<Report>>,  // All that it has learned from.
 }
+  claim every class_name: Text { @known.has(class_name) == has_class(@reports, class_name) }
+  claim every class_name in @known { class_name.size <= @longest }
+  claim every title: Title {
+    @exact.has(title) == spelling.has_exact_title(@reports, title.0, title.1)
+  }
 
 pub fn Classes.learn(reports: [Report], baseline: [Report]) -> Classes {
-  var classes = Classes { known: Set(), longest: 0, exact: Set(), renamed: Map() }
-  for report in reports { classes.add_known(report) }
-  for report in baseline { classes.add_known(report) }
+  claim result.is_learned_from(reports, baseline)
+
+  var classes = Classes {
+    known: Set(),
+    longest: 0,
+    exact: Set(),
+    renamed: Map(),
+    reports: proof_only([]),
+  }
+
+  for at, report in reports {
+    invariant classes.reports == reports[..at]
+
+    classes.add_known(report)
+  }
+
+  for at, report in baseline {
+    invariant classes.reports == reports + baseline[..at]
+
+    classes.add_known(report)
+  }
+
   classes.renamed = classes.renames(reports, baseline)
   classes
 }
 
+pub spec fn Classes.is_learned_from(self, reports: [Report], baseline: [Report]) -> Bool {
+  @reports == reports + baseline and are_sound(@renamed, reports, baseline)
+}
+
+// Each new class may stand for the old one, and none stands for two.
+spec fn are_sound(renames: Map<Title, Text>, reports: [Report], baseline: [Report]) -> Bool {
+  every (short, name), full in renames {
+    spelling.may_stand_for(full, short, name, reports, baseline)
+      and every (other, other_name), other_full in renames {
+        if other_name == name and other_full == full { other == short }
+      }
+  }
+}
+
 fn Classes.add_known(edit self, report: Report) {
-  for entry in report.entries {
+  claim @reports == old @reports + [report]
+
+  for at, entry in report.entries {
+    invariant every class_name: Text {
+      @known.has(class_name)
+        == ((old @known).has(class_name)
+          or any each in report.entries[..at] { each.class_name == class_name })
+    }
+
+    invariant every class_name in @known { class_name.size <= @longest }
+    invariant every title: Title {
+      @exact.has(title)
+        == ((old @exact).has(title) or any each in report.entries[..at] {
+          each.is_class_exact and each.class_name == title.0 and each.name == title.1
+        })
+    }
+
     @known.add(entry.class_name)
     @longest = max(@longest, entry.class_name.size)
     if entry.is_class_exact { @exact.add((entry.class_name, entry.name)) }
   }
+
+  @reports = proof_only(@reports + [report])
 }
 
 // A merged baseline has lost the suites around its classes, so its Cart may be this run's
 // shop.Cart. A test that would seem missing is taken to be a new one whose class only adds a
 // package, unless either class is exact.
 fn Classes.renames(self, reports: [Report], baseline: [Report]) -> Map<Title, Text> {
+  proved require @reports == reports + baseline
+  claim are_sound(result, reports, baseline)
+
   var renames = Map<Title, Text>()
   if baseline.is_empty() { return renames }
 
   current = @titles_in(reports)
   expected = @titles_in(baseline)
   missing = expected.difference(current).difference(@exact)
-  for (full, name) in current.difference(expected).difference(@exact) {
-    var short: Str = full
-    while short.cut('.') is (_, some(rest)) {
-      short = rest
-      if missing.has((short, name)) {
-        renames[(short, name)] = full
-        break
-      }
-    }
+  added = current.difference(expected).difference(@exact).keys()
+  for at, (full, name) in added {
+    invariant are_sound(renames, reports, baseline)
+    invariant every (_, done_name), done in renames { added[..at].has((done, done_name)) }
+
+    prove every before in 0..at { added[before] != added[at] }
+    prove every (_, done_name), done in renames { done != full or done_name != name }
+    if without_package(full, name, missing) is some(short) { renames[(short, name)] = full }
   }
 
   renames
 }
 
+// Returns the longest class in `missing` to which `full` only adds a package.
+fn without_package(full: Str, name: Str, missing: Set<Title>) -> Text? {
+  claim if result is some(short) {
+    spelling.adds_package(full, short) and missing.has((short, name))
+  }
+
+  var short = full
+  while short.cut('.') is (_, some(rest)) {
+    short = rest
+    if missing.has((short, name)) { return short }
+  }
+
+  none
+}
+
 fn Classes.titles_in(self, reports: [Report]) -> Set<Title> {
+  claim every title: Title {
+    result.has(title) == spelling.has_title(reports, title.0, title.1, @reports)
+  }
+
   var titles = Set<Title>()
-  for report in reports {
-    for entry in report.entries { titles.add((@joined(entry).class_name, entry.name)) }
+  for done, report in reports {
+    invariant every title: Title {
+      titles.has(title) == spelling.has_title(reports[..done], title.0, title.1, @reports)
+    }
+
+    for at, entry in report.entries {
+      invariant every title: Title {
+        titles.has(title)
+          == (spelling.has_title(reports[..done], title.0, title.1, @reports)
+            or any each in report.entries[..at] {
+              each.name == title.1 and full_class(each, @reports) == title.0
+            })
+      }
+
+      titles.add((@joined(entry).class_name, entry.name))
+    }
   }
 
   titles
@@ -66,12 +159,32 @@ fn Classes.titles_in(self, reports: [Report]) -> Set<Title> {
 
 // Joins on as many of the innermost suites as make the name of a class that some report has.
 fn Classes.joined(self, entry: Entry) -> Place {
+  claim result.class_name == full_class(entry, @reports)
+  claim result.suites == outer_suites(entry, @reports)
+
   var place = Place { suites: entry.suites, class_name: entry.class_name }
   if entry.is_class_exact { return place }
 
   var dotted = entry.class_name
   for index, suite in reverse entry.suites {
+    invariant place.class_name == dotted_from(entry, place.suites.size)
+    invariant place.suites.size == entry.suites.size or @known.has(place.class_name)
+    invariant every first in index..place.suites.size {
+      not has_class(@reports, dotted_from(entry, first))
+    }
+
     dotted = "{suite}.{dotted}"
+    prove dotted == dotted_from(entry, index)
+    prove every first in 0..=index { dotted.size <= dotted_from(entry, first).size } by {
+      spelling.joining_more_is_longer(entry, first, index)
+    }
+
+    prove every first in 0..=index {
+      if has_class(@reports, dotted_from(entry, first)) {
+        dotted_from(entry, first).size <= @longest
+      }
+    }
+
     if dotted.size > @longest { break }
     if @known.has(dotted) {
       place = Place { suites: entry.suites[..index], class_name: dotted }
