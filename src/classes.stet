@@ -22,6 +22,8 @@ pub type Classes {
     @exact.has(title) == spelling.has_exact_title(@reports, title.0, title.1)
   }
 
+  claim every (short, _), full in @renamed { full.size > short.size }
+
 pub fn Classes.learn(reports: [Report], baseline: [Report]) -> Classes {
   claim result.is_learned_from(reports, baseline)
 
@@ -194,7 +196,21 @@ fn Classes.joined(self, entry: Entry) -> Place {
   place
 }
 
+// An entry's full class, or the new one that stands for it.
+pub spec fn Classes.class_of(self, entry: Entry) -> [u8] {
+  full = full_class(entry, @reports)
+  rename = @renamed.entry_list()
+      .first_where(each => each.key.0 == full and each.key.1 == entry.name)
+    else return full
+  rename.value
+}
+
+pub spec fn Classes.suites_of(self, entry: Entry) -> [Text] { outer_suites(entry, @reports) }
+
 pub fn Classes.place_of(self, entry: Entry) -> Place {
+  claim result.class_name == @class_of(entry) and result.suites == @suites_of(entry)
+  claim if result.class_name == entry.class_name { result.suites == entry.suites }
+
   place = @joined(entry)
   class_name = @renamed.get((place.class_name, entry.name)) else return place
   Place { suites: place.suites, class_name }
