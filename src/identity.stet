@@ -50,6 +50,7 @@ pub fn Naming.learn(reports: [Report], baseline: [Report], separate: [Text]) -> 
 }
 
 pub spec fn Naming.is_learned_from(self, reports: [Report], baseline: [Report]) -> Bool {
+  opaque
   @classes.is_learned_from(reports, baseline)
     and fits(@distinguishing, reports + baseline, @classes)
 }

@@ -136,6 +136,4 @@ proof fn keeps_middle(place: [Text], start: Int, end: Int, is_kept: fn(Text) -> 
   spec back = place[place.size - end..]
   claim place.filter(is_kept) == front.filter(is_kept) + middle + back.filter(is_kept)
   claim place == front + middle + back
-
-  filter_all(middle, is_kept)
 }

@@ -60,6 +60,25 @@ fn merge_files(options: Options) -> u8 {
     (any runs.merge(_, _, _, _) returned run { run.verdict == :passed }) and io.save returned _
   }
 
+  // The run is merged from what the command line names, and under its options.
+  claim before runs.merge(reports, baseline, naming, rules) {
+    (any inputs.read_all(files) returned read {
+      identical(files, options.reports) and read == reports
+    })
+      and (any inputs.read_all(files) returned read {
+        identical(files, options.baseline) and read == baseline
+      })
+      and rules.fails_on_flaky == options.fail_on_flaky
+      and every name: Text {
+        naming.separates(name) == options.separate.has(name)
+          and rules.removed.has(name) == options.removed.has(name)
+      }
+  }
+
+  // What's saved is that run's report.
+  claim before merged.xml(written) { last runs.merge returned run and identical(run, written) }
+  claim before io.save(_, contents) { last merged.xml returned xml and xml.bytes == contents }
+
   if conflict(options) is some(reason) { return io.report(no_verdict, "merge-reports: {reason}") }
 
   reports = inputs.read_all(options.reports)

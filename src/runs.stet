@@ -2,6 +2,7 @@
 import ./attempts { Attempt, Status, ever_failed, ever_passed, status_of }
 import ./identity { Naming, TestId }
 import ./reports { Entry, Report }
+import ./spelling { full_class, may_stand_for, outer_suites }
 
 pub table Verdict | exit_code: u8 {
   passed          | 0
@@ -50,17 +51,26 @@ pub fn Run.sorted_tests(self) -> List<Test> {
 pub data Rules { fails_on_flaky: Bool = false, removed: Set<Text> = Set() }
 
 fn Rules.excuses(self, id: TestId) -> Bool {
+  claim result == any name in @removed { name == id.class_name or name == id.label() }
+
   @removed.has(id.class_name) or @removed.has(id.label())
 }
 
 // A baseline's damage isn't also listed as a missing test while this run has damage of its own.
 fn repeats_damage(id: TestId, reports: [Report]) -> Bool {
+  claim if result {
+    id.class_name == "(damaged reports)" and not damage_in(reports).is_empty()
+  }
+
   id.class_name == damage_class and reports.any(report => report.damage is not none)
 }
 
 // `baseline` is the last good run. It says which tests to expect, and its results count for
 // nothing.
 pub fn merge(reports: [Report], baseline: [Report], naming: Naming, rules: Rules) -> Run {
+  // What identity.stet proves of `identify` only holds for the reports that it has learned from.
+  proved require naming.is_learned_from(reports, baseline)
+
   // **A truncated report never passes.**
   claim if result.verdict == :passed {
     every report in reports + baseline { report.damage is none }
@@ -97,16 +107,63 @@ pub fn merge(reports: [Report], baseline: [Report], naming: Naming, rules: Rules
     }
   }
 
+  // **Nothing else stops a pass.** `verdict_on` says exactly when each verdict is given.
+  claim result.verdict == verdict_on(result.tests, result.damage, rules)
+  claim result.damage.is_empty() == every report in reports + baseline { report.damage is none }
+
+  // The lemmas below can only speak of calls that return.
+  claim every entry in entries_in(reports) { naming.identify(entry) returns _ }
+  claim every entry in entries_in(baseline) { naming.identify(entry) returns _ }
+
   var tests = gather(reports.flat_map(report => report.entries), naming)
   var last_good = gather(baseline.flat_map(report => report.entries), naming)
   last_good.retain((id, _) => tests.has(id) or not repeats_damage(id, reports))
-  for id, _ in last_good {
-    if not tests.has(id) and not rules.excuses(id) { tests[id] = [] }
+  prove every id: TestId {
+    last_good.has(id)
+      == (lists(entries_in(baseline), id, naming)
+        and (tests.has(id) or not repeats_damage(id, reports)))
   }
+
+  add_missing(edit tests, last_good, rules)
+  prove every id, attempts in tests { attempts == attempts_at(id, entries_in(reports), naming) }
 
   exact = Set.of(tests.keys().filter(id => naming.is_class_exact(id)))
   damage = damage_in(reports) + damage_in(baseline)
-  Run { tests, last_good, exact, damage, verdict: verdict_on(tests, damage, rules) }
+  verdict = verdict_on(tests, damage, rules)
+
+  // These steps keep the proof short, so that a small edit doesn't lose it.
+  prove every id: TestId {
+    if verdict == :passed and tests.has(id) { is_answered(id, entries_in(reports), naming) }
+  } by {
+    answers(tests[id], id, entries_in(reports), naming)
+  }
+
+  prove every entry in entries_in(reports) { tests.has(naming.identify(entry)) }
+  prove every expected in entries_in(baseline) {
+    verdict != :passed
+      or rules.excuses(naming.identify(expected))
+      or tests.has(naming.identify(expected))
+  }
+
+  Run { tests, last_good, exact, damage, verdict }
+}
+
+// Whether a test has a result, and a pass if it has a failure.
+spec fn is_answered(id: TestId, entries: [Entry], naming: Naming) -> Bool {
+  (any entry in entries {
+    naming.identify(entry) == id and not entry.attempts.is_empty()
+  })
+    and every entry in entries {
+      if naming.identify(entry) == id and ever_failed(entry.attempts) {
+        has_pass(id, entries, naming)
+      }
+    }
+}
+
+proof fn answers(attempts: [Attempt], id: TestId, entries: [Entry], naming: Naming) {
+  require attempts == attempts_at(id, entries, naming), not attempts.is_empty()
+  require ever_passed(attempts) or not ever_failed(attempts)
+  claim is_answered(id, entries, naming)
 }
 
 spec fn lists(entries: [Entry], id: TestId, naming: Naming) -> Bool {
@@ -136,16 +193,30 @@ spec fn has_pass(id: TestId, entries: [Entry], naming: Naming) -> Bool {
 fn gather(entries: [Entry], naming: Naming) -> Tests {
   claim every id: TestId { result.has(id) == lists(entries, id, naming) }
   claim every id, attempts in result { attempts == attempts_at(id, entries, naming) }
+  claim every entry in entries { naming.identify(entry) returns _ }
 
   var tests: Tests = Map()
   for at, entry in entries {
     invariant every id: TestId { tests.has(id) == lists(entries[..at], id, naming) }
     invariant every id, attempts in tests { attempts == attempts_at(id, entries[..at], naming) }
+    invariant every done in entries[..at] { naming.identify(done) returns _ }
 
     tests.get_or_insert(naming.identify(entry), []).extend(entry.attempts)
   }
 
   tests
+}
+
+fn add_missing(edit tests: Tests, last_good: Tests, rules: Rules) {
+  claim every id: TestId {
+    tests.has(id) == ((old tests).has(id) or (last_good.has(id) and not rules.excuses(id)))
+  }
+
+  claim every id, attempts in tests { attempts == ((old tests).get(id) else []) }
+
+  for id, _ in last_good {
+    if not tests.has(id) and not rules.excuses(id) { tests[id] = [] }
+  }
 }
 
 fn damage_in(reports: [Report]) -> List<Damage> {
@@ -178,4 +249,102 @@ fn verdict_on(tests: Tests, damage: [Damage], rules: Rules) -> Verdict {
   }
 
   if is_whole and has_pass_so_far { :passed } else { :incomplete }
+}
+
+// The rest are about harm. Their claims don't call `identify`, so a slip there can't change them.
+
+// **Only a test's own pass cancels its failure.** A pass in the same report has to be in the same
+// place too.
+pub proof fn failures_stand(
+  reports: [Report],
+  baseline: [Report],
+  naming: Naming,
+  rules: Rules,
+  report: Report,
+  failed: Entry,
+) {
+  require naming.is_learned_from(reports, baseline)
+  require reports.has(report), report.entries.has(failed), ever_failed(failed.attempts)
+
+  spec both = reports + baseline
+  claim if merge(reports, baseline, naming, rules).verdict == :passed {
+    any other in reports {
+      any retry in other.entries {
+        ever_passed(retry.attempts)
+          and retry.name == failed.name
+          and full_class(retry, both) == full_class(failed, both)
+          and (other != report or outer_suites(retry, both) == outer_suites(failed, both))
+      }
+    }
+  }
+
+  prove entries_in(reports).has(failed)
+  if merge(reports, baseline, naming, rules).verdict == :passed {
+    prove has_pass(naming.identify(failed), entries_in(reports), naming)
+    retry = entries_in(reports).first_where(
+      entry => naming.identify(entry) == naming.identify(failed) and ever_passed(entry.attempts)
+    ) else return
+    other = reports.first_where(each => each.entries.has(retry)) else return
+    identity.keeps_its_title(naming, reports, baseline, report, failed)
+    identity.keeps_its_title(naming, reports, baseline, other, retry)
+    if other == report {
+      identity.keeps_places_apart(naming, reports, baseline, report, failed, retry)
+    }
+  }
+}
+
+// **Only a test's own result shows that it ran,** or that of a new test which adds a package to it.
+pub proof fn losses_show(
+  reports: [Report],
+  baseline: [Report],
+  naming: Naming,
+  rules: Rules,
+  report: Report,
+  expected: Entry,
+) {
+  require naming.is_learned_from(reports, baseline)
+  require baseline.has(report), report.entries.has(expected), rules.removed.is_empty()
+
+  spec both = reports + baseline
+  spec class_name = full_class(expected, both)
+  claim if merge(reports, baseline, naming, rules).verdict == :passed {
+    any entry in entries_in(reports) {
+      not entry.attempts.is_empty()
+        and entry.name == expected.name
+        and (full_class(entry, both) == class_name
+          or may_stand_for(full_class(entry, both), class_name, entry.name, reports, baseline))
+    }
+  }
+
+  prove entries_in(baseline).has(expected)
+  if merge(reports, baseline, naming, rules).verdict == :passed {
+    entry = entries_in(reports).first_where(
+      each => naming.identify(each) == naming.identify(expected) and not each.attempts.is_empty()
+    ) else return
+    other = reports.first_where(each => each.entries.has(entry)) else return
+    identity.keeps_its_title(naming, reports, baseline, report, expected)
+    identity.keeps_its_title(naming, reports, baseline, other, entry)
+  }
+}
+
+// **A Node test is always listed under its own class and name,** so no two that differ are one.
+pub proof fn exact_tests_stay(
+  reports: [Report],
+  baseline: [Report],
+  naming: Naming,
+  rules: Rules,
+  report: Report,
+  entry: Entry,
+) {
+  require naming.is_learned_from(reports, baseline)
+  require reports.has(report), report.entries.has(entry), entry.is_class_exact
+
+  claim any id, _ in merge(reports, baseline, naming, rules).tests {
+    id.class_name == entry.class_name and id.name == entry.name
+  }
+
+  prove entries_in(reports).has(entry)
+  prove merge(reports, baseline, naming, rules).tests.has(naming.identify(entry))
+
+  identity.keeps_its_title(naming, reports, baseline, report, entry)
 }
