@@ -50,7 +50,8 @@ fn mark_of(test: Test) -> Mark {
   }
 }
 
-data Totals { tests: Int, failures: Int, errors: Int, skipped: Int, flakes: Int, time: Duration }
+// A sum of Durations would stop at the longest one.
+data Totals { tests: Int, failures: Int, errors: Int, skipped: Int, flakes: Int, ms: i128 }
 
 // Totals are always counted from the tests, and never taken from the reports.
 fn Totals.of(tests: [Test]) -> Totals {
@@ -59,10 +60,11 @@ fn Totals.of(tests: [Test]) -> Totals {
     == tests.count(test => test.status == :failed or test.status == :never_ran)
   claim result.skipped == tests.count(test => test.status == :skipped)
   claim result.flakes == tests.count(test => test.status == :flaky)
+  claim result.ms == tests.sum(test => ms_of(test))
 
-  var totals = Totals { tests: tests.size, failures: 0, errors: 0, skipped: 0, flakes: 0, time: 0s }
+  var totals = Totals { tests: tests.size, failures: 0, errors: 0, skipped: 0, flakes: 0, ms: 0 }
   for test in tests {
-    totals.time += time_of(test)
+    totals.ms += ms_of(test)
     match mark_of(test) {
       :unmarked => {}
       :failure => totals.failures += 1
@@ -77,17 +79,17 @@ fn Totals.of(tests: [Test]) -> Totals {
 
 fn Totals.attributes(self) -> Text {
   "tests=\"{@tests}\" failures=\"{@failures}\" errors=\"{@errors}\" skipped=\"{@skipped}\""
-    + " flakes=\"{@flakes}\" time=\"{seconds(@time)}\""
+    + " flakes=\"{@flakes}\" time=\"{seconds(@ms)}\""
 }
 
 // This is rounded before it's added to a total, so that the times add up as they're written.
-fn time_of(test: Test) -> Duration {
+fn ms_of(test: Test) -> Int {
   var total = 0s
   for attempt in test.attempts { total += attempt.time }
-  (total + 500us).round_down(1ms)
+  (total + 500us).round_down(1ms).ms()
 }
 
-fn seconds(time: Duration) -> Text { "{time.ms() / 1000}.{(time.ms() % 1000).zero_pad(3)}" }
+fn seconds(ms: i128) -> Text { "{ms / 1000}.{Int(ms % 1000).zero_pad(3)}" }
 
 fn open_suite(edit out: Text, depth: Int, name: Str, tests: [Test]) {
   add_line(edit out, depth, "<testsuite name={quoted(name)} {Totals.of(tests).attributes()}>")
@@ -102,7 +104,7 @@ fn add_class(edit out: Text, depth: Int, tests: [Test]) {
 fn add_test(edit out: Text, depth: Int, test: Test) {
   names = "classname={quoted(test.id.class_name)} name={quoted(test.id.name)}"
   exact = if needs_exact_class(test) { ` exact="true"` } else { "" }
-  start = "<testcase {names} time=\"{seconds(time_of(test))}\"{exact}"
+  start = "<testcase {names} time=\"{seconds(ms_of(test))}\"{exact}"
   children = children_of(test)
   if children.is_empty() { return add_line(edit out, depth, "{start}/>") }
 

@@ -52,3 +52,8 @@ test "a test that never ran is an error, until a late report has its result" {
   expect xml(run_of([text, late]))
     .contains(`verdict="passed" tests="2" failures="0" errors="0" skipped="0" flakes="0"`)
 }
+
+test "times add up, even past the longest Duration" {
+  cases = ["a", "b"].map(name => "<testcase name='{name}' time='1000000000000'/>")
+  expect xml(run_of([suite("Cart", cases.join(""))])).count(`time="2000000000000.000"`) == 2
+}
