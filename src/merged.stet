@@ -1,28 +1,92 @@
 // Writes a run as one JUnit report, with a suite for each class. Reruns are written as Maven
 // Surefire writes them, so a viewer that knows no better shows a flaky test as a pass.
-import ./attempts { Attempt, Failure, failures_in }
+import ./attempts { Attempt, Failure, Status, failures_in, status_of }
 import ./identity { TestId }
 import ./reports { never_ran_kind, node_classname }
 import ./runs { Damage, Run, Test, damage_class }
+import ./writer { Case, Child, Tag, Totals, Writer, attribute, escaped, holds }
 
 const never_ran_message = "this test is in the last good run, but has no result in this one"
 
 pub fn xml(run: Run) -> Text {
-  tests = damage_as_tests(run.damage) + run.sorted_tests()
-  var out = "<?xml version=\"1.0\" encoding=\"UTF-8\"?>\n"
-  out.add("<testsuites verdict=\"{run.verdict.name}\" {Totals.of(tests).attributes()}>\n")
-  for group in tests.chunks_by(test => test.id.suites[..]) {
-    wrappers = group[0].id.suites
-    for index, name in wrappers { open_suite(edit out, index + 1, name, group) }
-    for class in group.chunks_by(test => test.id.class_name[..]) {
-      add_class(edit out, wrappers.size + 1, class)
+  // **Each test is written once,** as what it is, and each damaged report is written as an error.
+  claim last document(_, cases) returned text
+    and text == result
+    and cases.size == run.damage.size + run.tests.size
+    and (every at, each in run.damage {
+      cases[at].id.name == each.report and holds(cases[at], :error)
+    })
+    and every id, attempts in run.tests {
+      any case in cases[run.damage.size..] { case.id == id and shows(case, status_of(attempts)) }
     }
 
-    for depth in reverse 1..=wrappers.size { add_line(edit out, depth, "</testsuite>") }
+  cases = damage_as_tests(run.damage).map(case_of) + run.sorted_tests().map(case_of)
+  document(run.verdict.name, cases)
+}
+
+fn document(verdict: Str, cases: [Case]) -> Text {
+  claim last Writer.finish(done) returned text and text == result and done.written == cases
+
+  var out = Writer(verdict, Totals.of(cases))
+  spec root = out.open
+  groups = cases.chunks_by(case => case.id.suites[..])
+  for at, group in groups {
+    invariant out.open == root and out.written == groups[..at].flat_map(each => each)
+
+    add_group(edit out, group)
   }
 
-  out.add("</testsuites>\n")
-  out
+  out.finish()
+}
+
+// Adds cases that have the same suites around their classes.
+fn add_group(edit out: Writer, cases: [Case]) {
+  proved require not out.open.is_empty()
+  claim out.written == old out.written + cases and out.open == old out.open
+
+  wrappers = cases[0].id.suites
+  totals = Totals.of(cases)
+  spec base = old out.open.size
+  for at, name in wrappers {
+    invariant out.written == old out.written
+      and out.open.size == base + at
+      and out.open[..base] == old out.open
+    invariant every suite in out.open[base..] {
+      suite.totals == totals and suite.first == out.written.size
+    }
+
+    out.open_suite(name, totals)
+  }
+
+  spec opened = out.open
+  classes = cases.chunks_by(case => case.id.class_name[..])
+  for at, class in classes {
+    invariant out.open == opened
+      and out.written == old out.written + classes[..at].flat_map(each => each)
+
+    add_class(edit out, class)
+  }
+
+  for closed in 0..wrappers.size {
+    invariant out.written == old out.written + cases and out.open == opened[..opened.size - closed]
+
+    out.close_suite()
+  }
+}
+
+fn add_class(edit out: Writer, cases: [Case]) {
+  proved require not out.open.is_empty()
+  claim out.written == old out.written + cases and out.open == old out.open
+
+  out.open_suite(cases[0].id.class_name, Totals.of(cases))
+  spec opened = out.open
+  for at, case in cases {
+    invariant out.open == opened and out.written == old out.written + cases[..at]
+
+    out.add_case(case)
+  }
+
+  out.close_suite()
 }
 
 // Most viewers look only at test cases, and would show a pass unless the damage were one.
@@ -37,49 +101,24 @@ fn damage_as_tests(damage: [Damage]) -> List<Test> {
   })
 }
 
-// The element that a viewer finds in a <testcase>, which is also the total that counts it.
-type Mark = unmarked | failure | error | skipped | flaky
-
-fn mark_of(test: Test) -> Mark {
-  match test.status {
-    :passed => :unmarked
-    :flaky => :flaky
-    :skipped => :skipped
-    :never_ran => :error
-    :failed => if failures_in(test.attempts)[0].is_error { :error } else { :failure }
-  }
+// Whether a viewer would take the case for a test with this status.
+spec fn shows(case: Case, status: Status) -> Bool {
+  (holds(case, :failure) or holds(case, :error)) == (status is :failed | :never_ran)
+    and not (holds(case, :failure) and holds(case, :error))
+    and holds(case, :skipped) == (status == :skipped)
+    and (holds(case, :flaky_failure) or holds(case, :flaky_error)) == (status == :flaky)
 }
 
-// A sum of Durations would stop at the longest one.
-data Totals { tests: Int, failures: Int, errors: Int, skipped: Int, flakes: Int, ms: i128 }
+fn case_of(test: Test) -> Case {
+  claim result.id == test.id
+  claim if test.status == status_of(test.attempts) { shows(result, test.status) }
 
-// Totals are always counted from the tests, and never taken from the reports.
-fn Totals.of(tests: [Test]) -> Totals {
-  claim result.tests == tests.size
-  claim result.failures + result.errors
-    == tests.count(test => test.status == :failed or test.status == :never_ran)
-  claim result.skipped == tests.count(test => test.status == :skipped)
-  claim result.flakes == tests.count(test => test.status == :flaky)
-  claim result.ms == tests.sum(test => ms_of(test))
-
-  var totals = Totals { tests: tests.size, failures: 0, errors: 0, skipped: 0, flakes: 0, ms: 0 }
-  for test in tests {
-    totals.ms += ms_of(test)
-    match mark_of(test) {
-      :unmarked => {}
-      :failure => totals.failures += 1
-      :error => totals.errors += 1
-      :skipped => totals.skipped += 1
-      :flaky => totals.flakes += 1
-    }
+  Case {
+    id: test.id,
+    ms: ms_of(test),
+    is_class_exact: needs_exact_class(test),
+    children: children_of(test),
   }
-
-  totals
-}
-
-fn Totals.attributes(self) -> Text {
-  "tests=\"{@tests}\" failures=\"{@failures}\" errors=\"{@errors}\" skipped=\"{@skipped}\""
-    + " flakes=\"{@flakes}\" time=\"{seconds(@ms)}\""
 }
 
 // This is rounded before it's added to a total, so that the times add up as they're written.
@@ -89,30 +128,6 @@ fn ms_of(test: Test) -> Int {
   (total + 500us).round_down(1ms).ms()
 }
 
-fn seconds(ms: i128) -> Text { "{ms / 1000}.{Int(ms % 1000).zero_pad(3)}" }
-
-fn open_suite(edit out: Text, depth: Int, name: Str, tests: [Test]) {
-  add_line(edit out, depth, "<testsuite name={quoted(name)} {Totals.of(tests).attributes()}>")
-}
-
-fn add_class(edit out: Text, depth: Int, tests: [Test]) {
-  open_suite(edit out, depth, tests[0].id.class_name, tests)
-  for test in tests { add_test(edit out, depth + 1, test) }
-  add_line(edit out, depth, "</testsuite>")
-}
-
-fn add_test(edit out: Text, depth: Int, test: Test) {
-  names = "classname={quoted(test.id.class_name)} name={quoted(test.id.name)}"
-  exact = if needs_exact_class(test) { ` exact="true"` } else { "" }
-  start = "<testcase {names} time=\"{seconds(ms_of(test))}\"{exact}"
-  children = children_of(test)
-  if children.is_empty() { return add_line(edit out, depth, "{start}/>") }
-
-  add_line(edit out, depth, "{start}>")
-  for child in children { add_line(edit out, depth + 1, child) }
-  add_line(edit out, depth, "</testcase>")
-}
-
 // Without the mark, the suites around such a test could become its class when it's read back.
 fn needs_exact_class(test: Test) -> Bool {
   test.is_class_exact
@@ -120,19 +135,23 @@ fn needs_exact_class(test: Test) -> Bool {
     or (test.id.class_name.is_empty() and not test.id.suites.is_empty())
 }
 
-fn children_of(test: Test) -> List<Text> {
+fn children_of(test: Test) -> List<Child> {
   failures = failures_in(test.attempts)
   match test.status {
     :passed => []
-    :flaky => failures.map(failure => rerun_element("flaky", failure))
-    :skipped => ["<skipped{attribute("message", skip_reason(test))}/>"]
-    :never_ran => ["<error type=\"{never_ran_kind}\" message=\"{never_ran_message}\"/>"]
+    :flaky => failures.map(failure => rerun_element(:flaky_failure, :flaky_error, failure))
+    :skipped => [
+      Child { tag: :skipped, attributes: attribute("message", skip_reason(test)), content: none },
+    ]
+    :never_ran => {
+      attributes = attribute("type", never_ran_kind) + attribute("message", never_ran_message)
+      [Child { tag: :error, attributes, content: none }]
+    }
     :failed => {
       first = failures[0]
-      tag = if first.is_error { "error" } else { "failure" }
-      var children: List<Text> = [failure_element(tag, first, escaped(first.details))]
-      for failure in failures[1..] { children.push(rerun_element("rerun", failure)) }
-      children + output_elements(first)
+      tag: Tag = if first.is_error { :error } else { :failure }
+      reruns = failures[1..].map(failure => rerun_element(:rerun_failure, :rerun_error, failure))
+      [failure_element(tag, first, escaped(first.details))] + reruns + output_elements(first)
     }
   }
 }
@@ -142,50 +161,24 @@ fn skip_reason(test: Test) -> Text {
   panic("a skipped test has only skips")
 }
 
-fn rerun_element(prefix: Str, failure: Failure) -> Text {
-  tag = prefix + if failure.is_error { "Error" } else { "Failure" }
+fn rerun_element(failure_tag: Tag, error_tag: Tag, failure: Failure) -> Child {
   trace = "<stackTrace>{escaped(failure.details)}</stackTrace>"
-  failure_element(tag, failure, trace + output_elements(failure).join(""))
+  output = output_elements(failure).map(child => child.xml()).join("")
+  failure_element(if failure.is_error { error_tag } else { failure_tag }, failure, trace + output)
 }
 
-fn failure_element(tag: Str, failure: Failure, content: Str) -> Text {
-  "<{tag}{attribute("type", failure.kind)}{attribute("message", failure.message)}>{content}</{tag}>"
+fn failure_element(tag: Tag, failure: Failure, take content: Text) -> Child {
+  attributes = attribute("type", failure.kind) + attribute("message", failure.message)
+  Child { tag, attributes, content }
 }
 
-fn output_elements(failure: Failure) -> List<Text> {
-  var elements = List<Text>()
-  for (tag, text) in [("system-out", failure.stdout), ("system-err", failure.stderr)] {
-    if not text.is_empty() { elements.push("<{tag}>{escaped(text)}</{tag}>") }
+fn output_elements(failure: Failure) -> List<Child> {
+  claim every child in result { child.tag is :stdout | :stderr }
+
+  var elements = List<Child>()
+  for (tag, text) in [(Tag.stdout, failure.stdout), (Tag.stderr, failure.stderr)] {
+    if not text.is_empty() { elements.push(Child { tag, content: escaped(text) }) }
   }
 
   elements
-}
-
-fn add_line(edit out: Text, depth: Int, line: Str) { out.add("{"  ".repeat(depth)}{line}\n") }
-
-fn attribute(name: Str, value: Str) -> Text {
-  if value.is_empty() { "" } else { " {name}={quoted(value)}" }
-}
-
-// A parser would turn a raw tab or line break in an attribute into a space.
-fn quoted(value: Str) -> Text {
-  "\"{escaped(value).replace("\"", "&quot;").replace("\n", "&#10;").replace("\t", "&#9;")}\""
-}
-
-// A file's name may have characters that XML can't hold at all.
-fn escaped(text: Str) -> Text {
-  var out = ""
-  for char in text.chars {
-    match char {
-      '&' => out.add("&amp;")
-      '<' => out.add("&lt;")
-      '>' => out.add("&gt;")
-      '\r' => out.add("&#13;")
-      '\t' | '\n' => out.push_char(char)
-      '\0'..='\x1f' | '\u{fffe}' | '\u{ffff}' => out.add("\u{fffd}")
-      else => out.push_char(char)
-    }
-  }
-
-  out
 }

@@ -42,8 +42,6 @@ test "any text can be written" (name: Text, reason: Text) {
   expect report.damage is none and report.entries.size == 1
 }
 
-expect quoted("<a & \"b\">\r\n\t\x1b") == `"&lt;a &amp; &quot;b&quot;&gt;&#13;&#10;&#9;�"`
-
 test "a test that never ran is an error, until a late report has its result" {
   late = suite("Cart", passing("adds"))
   text = xml(run_of([suite("Db", passing("opens"))], baseline: [late]))
