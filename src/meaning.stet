@@ -132,3 +132,24 @@ pub spec fn are_entries_of(entries: [Entry], document: Document) -> Bool {
         and not ever_passed(entries[at].attempts)
     }
 }
+
+// Whether the suite `inner` is the suite `outer`, or is inside it at any depth.
+pub spec fn is_within(document: Document, inner: Size, outer: Size) -> Bool {
+  decreases inner
+  claim if result { outer <= inner }
+
+  if inner == outer { return true }
+  suite = document.suites.get(inner) else return false
+  suite.parent is some(parent) and is_within(document, parent, outer)
+}
+
+// Whether a suite declares more tests than the cases that are listed beneath it.
+pub spec fn lacks_cases(document: Document, index: Size) -> Bool {
+  document.suites.get(index) is some(suite)
+    and suite.tests.parse_digits(10) is some(declared)
+    and declared > document.cases.count(case => is_within(document, case.suite, index))
+}
+
+pub spec fn has_suite_failure(document: Document) -> Bool {
+  any suite in document.suites { not suite.children.is_empty() }
+}

@@ -1,4 +1,6 @@
 // Turns a parsed file into the tests that it lists, and decides whether the file is whole.
+part reports_terms
+
 import ./attempts { Attempt, Failure, Outcome, ever_failed, ever_passed, status_of }
 import ./counts { counted }
 import ./junit { Case, Child, Document, Junit }
@@ -49,6 +51,13 @@ pub fn Report.read(name: Str, xml: [u8]) -> Report {
     document.syntax_error is none or result.damage is not none
   }
 
+  // So is one that lists fewer tests than it declares. A suite's own failure counts as one more.
+  claim any Junit.parse(_) returned document {
+    result.damage is not none
+      or meaning.has_suite_failure(document)
+      or every index in 0..document.suites.size { not meaning.lacks_cases(document, index) }
+  }
+
   // No entry is lost, misplaced or given another outcome.
   claim any Junit.parse(parsed) returned document {
     parsed == xml and meaning.are_entries_of(result.entries, document)
@@ -93,12 +102,26 @@ data Listed { tests: Int, has_failure: Bool, todos: Int = 0, todo_errors: Int = 
 
 // Returns what's listed beneath each suite, at any depth.
 fn listed_by_suite(document: Document) -> List<Listed> {
+  spec is_plain = not meaning.has_suite_failure(document)
+  claim result.size == document.suites.size
+  claim if is_plain {
+    every index, each in result {
+      each.tests == document.cases.count(case => meaning.is_within(document, case.suite, index))
+    }
+  }
+
   var listed = document.suites.map(suite => {
     has_failure = not suite.children.is_empty()
     Listed { tests: if has_failure { 1 } else { 0 }, has_failure }
   })
 
-  for case in document.cases {
+  for at, case in document.cases {
+    invariant if is_plain {
+      every index, each in listed {
+        each.tests == document.cases[..at].count(done => done.suite == index)
+      }
+    }
+
     edit holder = listed[case.suite]
     holder.tests += 1
     if never_ran(case) or attempts_of(case, "").any(attempt => attempt.outcome is :failed(_)) {
@@ -110,6 +133,24 @@ fn listed_by_suite(document: Document) -> List<Listed> {
   }
 
   for index, suite in reverse document.suites {
+    invariant if is_plain {
+      every at, each in listed {
+        each.tests == carried_count(document, document.cases, at, index)
+      }
+    }
+
+    prove every at in 0..listed.size {
+      carried_count(document, document.cases, at, index)
+        == carried_count(document, document.cases, at, index + 1)
+          + if suite.parent == at {
+            carried_count(document, document.cases, index, index + 1)
+          } else {
+            0
+          }
+    } by {
+      carrying_adds(document, document.cases, at, index)
+    }
+
     parent = suite.parent else continue
     listed[parent].tests += listed[index].tests
     listed[parent].todos += listed[index].todos
@@ -217,29 +258,6 @@ fn discount_passes(edit attempts: [Attempt]) {
   for edit attempt in attempts {
     if attempt.outcome is :passed { attempt.outcome = :skipped("") }
   }
-}
-
-spec fn is_node_failure(entry: Entry, case: Case) -> Bool {
-  is_node_entry(case) and ever_failed(entry.attempts) and not ever_passed(entry.attempts)
-}
-
-spec fn is_namesake(a: Entry, b: Entry) -> Bool {
-  a.suites == b.suites and a.class_name == b.class_name and a.name == b.name
-}
-
-spec fn is_beside_failure(entry: Entry, entries: [Entry], cases: [Case]) -> Bool {
-  any at in 0..min(entries.size, cases.size) {
-    is_node_failure(entries[at], cases[at]) and is_namesake(entry, entries[at])
-  }
-}
-
-// Whether `entry` is `given`, but for any passes that it loses.
-spec fn is_discounted(entry: Entry, given: Entry, loses_passes: Bool) -> Bool {
-  is_namesake(entry, given)
-    and entry.is_class_exact == given.is_class_exact
-    and entry.attempts.size == given.attempts.size
-    and ever_failed(entry.attempts) == ever_failed(given.attempts)
-    and ever_passed(entry.attempts) == (ever_passed(given.attempts) and not loses_passes)
 }
 
 // Returns the suites around a test's class, and that class. A Node test's class is made of every
