@@ -146,13 +146,31 @@ func readCase(decoder *xml.Decoder, element xml.StartElement, suite Int, documen
 		Exact:     attribute(element, "exact"),
 	}
 	for _, child := range body.Children {
-		if child.XMLName.Local == "testcase" || isSuite(child.XMLName) {
-			return fmt.Errorf("it has a <%s> inside a <testcase>", child.XMLName.Local)
+		if tag := testTagIn(xmlElement{child.XMLName, child.Others}); tag != "" {
+			return fmt.Errorf("it has a <%s> inside a <testcase>", tag)
 		}
 		testCase.Children = append(testCase.Children, child.toChild())
 	}
 	document.Cases = append(document.Cases, testCase)
 	return nil
+}
+
+type xmlElement struct {
+	XMLName  xml.Name
+	Children []xmlElement `xml:",any"`
+}
+
+// testTagIn returns the tag of the first test or suite at any depth of an element, or "".
+func testTagIn(element xmlElement) string {
+	if element.XMLName.Local == "testcase" || isSuite(element.XMLName) {
+		return element.XMLName.Local
+	}
+	for _, child := range element.Children {
+		if tag := testTagIn(child); tag != "" {
+			return tag
+		}
+	}
+	return ""
 }
 
 func readSuiteChild(decoder *xml.Decoder, element xml.StartElement, suite *Suite) error {
@@ -166,12 +184,13 @@ func readSuiteChild(decoder *xml.Decoder, element xml.StartElement, suite *Suite
 
 type xmlChild struct {
 	XMLName    xml.Name
-	Kind       string `xml:"type,attr"`
-	Message    string `xml:"message,attr"`
-	Text       string `xml:",chardata"`
-	StackTrace string `xml:"stackTrace"`
-	Stdout     string `xml:"system-out"`
-	Stderr     string `xml:"system-err"`
+	Kind       string       `xml:"type,attr"`
+	Message    string       `xml:"message,attr"`
+	Text       string       `xml:",chardata"`
+	StackTrace string       `xml:"stackTrace"`
+	Stdout     string       `xml:"system-out"`
+	Stderr     string       `xml:"system-err"`
+	Others     []xmlElement `xml:",any"`
 }
 
 func (child xmlChild) toChild() Child {

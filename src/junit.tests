@@ -66,6 +66,13 @@ test "anything but one whole suite is refused" {
   expect syntax_error("<testsuite>\0\0\0</testsuite>") is not none
 }
 
+test "a test that's hidden deeper inside a case is refused too, and not dropped" {
+  tag = each("testcase", "testsuite")
+  hidden = "<steps><step><{tag}><failure/></{tag}></step></steps>"
+  expect syntax_error("<testsuite><testcase>{hidden}</testcase></testsuite>")
+    == "it has a <{tag}> inside a <testcase>"
+}
+
 fn suite_name(xml: [u8]) -> Text {
   document = Junit.parse(xml)
   if document.syntax_error is some(reason) { panic("it didn't parse: {reason}") }
