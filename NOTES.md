@@ -48,4 +48,5 @@ None.
 - A damaged report that a merged baseline lists is shown as a test that never ran, so that it stops
   a pass, unless this run has a damaged report of its own.
 - A baseline's test that has no match is matched with a new test of the same name whose class only
-  adds a package in front, as `shop.Cart` does to `Cart`. That never applies to a Node test.
+  adds a package in front, as `shop.Cart` does to `Cart`. That never applies to a Node test. A new
+  test stands for only one of the baseline's, which is the one with the longest class.
