@@ -36,8 +36,10 @@ None.
 - An `<error>` or `<failure>` directly in a suite is a failed test named `(the suite itself)`.
   No rerun lists it as passing, so the run fails until that report is left out.
 - A `status` attribute, such as `notrun` or `failed`, gives the outcome if no element does.
+- Only an element that's directly in a `<testcase>` gives its outcome.
 - A skip never cancels a failure or a pass, apart from a to-do's skip in its own Node entry.
 - A time that's negative or can't be read counts as zero.
+- A report that's named twice is read twice, so its tries count twice, and so does its damage.
 - A report that doesn't exist is damaged. If one can't be read for another reason, there's no
   verdict, and `--out` is left as it was.
 - The summary lists a test once, under the message of its first failure in the order of the

@@ -84,28 +84,63 @@ A Node test has the attribute `exact="true"`, and so does any other whose class 
 says that the `classname` is the whole class, for when the report is merged again or is a baseline.
 
 ## What's proved
-These hold of the entries that were read, once each has been matched to a test:
-- Every distinct test appears once in the merged run, with all of its attempts and no others.
+The proofs begin with the suites and cases that Go returns for each file, and end with the elements
+and numbers that are handed to the XML writer. They cover the calls that return, so they don't rule
+out a panic. src/meaning.stet and src/spelling.stet restate this page's rules for them.
+
+Reading a report:
+- Each `<testcase>` is one entry, with the name, class and suites that the rules give it. It counts
+  as a failure or a pass exactly when they say so. That includes Surefire's reruns, the `status`
+  attribute, to-do tests and the passes of Node namesakes.
+- An entry with a `<failure>` is never a pass. A suite's own failure adds a failed entry.
+- A report that Go couldn't parse to its end is damaged. So is one in which a suite declares more
+  tests than it lists. That's only tested for a report in which some suite has its own failure.
+
+Matching entries to tests, once `Cart` in the suite `shop` has become `shop.Cart`, as above:
+- Two of this run's entries are one test only if they have the same name and class. A Node test
+  keeps exactly its own class, in the baseline too.
+- Entries with the same name and class are one test however they're nested, unless `--separate`
+  names a suite around one, or a single report lists that class and name in two places.
+- Two places in one report are two tests. So are entries in and out of a suite that's `--separate`.
+- A baseline's test is only matched by one with its name, in its class or in a new one that adds a
+  package. Two of the baseline's classes never share a match.
+
+The run:
+- Every distinct test appears once, with all of its attempts and no others.
 - A test is flaky exactly when it both failed and passed.
-- A suite's counts of tests, failures with errors, skips and flakes are those of its tests.
-- A report that Go couldn't parse to its end is damaged, and a run with a damaged report or baseline
-  never passes.
-- A run never passes if a test failed and never passed, or if a test in the baseline has no result
-  and wasn't named by `--removed`. A skip counts as a result.
-- A merge exits with 0 only if the run passed and the merged report was saved.
+- A run fails exactly when a test failed and never passed, or was flaky under `--fail-on-flaky`.
+- Otherwise it passes exactly when no report or baseline is damaged, some test passed, and every
+  test has a result. That includes each test in the baseline that `--removed` doesn't name. A skip
+  counts as a result.
+
+The merged report and the command:
+- Each test is written once, with the elements that show its status, and each damaged report is
+  written as an error.
+- Every suite, at any depth, is given the totals of the cases that are written beneath it: tests,
+  failures, errors, skips, flakes and time.
+- The command merges what was read for its operands and `--baseline`, under its options, and saves
+  that run's report. A merge exits with 0 only if the run passed and the report was saved.
+
+## What's checked at run time
+Each case that Go returns has to be in one of its suites, and each suite has to follow its parent.
 
 ## What's only tested
 - Finding the files, and parsing them. That includes Go noticing a cut, which is tried at every byte
-  of a sample, and the check of a report's declared totals.
-- Reading an entry's outcome, and matching entries to tests and to `--removed`. The tests compare
-  whole merges with a simple model, on generated runs.
-- All the rules for Node entries, since they apply before the proofs begin: their classes, to-do
-  tests, and which of their passes count. Those have a model of their own.
+  of a sample.
+- That a whole report isn't called damaged, and the check of a report's declared failures.
+- That a baseline's class does find the new one that adds its package, and that a retry finds the
+  right one of a test's two places. The label by which `--removed` names a test.
+- A test's own time, its messages and output, and whether it's written as a failure or an error.
+  The class under which a suite's own failure is listed.
+- Which suite each test is written in, and the text of the XML. test/large.py checks the totals of
+  100,000 tests with a second parser.
 - That a merged report, as the baseline for the same reports, shows no test as new or never run.
   That's tried on generated reports.
-- Dividing the tests into suites, adding up times and writing the XML. test/large.py checks the
-  totals of 100,000 tests with a second parser.
-- Masking, grouping and the rest of the summary.
+- Masking, grouping and the rest of the summary, and which exit code a run gets if it didn't pass.
+
+Three slow models check whole merges, from XML on, in generated runs. src/model.tests has the
+options, nestings, hosts, reruns and cuts, and compares every total. src/node.tests has Node's
+rules, and src/matching.tests mixes Node entries with others, in classes that are easily confused.
 
 Everything is held in memory. A million tests, with a baseline, took 23 seconds and 1.7 GB. A
 million Node tests, each in a class of its own, took 43 seconds and 2 GB.
