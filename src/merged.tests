@@ -55,3 +55,9 @@ test "times add up, even past the longest Duration" {
   cases = ["a", "b"].map(name => "<testcase name='{name}' time='1000000000000'/>")
   expect xml(run_of([suite("Cart", cases.join(""))])).count(`time="2000000000000.000"`) == 2
 }
+
+test "a test's output is written once, however many of its checks failed" {
+  failures = "<failure message='wrong'/>".repeat(3)
+  case = "<testcase name='adds'>{failures}<system-out>the log</system-out></testcase>"
+  expect xml(run_of([suite("Cart", case)])).count("the log") == 1
+}
