@@ -27,8 +27,9 @@ def nested(depth):
     return '<testsuite name="a">' * depth + case(1, False) + "</testsuite>" * depth
 
 
-def merge(expected_code, *arguments):
-    done = subprocess.run([os.environ["PROGRAM"], *arguments], capture_output=True, text=True)
+def merge(expected_code, *arguments, timeout=None):
+    command = [os.environ["PROGRAM"], *arguments]
+    done = subprocess.run(command, capture_output=True, text=True, timeout=timeout)
     assert done.returncode == expected_code, (done.returncode, done.stdout[-500:], done.stderr)
     return done.stdout.splitlines()
 
@@ -94,6 +95,13 @@ message = "a1-/" * TEST_COUNT + " " + "f" * TEST_COUNT + " " + "1-" * TEST_COUNT
 write("huge.xml", "huge", f'<testcase name="t"><flakyFailure message="{message}"/></testcase>')
 summary = merge(0, "deep.xml", "often.xml", "huge.xml", "-o", "odd.xml")
 assert summary[-1] == "PASSED: 3 tests, 1 passed, 2 flaky", summary[-1]
+
+# One test with very many of each element. It takes seconds, unless the work grows faster than that.
+tags = "failure error rerunFailure rerunError flakyFailure flakyError skipped system-out system-err"
+elements = "".join(f"<{tag}>some text</{tag}>" for tag in tags.split())
+write("wide.xml", "wide", f'<testcase name="t">{elements * 30_000}</testcase>')
+assert merge(1, "wide.xml", "-o", "odd.xml", timeout=60)[-1] == "FAILED: 1 test, 1 failed"
+assert os.path.getsize("odd.xml") < 3 * os.path.getsize("wide.xml")
 
 # Go's encoding/xml stops at 10,000 levels.
 write("deeper.xml", "deep", nested(TEST_COUNT + 10_000))
