@@ -334,6 +334,8 @@ fn attempts_of(case: Case, report: Str) -> List<Attempt> {
   time = parse_time(case.time) else 0s
   if todo_of(case) is some(skip) { return [Attempt { outcome: skip_of(skip), report, time }] }
 
+  // The case's output is kept just once, since a runner may write a <failure> for every check.
+  output_at = case.children.find_where(child => child.tag is "failure" | "error")
   var attempts = List<Attempt>(), is_settled = false
   for at, child in case.children {
     invariant ever_failed(attempts) == meaning.has_failure(case.children[..at])
@@ -341,12 +343,13 @@ fn attempts_of(case: Case, report: Str) -> List<Attempt> {
     invariant not ever_passed(attempts)
 
     outcome: Outcome = match child.tag {
-      "failure" | "error" => :failed(Failure {
+      "failure" | "error" if at == output_at => :failed(Failure {
         ..failure_of(child),
         stdout: output_of(case, "system-out"),
         stderr: output_of(case, "system-err"),
       })
-      "rerunFailure" | "rerunError" | "flakyFailure" | "flakyError" => :failed(failure_of(child))
+      "failure" | "error" | "rerunFailure" | "rerunError" => :failed(failure_of(child))
+      "flakyFailure" | "flakyError" => :failed(failure_of(child))
       "skipped" => skip_of(child)
       else => continue
     }
