@@ -73,6 +73,16 @@ test "a test that's hidden deeper inside a case is refused too, and not dropped"
     == "it has a <{tag}> inside a <testcase>"
 }
 
+test "so is one in a rerun's trace or output, or in a suite's own failure" {
+  hidden = "<testcase><failure/></testcase>"
+  holder = each("stackTrace", "system-out", "system-err")
+  rerun = "<flakyFailure><{holder}>{hidden}</{holder}></flakyFailure>"
+  expect syntax_error("<testsuite><testcase>{rerun}</testcase></testsuite>")
+    == "it has a <testcase> inside a <testcase>"
+  expect syntax_error("<testsuite><error>{hidden}</error></testsuite>")
+    == "it has a <testcase> inside a suite's own failure"
+}
+
 fn suite_name(xml: [u8]) -> Text {
   document = Junit.parse(xml)
   if document.syntax_error is some(reason) { panic("it didn't parse: {reason}") }
