@@ -83,6 +83,24 @@ test "so is one in a rerun's trace or output, or in a suite's own failure" {
     == "it has a <testcase> inside a suite's own failure"
 }
 
+const holders: List<Text> = [
+  "testsuite", "testcase", "failure", "error", "flakyFailure", "skipped", "stackTrace",
+  "system-out", "system-err", "properties",
+]
+
+test "wherever a test is, either it's returned or the report is refused" {
+  var nestings: List<Text> = ["<testcase name='sought'/>"]
+  for _ in 0..3 {
+    nestings = nestings.flat_map(inner => holders.map(tag => "<{tag}>{inner}</{tag}>"))
+    dropped = nestings.first_where(nesting => {
+      document = Junit.parse("<testsuites>{nesting}</testsuites>")
+      document.syntax_error is none and not document.cases.any(case => case.name == "sought")
+    })
+
+    expect dropped == none
+  }
+}
+
 fn suite_name(xml: [u8]) -> Text {
   document = Junit.parse(xml)
   if document.syntax_error is some(reason) { panic("it didn't parse: {reason}") }
