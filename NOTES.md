@@ -29,7 +29,8 @@ None.
   character that XML forbids makes the report damaged.
 - A report that's nested deeper than Go's encoding/xml allows, 10,000 levels, is damaged.
 - A file with several root elements is damaged, since a cut between two of them wouldn't show.
-- A report with a test or a suite inside a `<testcase>` is damaged, since that test can't be placed.
+- A report with a test or a suite inside a `<testcase>`, or inside a suite's own failure, is
+  damaged, since that test can't be placed.
 - A report is also damaged if a suite declares failures and lists none, or has a total that isn't
   a count. Each to-do test may explain one of its `failures`, and one of its `errors` if it holds
   an `<error>`.

@@ -129,78 +129,89 @@ func addSuite(document *Document, element xml.StartElement, parent *Int) Int {
 	return len(document.Suites) - 1
 }
 
-func readCase(decoder *xml.Decoder, element xml.StartElement, suite Int, document *Document) error {
-	var body struct {
-		Children []xmlChild `xml:",any"`
-	}
-	if err := decoder.DecodeElement(&body, &element); err != nil {
+func readCase(decoder *xml.Decoder, start xml.StartElement, suite Int, document *Document) error {
+	element, err := readWhole(decoder, start, "a <testcase>")
+	if err != nil {
 		return err
 	}
 
 	testCase := Case{
 		Suite:     suite,
-		ClassName: attribute(element, "classname"),
-		Name:      attribute(element, "name"),
-		Status:    attribute(element, "status"),
-		Time:      attribute(element, "time"),
-		Exact:     attribute(element, "exact"),
+		ClassName: attribute(start, "classname"),
+		Name:      attribute(start, "name"),
+		Status:    attribute(start, "status"),
+		Time:      attribute(start, "time"),
+		Exact:     attribute(start, "exact"),
 	}
-	for _, child := range body.Children {
-		if tag := testTagIn(xmlElement{child.XMLName, child.Others}); tag != "" {
-			return fmt.Errorf("it has a <%s> inside a <testcase>", tag)
-		}
+	for _, child := range element.Children {
 		testCase.Children = append(testCase.Children, child.toChild())
 	}
 	document.Cases = append(document.Cases, testCase)
 	return nil
 }
 
+func readSuiteChild(decoder *xml.Decoder, start xml.StartElement, suite *Suite) error {
+	element, err := readWhole(decoder, start, "a suite's own failure")
+	if err != nil {
+		return err
+	}
+	suite.Children = append(suite.Children, element.toChild())
+	return nil
+}
+
+// No element gets a field of its own, since the decoder would skip whatever was inside that one.
 type xmlElement struct {
 	XMLName  xml.Name
+	Kind     string       `xml:"type,attr"`
+	Message  string       `xml:"message,attr"`
+	Text     string       `xml:",chardata"`
 	Children []xmlElement `xml:",any"`
 }
 
-// testTagIn returns the tag of the first test or suite at any depth of an element, or "".
-func testTagIn(element xmlElement) string {
-	if element.XMLName.Local == "testcase" || isSuite(element.XMLName) {
-		return element.XMLName.Local
+// readWhole reads an element up to its end tag. It refuses one with a test or a suite inside it.
+func readWhole(decoder *xml.Decoder, start xml.StartElement, label string) (xmlElement, error) {
+	var element xmlElement
+	if err := decoder.DecodeElement(&element, &start); err != nil {
+		return element, err
 	}
+	if tag := element.testTagInside(); tag != "" {
+		return element, fmt.Errorf("it has a <%s> inside %s", tag, label)
+	}
+	return element, nil
+}
+
+// testTagInside returns the tag of the first test or suite at any depth, or "".
+func (element xmlElement) testTagInside() string {
 	for _, child := range element.Children {
-		if tag := testTagIn(child); tag != "" {
+		if child.XMLName.Local == "testcase" || isSuite(child.XMLName) {
+			return child.XMLName.Local
+		}
+		if tag := child.testTagInside(); tag != "" {
 			return tag
 		}
 	}
 	return ""
 }
 
-func readSuiteChild(decoder *xml.Decoder, element xml.StartElement, suite *Suite) error {
-	var child xmlChild
-	if err := decoder.DecodeElement(&child, &element); err != nil {
-		return err
+func (element xmlElement) toChild() Child {
+	var trace, stdout, stderr string
+	for _, child := range element.Children {
+		switch child.XMLName.Local {
+		case "stackTrace":
+			trace = child.Text
+		case "system-out":
+			stdout = child.Text
+		case "system-err":
+			stderr = child.Text
+		}
 	}
-	suite.Children = append(suite.Children, child.toChild())
-	return nil
-}
-
-type xmlChild struct {
-	XMLName    xml.Name
-	Kind       string       `xml:"type,attr"`
-	Message    string       `xml:"message,attr"`
-	Text       string       `xml:",chardata"`
-	StackTrace string       `xml:"stackTrace"`
-	Stdout     string       `xml:"system-out"`
-	Stderr     string       `xml:"system-err"`
-	Others     []xmlElement `xml:",any"`
-}
-
-func (child xmlChild) toChild() Child {
 	return Child{
-		Tag:     child.XMLName.Local,
-		Kind:    child.Kind,
-		Message: child.Message,
-		Text:    strings.TrimSpace(child.Text + child.StackTrace),
-		Stdout:  strings.TrimSpace(child.Stdout),
-		Stderr:  strings.TrimSpace(child.Stderr),
+		Tag:     element.XMLName.Local,
+		Kind:    element.Kind,
+		Message: element.Message,
+		Text:    strings.TrimSpace(element.Text + trace),
+		Stdout:  strings.TrimSpace(stdout),
+		Stderr:  strings.TrimSpace(stderr),
 	}
 }
 
