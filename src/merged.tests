@@ -61,3 +61,15 @@ test "a test's output is written once, however many of its checks failed" {
   case = "<testcase name='adds'>{failures}<system-out>the log</system-out></testcase>"
   expect xml(run_of([suite("Cart", case)])).count("the log") == 1
 }
+
+test "a failure keeps its details and output, however it's recorded" {
+  log = "<system-out>the cause</system-out>"
+  case = each(
+    "<testcase status='failed'>{log}</testcase>",
+    "<testcase><failure>{log}</failure></testcase>",
+    "<testcase><rerunFailure/>{log}</testcase>",
+    "<testcase><failure><actual>the cause</actual></failure></testcase>",
+  )
+
+  expect xml(run_of([suite("Cart", case)])).count("the cause") == 1
+}
