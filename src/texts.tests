@@ -2,48 +2,69 @@
 import ./merged
 import ./samples { run_of, suite }
 
-table Tag       | spelling: Str {
-  failure       | "failure"
-  error         | "error"
-  rerun_failure | "rerunFailure"
-  rerun_error   | "rerunError"
-  flaky_failure | "flakyFailure"
-  flaky_error   | "flakyError"
-  skipped       | "skipped"
-  stdout        | "system-out"
-  stderr        | "system-err"
+// `ends_failed` is for an element that says the last try failed.
+table Tag       | spelling: Str  | is_failure: Bool | ends_failed: Bool {
+  failure       | "failure"      | true             | true
+  error         | "error"        | true             | true
+  rerun_failure | "rerunFailure" | true             | true
+  rerun_error   | "rerunError"   | true             | true
+  flaky_failure | "flakyFailure" | true             | false
+  flaky_error   | "flakyError"   | true             | false
+  skipped       | "skipped"      | false            | false
+  stdout        | "system-out"   | false            | false
+  stderr        | "system-err"   | false            | false
 }
 
 type Name = adds | saves
 type Status = run | failed | error | notrun
 
-data Listing { name: Name, status: Status, tags: List<Tag> }
+// An element's text is in these, from the innermost out.
+type Holder = trace | stdout | stderr | unknown
 
-fn new_mark(edit marks: List<Text>) -> Text {
-  mark = "[{marks.size}]"
-  marks.push(mark)
-  mark
+data Element { tag: Tag, texts: List<List<Holder>> }
+data Listing { name: Name, status: Status, elements: List<Element> }
+
+table tag_of(holder: Holder) -> Str {
+  :trace   => "stackTrace"
+  :stdout  => "system-out"
+  :stderr  => "system-err"
+  :unknown => "actual"
 }
 
-fn xml_of(listing: Listing, edit marks: List<Text>) -> Text {
-  var body = ""
-  for tag in listing.tags {
-    var content = new_mark(edit marks)
-    if tag is not :skipped | :stdout | :stderr {
-      content += "<system-out>{new_mark(edit marks)}</system-out>"
-      content += "<system-err>{new_mark(edit marks)}</system-err>"
-    }
+fn has_ended_failed(listing: Listing) -> Bool {
+  tags = listing.elements.map(element => element.tag)
+  tags.any(tag => tag.ends_failed)
+    or (listing.status is :failed | :error and not tags.has(:skipped))
+}
 
-    body += "<{tag.spelling}>{content}</{tag.spelling}>"
+// Each mark, and whether it belongs to a failure.
+type Marks = Map<Text, Bool>
+
+fn marked_text(holders: [Holder], is_of_failure: Bool, edit marks: Marks) -> Text {
+  var text = "[{marks.size}]"
+  marks[text] = is_of_failure
+  for holder in holders { text = "<{tag_of(holder)}>{text}</{tag_of(holder)}>" }
+  text
+}
+
+fn xml_of(listing: Listing, edit marks: Marks) -> Text {
+  var body = ""
+  for Element { tag, texts } in listing.elements {
+    is_of_failure = tag.is_failure or (tag is :stdout | :stderr and has_ended_failed(listing))
+    body += "<{tag.spelling}>"
+    for holders in [[]] + texts { body += marked_text(holders, is_of_failure, edit marks) }
+    body += "</{tag.spelling}>"
   }
 
   "<testcase name='{listing.name.name}' status='{listing.status.name}'>{body}</testcase>"
 }
 
-test "no text is written twice" (listings: List<Listing>) {
-  var marks = List<Text>(), cases = ""
+test "every failure's details and output are written, and no text twice" (listings: List<Listing>) {
+  var marks: Marks = Map(), cases = ""
   for listing in listings { cases += xml_of(listing, edit marks) }
 
   xml = merged.xml(run_of([suite("Cart", cases)]))
-  expect marks.filter(mark => xml.count(mark) > 1) == []
+  for mark, is_of_failure in marks {
+    if is_of_failure { expect xml.count(mark) == 1 } else { expect xml.count(mark) <= 1 }
+  }
 }
