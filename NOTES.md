@@ -38,6 +38,8 @@ None.
   No rerun lists it as passing, so the run fails until that report is left out.
 - A `status` attribute, such as `notrun` or `failed`, gives the outcome if no element does.
 - Only an element that's directly in a `<testcase>` gives its outcome.
+- Several `<failure>` elements in one `<testcase>` are written as that many tries. The test's output
+  goes with the first.
 - A skip never cancels a failure or a pass, apart from a to-do's skip in its own Node entry.
 - A time that's negative or can't be read counts as zero.
 - A report that's named twice is read twice, so its tries count twice, and so does its damage.

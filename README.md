@@ -78,7 +78,8 @@ ordinary skip.
 It has a suite for each class, with totals counted afresh. Further failed attempts are Maven
 Surefire's `<flakyFailure>` and `<rerunFailure>`, or their `Error` forms. Each test that never ran
 and each damaged report is a `<testcase>` with an `<error>`, so that any viewer shows it. Failures
-keep their details and output. Properties, and the output of passing attempts, are dropped.
+keep their details and output. Properties, the output of passing attempts, and output that's given
+for a whole suite are dropped.
 
 A Node test has the attribute `exact="true"`, and so does any other whose class might be misread. It
 says that the `classname` is the whole class, for when the report is merged again or is a baseline.

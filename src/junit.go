@@ -194,25 +194,43 @@ func (element xmlElement) testTagInside() string {
 }
 
 func (element xmlElement) toChild() Child {
-	var trace, stdout, stderr string
+	text := appendText(nil, element.Text)
+	var stdout, stderr []string
+	isOutput := element.XMLName.Local == "system-out" || element.XMLName.Local == "system-err"
 	for _, child := range element.Children {
-		switch child.XMLName.Local {
-		case "stackTrace":
-			trace = child.Text
-		case "system-out":
-			stdout = child.Text
-		case "system-err":
-			stderr = child.Text
+		switch {
+		case child.XMLName.Local == "system-out" && !isOutput:
+			stdout = child.appendTexts(stdout)
+		case child.XMLName.Local == "system-err" && !isOutput:
+			stderr = child.appendTexts(stderr)
+		default:
+			text = child.appendTexts(text)
 		}
 	}
 	return Child{
 		Tag:     element.XMLName.Local,
 		Kind:    element.Kind,
 		Message: element.Message,
-		Text:    strings.TrimSpace(element.Text + trace),
-		Stdout:  strings.TrimSpace(stdout),
-		Stderr:  strings.TrimSpace(stderr),
+		Text:    strings.Join(text, "\n"),
+		Stdout:  strings.Join(stdout, "\n"),
+		Stderr:  strings.Join(stderr, "\n"),
 	}
+}
+
+// appendTexts appends an element's own text, and then that of each element inside it.
+func (element xmlElement) appendTexts(texts []string) []string {
+	texts = appendText(texts, element.Text)
+	for _, child := range element.Children {
+		texts = child.appendTexts(texts)
+	}
+	return texts
+}
+
+func appendText(texts []string, text string) []string {
+	if text = strings.TrimSpace(text); text != "" {
+		return append(texts, text)
+	}
+	return texts
 }
 
 func attribute(element xml.StartElement, name string) string {

@@ -30,8 +30,8 @@ pub data Case {
   children: List<Child>,
 }
 
-// An element such as <failure>, <skipped> or <system-out>. Only Maven Surefire's elements for
-// reruns have output of their own.
+// An element such as <failure>, <skipped> or <system-out>. `text` has all the text inside it, apart
+// from any output of its own, such as Maven Surefire writes for a rerun.
 pub data Child { tag: Text, kind: Text, message: Text, text: Text, stdout: Text, stderr: Text }
 
 pub port Junit {

@@ -335,20 +335,23 @@ fn attempts_of(case: Case, report: Str) -> List<Attempt> {
   if todo_of(case) is some(skip) { return [Attempt { outcome: skip_of(skip), report, time }] }
 
   // The case's output is kept just once, since a runner may write a <failure> for every check.
-  output_at = case.children.find_where(child => child.tag is "failure" | "error")
-  var attempts = List<Attempt>(), is_settled = false
+  var attempts = List<Attempt>(), is_settled = false, is_output_kept = false
   for at, child in case.children {
     invariant ever_failed(attempts) == meaning.has_failure(case.children[..at])
     invariant is_settled == meaning.has_ending(case.children[..at])
     invariant not ever_passed(attempts)
 
     outcome: Outcome = match child.tag {
-      "failure" | "error" if at == output_at => :failed(Failure {
-        ..failure_of(child),
-        stdout: output_of(case, "system-out"),
-        stderr: output_of(case, "system-err"),
-      })
-      "failure" | "error" | "rerunFailure" | "rerunError" => :failed(failure_of(child))
+      "failure" | "error" | "rerunFailure" | "rerunError" => {
+        failure = if is_output_kept {
+          failure_of(child)
+        } else {
+          with_output(failure_of(child), case)
+        }
+
+        is_output_kept = true
+        :failed(failure)
+      }
       "flakyFailure" | "flakyError" => :failed(failure_of(child))
       "skipped" => skip_of(child)
       else => continue
@@ -359,7 +362,7 @@ fn attempts_of(case: Case, report: Str) -> List<Attempt> {
   }
 
   if not is_settled {
-    attempts.push(Attempt { outcome: outcome_of_status(case.status), report })
+    attempts.push(Attempt { outcome: outcome_of_status(case), report })
   }
 
   attempts[0].time = time
@@ -367,11 +370,11 @@ fn attempts_of(case: Case, report: Str) -> List<Attempt> {
 }
 
 // Some runners, such as GoogleTest, give an outcome only in the `status` attribute.
-fn outcome_of_status(status: Str) -> Outcome {
-  match status.lower_ascii() {
+fn outcome_of_status(case: Case) -> Outcome {
+  match case.status.lower_ascii() {
     "notrun" | "disabled" | "ignored" | "skip" | "skipped" => :skipped("")
-    "fail" | "failed" | "failure" => :failed(Failure {})
-    "error" => :failed(Failure { is_error: true })
+    "fail" | "failed" | "failure" => :failed(with_output(Failure {}, case))
+    "error" => :failed(with_output(Failure { is_error: true }, case))
     else => :passed
   }
 }
@@ -391,8 +394,18 @@ fn failure_of(child: Child) -> Failure {
   }
 }
 
-fn output_of(case: Case, tag: Str) -> Text {
-  case.children.filter(child => child.tag == tag).map(child => child.text).join("\n")
+// Adds a case's output to any that its failure already has.
+fn with_output(failure: Failure, case: Case) -> Failure {
+  Failure {
+    ..failure,
+    stdout: joined_output(failure.stdout, case, "system-out"),
+    stderr: joined_output(failure.stderr, case, "system-err"),
+  }
+}
+
+fn joined_output(own: Text, case: Case, tag: Str) -> Text {
+  texts = [own] + case.children.filter(child => child.tag == tag).map(child => child.text)
+  texts.filter(text => not text.is_empty()).join("\n")
 }
 
 // Surefire groups thousands, as in 1,234.5. With no point, a comma could mean either thing.
