@@ -72,3 +72,10 @@ test "a thousand damaged reports are counted in plain digits" {
   expect text(run_of(List.filled(1000, ""))).lines().last()
     == "INCOMPLETE: 0 tests, 1000 damaged reports"
 }
+
+test "different messages stay apart, even with no space before their paths" {
+  (first, second) = each(("无法打开", "无法删除"), ("NotFound:", "Denied:"))
+  cases = failing("a", "{first}/tmp/a.txt") + failing("b", "{second}/tmp/b.txt")
+  lines = text(run_of([suite("Cart", cases)])).lines()
+  expect lines.has("  {first}<path> (1)") and lines.has("  {second}<path> (1)")
+}
