@@ -26,8 +26,43 @@ test "paths are masked, but not the punctuation around them" {
   expect mask("file='{path}'.") == "file='<path>'."
 }
 
+const paths: List<Text> = [
+  "/tmp/a",
+  "../out",
+  "src/cart.go:12",
+  "/tmp/données/é",
+  "/tmp/数据/报告7.txt",
+  `C:\Temp\x7`,
+  "C:/Temp/x7",
+  "http://localhost:8080/cart",
+]
+
+test "only the path is masked, whatever punctuation sets it off from the words" {
+  marks = " :=,;'\"()[]<>|“”‘’«»「」（），。：、→—…\u{a0}\u{3000}".char_list()
+  word = each("NotFound", "échec", "ошибка", "无法打开")
+  for path in paths {
+    for before in marks {
+      for after in marks {
+        expect mask("{word}{before}{path}{after}{word}") == "{word}{before}<path>{after}{word}"
+      }
+    }
+  }
+}
+
+test "or if nothing does, in a language that puts no space there" {
+  words = each("无法打开", "第3次失败.请检查", "サーバーがありません", "파일을", "ไม่พบไฟล์")
+  path = each(paths)
+  expect mask("{words}{path}{words}") == "{mask(words)}<path>{mask(words)}"
+}
+
 test "ordinary words are kept" {
-  message = each("wanted text/html and/or JSON", `got "a\nb\nc"`, "a defaced café / bar", "x - y")
+  message = each(
+    "wanted text/html and/or JSON",
+    `got "a\nb\nc"`,
+    "a defaced café / bar",
+    "x - y",
+    "读/写错误",
+  )
   expect mask(message) == message
 }
 
