@@ -47,6 +47,8 @@ None.
   verdict, and `--out` is left as it was.
 - The summary lists a test once, under the message of its first failure in the order of the
   arguments. It shows a message's first 200 bytes, but groups by all of it.
+- A masked path ends at punctuation in any language, and at a colon that isn't a drive's, a URL's or
+  before a number. Chinese, Japanese, Korean or Thai is only in it straight after a slash.
 - Every count that's printed is plain digits, with no separators.
 - A folder with no `.xml` file is a damaged report, and so is a link that leads out of a folder.
 - `--out`, `--baseline` and the reports mustn't overlap, or old results would count as attempts.

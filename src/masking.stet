@@ -1,63 +1,100 @@
 // Masks the parts of a failure's message that change from run to run.
+import unicode
 
 const digit = ascii_set("0123456789")
 const hex_digit = ascii_set("0123456789abcdefABCDEF")
-const path_punctuation = ascii_set("/\\._-~@%+:")
 
 // Paths become <path>, numbers and ids become <n>, and each run of white space becomes one space.
 pub fn mask(message: Str) -> Text { message.words().map(word => mask_word(word)).join(" ") }
 
 fn mask_word(word: Str) -> Text {
   var out = "", copied = 0, at = 0
-  while at < word.size {
-    (size, placeholder) = changing_part(word.bytes, at) else {
-      at += 1
-      continue
+  while word.bytes.decode_char(at) is some((_, char_size)) {
+    run = path_like_prefix(word[at..])
+    (path, _) = unicode.split_suffix_where(run, char => char == '.')
+    if is_path(path) {
+      out.add("{mask_numbers(word[copied..at])}<path>")
+      copied = at + path.size
     }
 
-    out.add(word[copied..at])
-    out.add(placeholder)
-    at += size
-    copied = at
+    at += max(run.size, char_size)
   }
 
-  out + word[copied..]
+  out + mask_numbers(word[copied..])
 }
 
-// Returns the size and the placeholder of the changing part that starts here, if one does.
-fn changing_part(word: [u8], at: Size) -> (Int, Text)? {
-  rest = word[at..]
-  follows_path_byte = at > 0 and is_path_byte(word[at - 1])
-  follows_alphanumeric = at > 0 and is_alphanumeric(word[at - 1])
-  if not follows_path_byte and path_size(rest) is some(size) { return (size, "<path>") }
-  if not follows_alphanumeric and id_size(rest) is some(size) { return (size, "<n>") }
+// Returns as much of the start of `text` as could be one path.
+fn path_like_prefix(text: Str) -> Str {
+  var may_be_unspaced = false
+  for (at, char) in unicode.char_indices(text) {
+    is_included = match char {
+      ':' => is_path_colon(text.bytes[..at], text.bytes[at + 1..])
+      '/' | '\\' | '.' | '_' | '-' | '~' | '@' | '%' | '+' => true
+      _ if char.is_space() or unicode.is_punctuation_or_symbol(char) => false
+      else => may_be_unspaced or not is_unspaced(char)
+    }
 
-  // In worker-3, the dash isn't a sign.
-  sign = if rest[0] == '-' and not follows_alphanumeric { 1 } else { 0 }
-  (sign + try number_size(rest[sign..]), "<n>")
+    if not is_included { return text[..at] }
+    may_be_unspaced = char is '/' | '\\' or is_unspaced(char)
+  }
+
+  text
 }
 
-fn is_alphanumeric(byte: u8) -> Bool { byte.is_letter() or byte.is_digit() }
+// A URL's scheme or a drive comes before such a colon, or else a line or a port comes after it.
+fn is_path_colon(before: [u8], after: [u8]) -> Bool {
+  match after {
+    ['0'..='9', ..] | ['/', '/', ..] => true
+    ['/' | '\\', ..] => before is [drive] and drive.is_letter()
+    else => false
+  }
+}
 
-fn is_path_byte(byte: u8) -> Bool {
-  is_alphanumeric(byte) or byte >= 0x80 or path_punctuation.has(byte)
+// Chinese, Japanese, Korean and Thai words can touch a path. So their letters are only taken for a
+// part of one if they begin the name of a file or a folder in it.
+fn is_unspaced(char: Char) -> Bool {
+  unicode.char_width(char) == 2 or unicode.script(char) is :thai | :lao | :khmer | :myanmar
 }
 
 // A slash alone doesn't make a path, or text/html would be one. Nor does a backslash, which is more
 // often an escape.
-fn path_size(text: [u8]) -> Int? {
-  var size = text.find_where(byte => not is_path_byte(byte)) else text.size
-  while size > 0 and text[size - 1] is '.' | ':' { size -= 1 }
-
-  path = text[..size]
-  last_separator = try path.find_last_where(byte => byte is '/' | '\\')
-  if not path.any(byte => byte.is_letter() or byte >= 0x80) { return none }
-
-  is_rooted = path[0] is '/' | '.' | '~' or path[1..].starts_with(":\\")
+fn is_path(text: Str) -> Bool {
+  path = text.bytes
+  last_separator = path.find_last_where(byte => byte is '/' | '\\') else return false
   is_deep = path.count(byte => byte == '/') >= 2
+  has_name = text.chars.any(char => unicode.is_letter(char) and (is_deep or not is_unspaced(char)))
+  is_rooted = path[0] is '/' | '.' | '~' or path[1..].starts_with(":\\")
   has_extension = path[last_separator..].has('.')
-  if is_rooted or is_deep or has_extension { size } else { none }
+  has_name and (is_rooted or is_deep or has_extension)
 }
+
+fn mask_numbers(text: Str) -> Text {
+  var out = "", copied = 0, at = 0
+  while at < text.size {
+    size = number_or_id_size(text.bytes, at) else {
+      at += 1
+      continue
+    }
+
+    out.add("{text[copied..at]}<n>")
+    at += size
+    copied = at
+  }
+
+  out + text[copied..]
+}
+
+fn number_or_id_size(text: [u8], at: Size) -> Int? {
+  rest = text[at..]
+  follows_alphanumeric = at > 0 and is_alphanumeric(text[at - 1])
+  if not follows_alphanumeric and id_size(rest) is some(size) { return size }
+
+  // In worker-3, the dash isn't a sign.
+  sign = if rest[0] == '-' and not follows_alphanumeric { 1 } else { 0 }
+  sign + try number_size(rest[sign..])
+}
+
+fn is_alphanumeric(byte: u8) -> Bool { byte.is_letter() or byte.is_digit() }
 
 // A UUID, an address such as 0x7f3a, or a hash. Needing a digit spares words such as "defaced".
 fn id_size(text: [u8]) -> Int? {
