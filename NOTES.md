@@ -1,7 +1,41 @@
 # Notes
 
 ## Open questions
-None.
+SPEC.md doesn't settle these. Each gives today's answer, and then the alternative.
+
+These can let a run pass that shouldn't:
+1. **Is an unknown `status` a pass?** Yes, if no element gives the outcome. So `status="aborted"`,
+   `status="timedout"` or `result="skipped"` passes, and makes another report's failure flaky.
+   The report could be called damaged, unless its word is known to mean a pass.
+2. **Is a pass that comes before a failure in one report a rerun?** Yes, so the test is flaky,
+   unless both are Node entries. But a runner only reruns what failed, so it may be a namesake, or a
+   failed try that was listed with no `<failure>`. Only a later pass could count.
+3. **With no `classname`, do the outer suites tell tests apart?** Not across reports. A pass of
+   `Orders > when empty > is valid` makes a failure of `Cart > when empty > is valid` flaky. Node's
+   rule could apply, but then a retry in a suite of another name wouldn't match.
+4. **May a `--separate` match nothing?** Yes, silently, so a typo lets one browser's pass hide
+   another's failure. So does naming a hostname that has another inside it. It could be refused.
+5. **May a new test in any package stand for a baseline's test?** Yes. A new `web.Utils > t` hides
+   the loss of `Utils > t`, even from the suite `api`. The summary could list each such match.
+6. **Should Node's closing comments be read?** They aren't, so a report that says `<!-- fail 1 -->`
+   and lists no failure passes. It could be called damaged.
+7. **Must each declared failure be listed?** No, one is enough, even a flaky try. And a listed rerun
+   can make up for a missing test in `tests`. Exact counts would refuse some runners' whole reports.
+8. **Does a `<failure>` count if it's wrapped in another element of its test, or `status="failed"`
+   beside a `<skipped>`?** No: the first passes, and the second is skipped. Both could fail.
+9. **Is a baseline with no tests a baseline?** Yes, and it expects nothing. It could be refused.
+10. **Is a copy of the baseline among the reports an overlap?** No, and nor is a hard link, so its
+    passes make failures flaky. A report with the baseline's very bytes could be refused.
+
+These can't:
+
+11. **What is a merged report's damage when it's merged again?** A failed test, so an incomplete
+    run becomes a failed one, with exit code 1. If the damaged report is named as well, or is just
+    named twice, the merged report lists it twice. It could stay damage, and be listed once.
+12. **Should terminal codes other than colors be dropped?** They aren't, so the `ESC[K` in GCC's
+    colored output makes a report damaged, and the tests after it are lost.
+13. **Should a suite's own `<system-out>` and `<system-err>` be kept if it has a failure?** They
+    aren't, though some runners put all of their output there.
 
 ## Rules that must always hold
 1. Every distinct test appears once, however often it was tried and however it was nested.
@@ -24,6 +58,7 @@ None.
   as newly skipped.
 - A well-formed report is truncated if it declares more tests than it lists. So a runner that counts
   subtests without listing them can't get a pass.
+- A test's host is the innermost `hostname` around it.
 - White space at either end of a name is dropped before names are compared.
 - Reports may be in UTF-8, ASCII or ISO-8859-1. Terminal color codes in them are dropped. Any other
   character that XML forbids makes the report damaged.
@@ -34,8 +69,9 @@ None.
 - A report is also damaged if a suite declares failures and lists none, or has a total that isn't
   a count. Each to-do test may explain one of its `failures`, and one of its `errors` if it holds
   an `<error>`.
-- An `<error>` or `<failure>` directly in a suite is a failed test named `(the suite itself)`.
-  No rerun lists it as passing, so the run fails until that report is left out.
+- An `<error>` or `<failure>` that's in a suite but in no test is a failed test named
+  `(the suite itself)`, and counts as one of those that the suite lists. No rerun lists it as
+  passing, so the run fails until that report is left out.
 - A `status` attribute, such as `notrun` or `failed`, gives the outcome if no element does.
 - Only an element that's directly in a `<testcase>` gives its outcome.
 - Several `<failure>` elements in one `<testcase>` are written as that many tries. The test's output
