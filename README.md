@@ -95,7 +95,7 @@ Reading a report:
   attribute, to-do tests and the passes of Node namesakes.
 - An entry with a `<failure>` is never a pass. A suite's own failure adds a failed entry.
 - A report that Go couldn't parse to its end is damaged. So is one in which a suite declares more
-  tests than it lists. That's only tested for a report in which some suite has its own failure.
+  tests than it lists, though that proof leaves out any report in which a suite has its own failure.
 
 Matching entries to tests, once `Cart` in the suite `shop` has become `shop.Cart`, as above:
 - Two of this run's entries are one test only if they have the same name and class. A Node test
@@ -127,16 +127,18 @@ Each case that Go returns has to be in one of its suites, and each suite has to 
 
 ## What's only tested
 - Finding the files, and parsing them. That includes Go noticing a cut, which is tried at every byte
-  of a sample.
+  of a sample, and that Go drops no test, which is tried in every nesting of three known elements.
 - That a whole report isn't called damaged, and the check of a report's declared failures.
 - That a baseline's class does find the new one that adds its package, and that a retry finds the
   right one of a test's two places. The label by which `--removed` names a test.
-- A test's own time, its messages and output, and whether it's written as a failure or an error.
-  The class under which a suite's own failure is listed.
+- A test's own time, its messages, and whether it's written as a failure or an error. That each
+  failure's details and output are written just once. The class under which a suite's own failure
+  is listed.
 - Which suite each test is written in, and the text of the XML. test/large.py checks the totals of
   100,000 tests with a second parser.
 - That a merged report, as the baseline for the same reports, shows no test as new or never run.
   That's tried on generated reports.
+- That `--out`, `--baseline` and the reports are refused if they overlap.
 - Masking, grouping and the rest of the summary, and which exit code a run gets if it didn't pass.
 
 Three slow models check whole merges, from XML on, in generated runs. src/model.tests has the
