@@ -215,3 +215,45 @@ test "counts of a thousand or more are plain digits" with scenarios {
     ])
   })
 }
+
+// A test in the class A, with no elements.
+fn with_status(name: Str, status: Str, result: Str = "") -> Text {
+  "<testcase classname='A' name='{name}' status='{status}' result='{result}'/>"
+}
+
+test "a status that isn't known to mean a pass is a failed attempt" with scenarios {
+  with_tool(() => {
+    first = ["t", "u", "v"].map(name => failing(name, "boom")) + [
+      with_status("w", "Aborted"),
+      with_status("x", "PASSED"),
+      with_status("y", "run", "skipped"),
+      with_status("z", "timedout"),
+    ]
+    retry = [
+      with_status("t", "timedout"),
+      with_status("u", "run", "skipped"),
+      with_status("v", "run", "completed"),
+      with_status("z", "ok"),
+    ]
+    write_file("first.xml", suite("A", first.join("")))
+    write_file("retry.xml", suite("A", retry.join("")))
+    expect_summary("first.xml retry.xml -o merged.xml", 1, [
+      "Failed (3):",
+      "  boom (2)",
+      "    A > t (failed in first.xml, retry.xml)",
+      "    A > u (failed in first.xml)",
+      "  status: Aborted (1)",
+      "    A > w (failed in first.xml)",
+      "",
+      "Flaky (2):",
+      "  boom (1)",
+      "    A > v (failed in first.xml; passed in retry.xml)",
+      "  status: timedout (1)",
+      "    A > z (failed in first.xml; passed in retry.xml)",
+      "",
+      "FAILED: 7 tests, 1 passed, 2 flaky, 3 failed, 1 skipped",
+    ])
+    expect read_file("merged.xml") is some(xml)
+      and xml.contains(`<error message="status: Aborted">`)
+  })
+}
