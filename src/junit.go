@@ -140,6 +140,7 @@ func readCase(decoder *xml.Decoder, start xml.StartElement, suite Int, document 
 		ClassName: attribute(start, "classname"),
 		Name:      attribute(start, "name"),
 		Status:    attribute(start, "status"),
+		Result:    attribute(start, "result"),
 		Time:      attribute(start, "time"),
 		Exact:     attribute(start, "exact"),
 	}

@@ -25,6 +25,7 @@ pub data Case {
   class_name: Text,
   name: Text,
   status: Text,
+  result: Text,
   time: Text,
   exact: Text,  // Only a merged report has this attribute.
   children: List<Child>,

@@ -31,12 +31,16 @@ pub spec fn has_ending(children: [Child]) -> Bool {
   any child in children { is_final_failure(child.tag) or child.tag == "skipped" }
 }
 
-spec fn has_failing_status(case: Case) -> Bool {
-  ["fail", "failed", "failure", "error"].has(case.status.lower_ascii())
+pub spec fn has_passing_status(case: Case) -> Bool {
+  ["", "run", "pass", "passed", "ok", "success", "completed"].has(case.status.lower_ascii())
 }
 
 spec fn has_skipping_status(case: Case) -> Bool {
   ["notrun", "disabled", "ignored", "skip", "skipped"].has(case.status.lower_ascii())
+}
+
+spec fn has_failing_status(case: Case) -> Bool {
+  not has_passing_status(case) and not has_skipping_status(case)
 }
 
 pub spec fn records_failure(case: Case) -> Bool {
@@ -46,7 +50,9 @@ pub spec fn records_failure(case: Case) -> Bool {
 }
 
 pub spec fn records_pass(case: Case) -> Bool {
-  not has_ending(case.children) and not has_failing_status(case) and not has_skipping_status(case)
+  not has_ending(case.children)
+    and has_passing_status(case)
+    and case.result.lower_ascii() != "skipped"
 }
 
 // The names of a suite and of those around it, from the outermost in, if they have one of `tags`.

@@ -11,15 +11,19 @@ type Name = adds | removes
 type Platform = linux | mac
 
 // `failures` has a word for each failed try.
-table Result     | children: Str                  | failures: Str   | has_pass: Bool {
-  pass           | ""                             | ""              | true
-  failure        | "<failure message='wrong'/>"   | "Failure"       | false
-  error          | "<error/>"                     | "Error"         | false
-  skip           | "<skipped/>"                   | ""              | false
-  flaky          | "<flakyFailure/><flakyError/>" | "Failure Error" | true
-  failed_again   | "<error/><rerunFailure/>"      | "Error Failure" | false
-  erred_again    | "<failure/><rerunError/>"      | "Failure Error" | false
-  failed_skipped | "<flakyFailure/><skipped/>"    | "Failure"       | false
+table Result     | attributes: Str     | children: Str                  | failures: Str   | has_pass: Bool {
+  pass           | ""                  | ""                             | ""              | true
+  failure        | ""                  | "<failure message='wrong'/>"   | "Failure"       | false
+  error          | ""                  | "<error/>"                     | "Error"         | false
+  skip           | ""                  | "<skipped/>"                   | ""              | false
+  flaky          | ""                  | "<flakyFailure/><flakyError/>" | "Failure Error" | true
+  failed_again   | ""                  | "<error/><rerunFailure/>"      | "Error Failure" | false
+  erred_again    | ""                  | "<failure/><rerunError/>"      | "Failure Error" | false
+  failed_skipped | ""                  | "<flakyFailure/><skipped/>"    | "Failure"       | false
+  succeeded      | "status='Success'"  | ""                             | ""              | true
+  timed_out      | "status='timedout'" | ""                             | "Error"         | false
+  hung_on_retry  | "status='hung'"     | "<flakyFailure/>"              | "Failure Error" | false
+  not_run        | "result='Skipped'"  | ""                             | ""              | false
 }
 
 table Time | spelling: Str | micros: Int {
@@ -56,7 +60,8 @@ fn xml_of(worker: Worker, cut: Cut? = none) -> Text {
 
 fn entry_xml(each: Try, worker: Worker) -> Text {
   class = each.class.name
-  rest = "name='{each.name.name}' time='{each.time.spelling}'>{each.result.children}</testcase>"
+  attributes = "name='{each.name.name}' time='{each.time.spelling}' {each.result.attributes}"
+  rest = "{attributes}>{each.result.children}</testcase>"
   nested = match worker.nesting {
     :flat => "<testcase classname='shop.{class}' {rest}"
     :in_shard => "<testsuite name='shard'><testcase classname='shop.{class}' {rest}</testsuite>"

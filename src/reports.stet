@@ -329,6 +329,9 @@ fn attempts_of(case: Case, report: Str) -> List<Attempt> {
       and (ever_failed(result) or case.children.any(child => child.kind == "todo"))
   }
 
+  // **Nor is a status that isn't known to mean a pass,** whatever elements are beside it.
+  claim if ever_passed(result) { meaning.has_passing_status(case) }
+
   if never_ran(case) { return [] }
 
   time = parse_time(case.time) else 0s

@@ -16,7 +16,7 @@ table Tag       | spelling: Str  | is_failure: Bool | ends_failed: Bool {
 }
 
 type Name = adds | saves
-type Status = run | failed | error | notrun
+type Status = run | failed | error | aborted | notrun
 
 // An element's text is in these, from the innermost out.
 type Holder = trace | stdout | stderr | unknown
@@ -34,7 +34,7 @@ table tag_of(holder: Holder) -> Str {
 fn has_ended_failed(listing: Listing) -> Bool {
   tags = listing.elements.map(element => element.tag)
   tags.any(tag => tag.ends_failed)
-    or (listing.status is :failed | :error and not tags.has(:skipped))
+    or (listing.status is :failed | :error | :aborted and not tags.has(:skipped))
 }
 
 // Each mark, and whether it belongs to a failure.
