@@ -4,9 +4,6 @@
 SPEC.md doesn't settle these. Each gives today's answer, and then the alternative.
 
 These can let a run pass that shouldn't:
-1. **Is an unknown `status` a pass?** Yes, if no element gives the outcome. So `status="aborted"`,
-   `status="timedout"` or `result="skipped"` passes, and makes another report's failure flaky.
-   The report could be called damaged, unless its word is known to mean a pass.
 2. **Is a pass that comes before a failure in one report a rerun?** Yes, so the test is flaky,
    unless both are Node entries. But a runner only reruns what failed, so it may be a namesake, or a
    failed try that was listed with no `<failure>`. Only a later pass could count.
@@ -48,6 +45,7 @@ These can't:
    among reports.
 8. A merged report, used as the baseline for the same reports, shows no test as new and none as
    never run. Rule 6 outranks this: a test that it already marks as never run is still missing.
+9. An entry whose status isn't known to mean a pass never counts as one.
 
 ## Other rules
 - Two entries with one name, in the same suite of one report, are one test, since many runners
@@ -72,7 +70,6 @@ These can't:
 - An `<error>` or `<failure>` that's in a suite but in no test is a failed test named
   `(the suite itself)`, and counts as one of those that the suite lists. No rerun lists it as
   passing, so the run fails until that report is left out.
-- A `status` attribute, such as `notrun` or `failed`, gives the outcome if no element does.
 - Only an element that's directly in a `<testcase>` gives its outcome.
 - Several `<failure>` elements in one `<testcase>` are written as that many tries. The test's output
   goes with the first.

@@ -47,6 +47,18 @@ Each operand is a report, or a folder with .xml files below it.
 
 A run that's both failed and incomplete exits with 1.
 
+## Which entries passed
+An element such as `<failure>`, `<error>` or `<skipped>` gives an entry's outcome. If none does, its
+`status` attribute does, in any letter case:
+
+| `status` | Outcome |
+|-|-|
+| missing, empty, `run`, `pass`, `passed`, `ok`, `success`, `completed` | Passed, or skipped if it has `result="skipped"`. |
+| `notrun`, `disabled`, `ignored`, `skip`, `skipped` | Skipped. |
+| `fail`, `failed`, `failure` | Failed. |
+| `error` | Failed, and written as an error. |
+| any other word, such as `timedout` | Failed, and written as an error with the message `status: timedout`. |
+
 ## Which entries are the same test
 Entries with the same `classname` and `name` are attempts at one test, whatever suites they're in.
 With no `classname`, the innermost suite is the class. `Cart` inside the suite `shop` is the class
@@ -91,9 +103,10 @@ out a panic. src/meaning.stet and src/spelling.stet restate this page's rules fo
 
 Reading a report:
 - Each `<testcase>` is one entry, with the name, class and suites that the rules give it. It counts
-  as a failure or a pass exactly when they say so. That includes Surefire's reruns, the `status`
-  attribute, to-do tests and the passes of Node namesakes.
-- An entry with a `<failure>` is never a pass. A suite's own failure adds a failed entry.
+  as a failure or a pass exactly when they say so. That includes Surefire's reruns, the `status` and
+  `result` attributes, to-do tests and the passes of Node namesakes.
+- An entry with a `<failure>` is never a pass, and nor is one whose status isn't listed above as a
+  pass. A suite's own failure adds a failed entry.
 - A report that Go couldn't parse to its end is damaged. So is one in which a suite declares more
   tests than it lists, though that proof leaves out any report in which a suite has its own failure.
 

@@ -372,13 +372,20 @@ fn attempts_of(case: Case, report: Str) -> List<Attempt> {
   attempts
 }
 
-// Some runners, such as GoogleTest, give an outcome only in the `status` attribute.
+// Some runners, such as GoogleTest, give an outcome only in the `status` and `result` attributes.
+// They have many words for going wrong, so only a word that's listed here is a pass.
 fn outcome_of_status(case: Case) -> Outcome {
   match case.status.lower_ascii() {
+    "" | "run" | "pass" | "passed" | "ok" | "success" | "completed" => if case.result.lower_ascii()
+        == "skipped" {
+      :skipped("")
+    } else {
+      :passed
+    }
     "notrun" | "disabled" | "ignored" | "skip" | "skipped" => :skipped("")
     "fail" | "failed" | "failure" => :failed(with_output(Failure {}, case))
     "error" => :failed(with_output(Failure { is_error: true }, case))
-    else => :passed
+    else => :failed(with_output(Failure { is_error: true, message: "status: {case.status}" }, case))
   }
 }
 

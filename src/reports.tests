@@ -67,6 +67,12 @@ test "a status attribute counts if no child gives the outcome" {
   expect status_of(attempts_in(`<testcase status="passed"><failure/></testcase>`)) == :failed
 }
 
+test "a result of skipped turns only a pass into a skip" {
+  expect status_of(attempts_in(`<testcase result="SKIPPED"/>`)) == :skipped
+  expect status_of(attempts_in("<testcase status='{each("failed", "hung")}' result='skipped'/>"))
+    == :failed
+}
+
 test "each failure keeps its own details and output" {
   outcomes = attempts_in("""
     <testcase>
