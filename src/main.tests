@@ -257,3 +257,34 @@ test "a status that isn't known to mean a pass is a failed attempt" with scenari
       and xml.contains(`<error message="status: Aborted">`)
   })
 }
+
+// A Node report, with the comments that close it.
+fn closed_with(body: Str, comments: [Text]) -> Text {
+  "<testsuites>{body}{comments.map(comment => "\n\t<!-- {comment} -->").join("")}\n</testsuites>"
+}
+
+test "a Node report that says a test failed, but lists no failure, is damaged" with scenarios {
+  with_tool(() => {
+    cart = "<testsuite name='Cart' tests='1' failures='0'>{node_case("adds")}</testsuite>"
+    todo = node_case("later", "<skipped type='todo'/><failure message='boom'/>")
+    failed = node_case("totals", "<failure message='boom'/>")
+    passed = node_case("totals")
+    write_file("a.xml", closed_with(cart, ["tests 2", "fail 1", "cancelled 0"]))
+    write_file("b.xml", closed_with(todo, ["tests 2", "fail 0", "cancelled 1", "todo 1"]))
+    write_file("c.xml", closed_with(failed, ["tests 1", "fail 1", "cancelled 0"]))
+    write_file("d.xml", closed_with(passed, [
+      "may fail 2 times", "tests 1", "fail 0", "cancelled 0",
+    ]))
+    expect_summary("a.xml b.xml c.xml d.xml -o merged.xml", 3, [
+      "Damaged reports (2):",
+      "  a.xml: it declares failures, but lists none",
+      "  b.xml: it declares failures, but lists none",
+      "",
+      "Flaky (1):",
+      "  boom (1)",
+      "    totals (failed in c.xml; passed in d.xml)",
+      "",
+      "INCOMPLETE: 3 tests, 1 passed, 1 flaky, 1 skipped, 2 damaged reports",
+    ])
+  })
+}
