@@ -21,7 +21,7 @@ table Result        | children: Str {
 data Try { groups: Groups, name: Name, result: Result }
 data Shard { root: Word, host: Word, tries: List<Try> }
 
-fn xml_of(shard: Shard) -> Text {
+fn xml_of(shard: Shard, ending: Str = "") -> Text {
   var body = ""
   for each in shard.tries {
     var nested = node_case(each.name.name, each.result.children)
@@ -33,7 +33,8 @@ fn xml_of(shard: Shard) -> Text {
     body += nested
   }
 
-  "<testsuites name='{shard.root.spelling}' hostname='{shard.host.spelling}'>{body}</testsuites>"
+  names = "name='{shard.root.spelling}' hostname='{shard.host.spelling}'"
+  "<testsuites {names}>{body}{ending}</testsuites>"
 }
 
 fn title_of(each: Try) -> (Text, Text) {
@@ -96,6 +97,37 @@ test "a Node test has passed only if some report has its pass and no failure" (
   has_pass = statuses.has(:passed) or statuses.has(:flaky)
   expect (run.verdict == :failed) == statuses.has(:failed)
   expect (run.verdict == :passed) == (has_pass and not statuses.has(:failed))
+}
+
+table Ending       | xml: Str                                   | says_failed: Bool {
+  fail_one         | "<!-- fail 1 -->"                          | true
+  fail_ten         | "<!--fail 10-->"                           | true
+  fail_past_int    | "<!-- fail 99999999999999999999 -->"       | true
+  cancelled        | "<!--\n\tcancelled 2\n-->"                 | true
+  fail_zero        | "<!-- fail 0 -->"                          | false
+  cancelled_zeros  | "<!-- cancelled 00 -->"                    | false
+  negative         | "<!-- fail -1 -->"                         | false
+  no_count         | "<!-- fail -->"                            | false
+  other_count      | "<!-- skipped 1 -->"                       | false
+  words_before     | "<!-- may fail 2 -->"                      | false
+  words_after      | "<!-- fail 2 times -->"                    | false
+  in_suite         | "<testsuite><!-- fail 1 --></testsuite>"   | false
+  in_other_element | "<properties><!-- fail 1 --></properties>" | false
+}
+
+test "a report is damaged exactly when it closes with a failure that it doesn't list" (
+  shard: Shard,
+  endings: List<Ending>,
+) {
+  run = run_of([xml_of(shard, endings.map(ending => ending.xml).join(""))])
+  says_failed = not shard.tries.is_empty() and endings.any(ending => ending.says_failed)
+  is_damaged = says_failed and not shard.tries.any(each => is_failure(each.result))
+  expect run.damage.map(each => each.reason)
+    == if is_damaged { ["it declares failures, but lists none"] } else { [] }
+  expect run.tests == run_of([xml_of(shard)]).tests
+
+  // The harm, whatever is listed: a run doesn't pass if its runner said that it failed.
+  expect not (says_failed and run.verdict == :passed)
 }
 
 fn labels(run: Run) -> List<Text> {
