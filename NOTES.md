@@ -14,8 +14,6 @@ These can let a run pass that shouldn't:
    another's failure. So does naming a hostname that has another inside it. It could be refused.
 5. **May a new test in any package stand for a baseline's test?** Yes. A new `web.Utils > t` hides
    the loss of `Utils > t`, even from the suite `api`. The summary could list each such match.
-6. **Should Node's closing comments be read?** They aren't, so a report that says `<!-- fail 1 -->`
-   and lists no failure passes. It could be called damaged.
 7. **Must each declared failure be listed?** No, one is enough, even a flaky try. And a listed rerun
    can make up for a missing test in `tests`. Exact counts would refuse some runners' whole reports.
 8. **Does a `<failure>` count if it's wrapped in another element of its test, or `status="failed"`

@@ -86,6 +86,10 @@ file a `describe` of its own to keep them apart.
 A Node entry with a `<skipped type="todo">` is skipped, whatever else it holds, and is written as an
 ordinary skip.
 
+A report that has a Node entry and lists no failed attempt is damaged if a comment directly in its
+root says `fail N` or `cancelled N`, with N above 0. A to-do's failure doesn't count as listed. The
+report's tests still count.
+
 ## The merged report
 It has a suite for each class, with totals counted afresh. Further failed attempts are Maven
 Surefire's `<flakyFailure>` and `<rerunFailure>`, or their `Error` forms. Each test that never ran
@@ -141,7 +145,8 @@ Each case that Go returns has to be in one of its suites, and each suite has to 
 ## What's only tested
 - Finding the files, and parsing them. That includes Go noticing a cut, which is tried at every byte
   of a sample, and that Go drops no test, which is tried in every nesting of three known elements.
-- That a whole report isn't called damaged, and the check of a report's declared failures.
+- That a whole report isn't called damaged, and the checks of a report's declared failures, in its
+  totals and in Node's closing comments.
 - That a baseline's class does find the new one that adds its package, and that a retry finds the
   right one of a test's two places. The label by which `--removed` names a test.
 - A test's own time, its messages, and whether it's written as a failure or an error. That each

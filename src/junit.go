@@ -95,6 +95,11 @@ func readRoot(decoder *xml.Decoder, root xml.StartElement, document *Document) e
 		switch token := token.(type) {
 		case xml.EndElement:
 			open = open[:len(open)-1]
+		case xml.Comment:
+			if len(open) == 1 {
+				// The decoder doesn't check a comment's encoding.
+				document.Comments = append(document.Comments, strings.ToValidUTF8(string(token), "\uFFFD"))
+			}
 		case xml.StartElement:
 			switch tag := token.Name.Local; {
 			case isSuite(token.Name):

@@ -2,7 +2,12 @@
 // file holds, and leaves what that means to reports.stet. A missing attribute is an empty text.
 
 // If there's a `syntax_error`, the lists hold what came before it.
-pub data Document { suites: List<Suite>, cases: List<Case>, syntax_error: Text? }
+pub data Document {
+  suites: List<Suite>,
+  cases: List<Case>,
+  comments: List<Text>,  // Only those that are directly in the root.
+  syntax_error: Text?,
+}
   where (every index, suite in suites {
     if suite.parent is some(parent) { parent < index }
   }) and (every case in cases { case.suite < suites.size })

@@ -119,6 +119,11 @@ test "other encodings and invalid UTF-8 are refused" {
   expect syntax_error(concat(["<testsuite name='caf", [0xe9], "'/>"])) is not none
 }
 
+test "a comment that isn't UTF-8 does no harm" {
+  document = Junit.parse(concat(["<testsuite><!--caf", [0xe9], "--></testsuite>"]))
+  expect document.syntax_error is none and document.comments == ["caf\u{fffd}"]
+}
+
 test "color codes are dropped" {
   expect suite_name("<testsuite name='\x1b[1;31mred&#27;[0m'/>") == "red"
 }

@@ -64,8 +64,27 @@ pub fn Report.read(name: Str, xml: [u8]) -> Report {
   }
 
   document = Junit.parse(xml)
-  damage = document.syntax_error else shortfall(document)
-  Report { name, entries: entries_of(document, name), damage }
+  entries = entries_of(document, name)
+  damage = document.syntax_error else shortfall(document) else unlisted_failure(document, entries)
+  Report { name, entries, damage }
+}
+
+// Node's runner gives the totals of a whole run only in the comments that close its report.
+fn unlisted_failure(document: Document, entries: [Entry]) -> Text? {
+  is_declared = document.comments.any(declares_failure) and document.cases.any(is_node)
+  if not is_declared or entries.any(entry => has_failed(entry.attempts)) { return none }
+  "it declares failures, but lists none"
+}
+
+// The count isn't parsed, since one that's too large for an Int is still above 0.
+fn declares_failure(comment: Text) -> Bool {
+  comment.words().list() is ["fail" | "cancelled", count]
+    and count.bytes.all(byte => byte.is_digit())
+    and count.bytes.any(byte => byte != '0')
+}
+
+fn has_failed(attempts: [Attempt]) -> Bool {
+  attempts.any(attempt => attempt.outcome is :failed(_))
 }
 
 // A runner that's stopped early may still close its tags, and then only its totals give it away.
@@ -124,7 +143,7 @@ fn listed_by_suite(document: Document) -> List<Listed> {
 
     edit holder = listed[case.suite]
     holder.tests += 1
-    if never_ran(case) or attempts_of(case, "").any(attempt => attempt.outcome is :failed(_)) {
+    if never_ran(case) or has_failed(attempts_of(case, "")) {
       holder.has_failure = true
     } else if todo_of(case) is not none {
       holder.todos += 1

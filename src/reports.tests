@@ -147,3 +147,24 @@ test "a to-do test explains one declared failure, and no more" {
   expect damage_with(each("failures='2'", "errors='1'"), failing)
     == "a suite declares failures, but lists none"
 }
+
+fn damage_if_closed_failed(body: Str) -> Text? {
+  read("<testsuites>{body}<!-- fail 1 --></testsuites>").damage
+}
+
+test "a closing comment only counts beside a Node entry, and any failed attempt explains it" {
+  node = "<testcase classname='test'/>"
+  failure = each("<testcase><flakyError/></testcase>", "<testcase status='hung'/>", "<error/>")
+  expect damage_if_closed_failed(node + failure) is none
+  expect damage_if_closed_failed("<testcase classname='Cart'/>") is none
+  expect damage_if_closed_failed("{node}<testcase><error type='{never_ran_kind}'/></testcase>")
+    == "it declares failures, but lists none"
+}
+
+test "any other damage gives the reason" {
+  node = "<testcase classname='test'/>"
+  expect damage_if_closed_failed("<testsuite tests='2'>{node}</testsuite>")
+    == "a suite declares 2 tests, but lists 1"
+  expect read("<testsuites>{node}<!-- fail 1 -->").damage
+    == "XML syntax error on line 1: unexpected EOF"
+}
