@@ -288,3 +288,44 @@ test "a Node report that says a test failed, but lists no failure, is damaged" w
     ])
   })
 }
+
+fn unknown_separate(name: Str) -> CommandResult {
+  refusal("--separate {name} isn't the suite or host of any test")
+}
+
+fn write_browsers() {
+  write_file("firefox.xml", suite("firefox", suite("A", failing("t", "boom"))))
+  write_file("chromium.xml", suite("chromium", suite("A", passing("t"))))
+}
+
+test "a mistyped --separate is refused, and --out is left as it was" with scenarios {
+  with_tool(() => {
+    write_browsers()
+    write_file("merged.xml", "an earlier run")
+    names = each("--separate firfox", "--separate chromium --separate firfox --separate edge")
+    expect run_command("firefox.xml chromium.xml {names} -o merged.xml")
+      == unknown_separate("firfox")
+    expect read_file("merged.xml") == "an earlier run"
+  })
+}
+
+test "a --separate may be in the baseline, or in what a damaged report lost" with scenarios {
+  with_tool(() => {
+    write_browsers()
+    names = "--separate chromium --separate webkit"
+    expect_summary("chromium.xml webkit.xml {names} -o merged.xml", 3, [
+      "Damaged reports (1):",
+      "  webkit.xml: no such file or folder",
+      "",
+      "INCOMPLETE: 1 test, 1 passed, 1 damaged report",
+    ])
+    expect exit_code("chromium.xml --baseline webkit.xml {names}") == 3
+    expect_summary("chromium.xml --baseline firefox.xml --separate firefox -o other.xml", 3, [
+      "Never ran (1):",
+      "  firefox > A > t",
+      "",
+      "Since the last good run: 1 new test",
+      "INCOMPLETE: 2 tests, 1 passed, 1 never ran",
+    ])
+  })
+}
