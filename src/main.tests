@@ -1,6 +1,6 @@
 // These tests run the real main on a simulated machine.
 import server/scenarios { CommandResult, check_all_or_nothing, read_file, run_command, write_file }
-import ./samples { failing, node_case, node_failure, passing, suite }
+import ./samples { Word, failing, node_case, node_failure, passing, suite }
 
 fn with_tool(scene: fn()) {
   scenarios.run(main, autostart: false, () => {
@@ -327,5 +327,58 @@ test "a --separate may be in the baseline, or in what a damaged report lost" wit
       "Since the last good run: 1 new test",
       "INCOMPLETE: 2 tests, 1 passed, 1 never ran",
     ])
+  })
+}
+
+data Wrapper { is_plural: Bool, name: Word, host: Word }
+
+type Wrappers = List<Wrapper> where it.size <= 3
+
+table Content | xml: Str                                | is_test: Bool {
+  nothing     | ""                                      | false
+  classless   | "<testcase name='t'/>"                  | true
+  in_cart     | "<testcase classname='Cart' name='t'/>" | true
+  of_node     | "<testcase classname='test' name='t'/>" | true
+  own_failure | "<error/>"                              | true
+}
+
+// The wrappers are from the innermost out.
+data Branch { wrappers: Wrappers, content: Content }
+
+fn xml_of(branches: [Branch]) -> Text {
+  var body = ""
+  for branch in branches {
+    var nested = "{branch.content.xml}"
+    for each in branch.wrappers {
+      tag = if each.is_plural { "testsuites" } else { "testsuite" }
+      nested = "<{tag} name='{each.name.spelling}' hostname='{each.host.spelling}'>{nested}</{tag}>"
+    }
+
+    body += nested
+  }
+
+  "<testsuites>{body}</testsuites>"
+}
+
+fn Branch.has_test_in(self, word: Word) -> Bool {
+  host = @wrappers.map(each => each.host).filter(each => each != :unnamed).first()
+  @content.is_test
+    and word != :unnamed
+    and (host == word or @wrappers.any(each => each.name == word))
+}
+
+test "a --separate is refused exactly when no test is in such a suite or on such a host" (
+  report: List<Branch>,
+  last_good: List<Branch>,
+) with scenarios {
+  with_tool(() => {
+    write_file("report.xml", xml_of(report))
+    write_file("good.xml", xml_of(last_good))
+    for word in Word.all {
+      arguments = "report.xml --baseline good.xml --separate '{word.spelling}'"
+      is_known = (report + last_good).any(branch => branch.has_test_in(word))
+      expect (exit_code(arguments) == 2) == not is_known
+      expect exit_code("cut.xml {arguments}") != 2
+    }
   })
 }
