@@ -10,8 +10,6 @@ These can let a run pass that shouldn't:
 3. **With no `classname`, do the outer suites tell tests apart?** Not across reports. A pass of
    `Orders > when empty > is valid` makes a failure of `Cart > when empty > is valid` flaky. Node's
    rule could apply, but then a retry in a suite of another name wouldn't match.
-4. **May a `--separate` match nothing?** Yes, silently, so a typo lets one browser's pass hide
-   another's failure. So does naming a hostname that has another inside it. It could be refused.
 5. **May a new test in any package stand for a baseline's test?** Yes. A new `web.Utils > t` hides
    the loss of `Utils > t`, even from the suite `api`. The summary could list each such match.
 7. **Must each declared failure be listed?** No, one is enough, even a flaky try. And a listed rerun

@@ -69,6 +69,10 @@ If one report lists a class and name under different suites or hosts, such as `c
 report, name its suite with `--separate`, or merge each by itself.** Otherwise a pass on one makes a
 failure on another look flaky.
 
+Each `--separate` must be the name of a suite around some test, at any depth, or some test's host,
+in a report or a baseline. Otherwise there's no verdict, and `--out` is left as it was. If any
+report or baseline is damaged, nothing is refused, since that suite may be what was lost.
+
 ## Reports from `node --test`
 A *Node entry* is one whose `classname` is `test`. Its class is the names of all the `<testsuite>`
 elements around it, as in `Cart > when empty`, or empty if there are none. That's its class in the
@@ -138,6 +142,7 @@ The merged report and the command:
   failures, errors, skips, flakes and time.
 - The command merges what was read for its operands and `--baseline`, under its options, and saves
   that run's report. A merge exits with 0 only if the run passed and the report was saved.
+- Nothing is merged or saved if a `--separate` is no test's suite or host, unless there's damage.
 
 ## What's checked at run time
 Each case that Go returns has to be in one of its suites, and each suite has to follow its parent.
@@ -156,7 +161,8 @@ Each case that Go returns has to be in one of its suites, and each suite has to 
   100,000 tests with a second parser.
 - That a merged report, as the baseline for the same reports, shows no test as new or never run.
   That's tried on generated reports.
-- That `--out`, `--baseline` and the reports are refused if they overlap.
+- That `--out`, `--baseline` and the reports are refused if they overlap, and that a good
+  `--separate` isn't.
 - Masking, grouping and the rest of the summary, and which exit code a run gets if it didn't pass.
 
 Three slow models check whole merges, from XML on, in generated runs. src/model.tests has the

@@ -6,6 +6,7 @@ import io
 import ./identity { Naming }
 import ./inputs
 import ./merged
+import ./reports { Report }
 import ./runs { Rules }
 import ./summary
 
@@ -54,6 +55,22 @@ fn conflict(options: Options) -> LogLine? {
   none
 }
 
+// Returns the first name that no test is in. It would tell nothing apart, so one browser's pass
+// could hide another's failure. There's none if anything is damaged, since that suite may have been
+// lost.
+fn unknown_suite(names: [Text], current: [Report], baseline: [Report]) -> Text? {
+  spec both = current + baseline
+  claim (result is none)
+    == ((any report in both { report.damage is not none }) or every name in names {
+      any report in both { report.surroundings.has(name) }
+    })
+
+  if not runs.damage_of(current, baseline).is_empty() { return none }
+  names.first_where(name => not has_suite(current, name) and not has_suite(baseline, name))
+}
+
+fn has_suite(all: [Report], name: Text) -> Bool { all.any(report => report.surroundings.has(name)) }
+
 fn merge_files(options: Options) -> u8 {
   // The exit code is 0 only for a run that passed and was saved.
   claim if succeeds and result == 0 {
@@ -75,6 +92,11 @@ fn merge_files(options: Options) -> u8 {
       }
   }
 
+  // **A mistyped `--separate` gets no verdict.**
+  claim before runs.merge(reports, baseline, _, _) {
+    unknown_suite(options.separate, reports, baseline) is none
+  }
+
   // What's saved is that run's report.
   claim before merged.xml(written) { last runs.merge returned run and identical(run, written) }
   claim before io.save(_, contents) { last merged.xml returned xml and xml.bytes == contents }
@@ -83,6 +105,13 @@ fn merge_files(options: Options) -> u8 {
 
   reports = inputs.read_all(options.reports)
   baseline = inputs.read_all(options.baseline)
+  if unknown_suite(options.separate, reports, baseline) is some(name) {
+    return io.report(
+      no_verdict,
+      "merge-reports: --separate {name} isn't the suite or host of any test",
+    )
+  }
+
   naming = Naming.learn(reports, baseline, options.separate)
   rules = Rules { fails_on_flaky: options.fail_on_flaky, removed: Set.of(options.removed) }
   run = runs.merge(reports, baseline, naming, rules)

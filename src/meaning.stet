@@ -58,6 +58,7 @@ pub spec fn records_pass(case: Case) -> Bool {
 // The names of a suite and of those around it, from the outermost in, if they have one of `tags`.
 pub spec fn names_around(document: Document, index: Size?, tags: Tags) -> [Text] {
   decreases if index is some(at) { at + 1 } else { 0 }
+  claim every name in result { not name.is_empty() }
 
   at = index else return []
   suite = document.suites.get(at) else return []
@@ -75,6 +76,17 @@ pub spec fn host_around(document: Document, index: Size?) -> [Text] {
   at = index else return []
   suite = document.suites.get(at) else return []
   if suite.hostname.is_empty() { host_around(document, suite.parent) } else { [suite.hostname] }
+}
+
+// Whether a test is directly in this suite, and `name` is its host or that of a suite around it.
+pub spec fn has_test_in(document: Document, index: Size, name: Text) -> Bool {
+  document.suites.get(index) is some(suite)
+    and (not suite.children.is_empty() or any case in document.cases { case.suite == index })
+    and (host_around(document, index).has(name) or names_around(document, index, :all).has(name))
+}
+
+pub spec fn surrounds_a_test(document: Document, name: Text) -> Bool {
+  any index in 0..document.suites.size { has_test_in(document, index, name) }
 }
 
 // Whether the innermost suite is an entry's class, and so isn't around it.

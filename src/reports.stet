@@ -7,7 +7,12 @@ import ./junit { Case, Child, Document, Junit }
 import ./meaning { host_around, is_node_entry, names_around, records_failure, records_pass }
 
 // A report with `damage` may be missing results, though the entries that it has are good.
-pub data Report { name: Text, entries: List<Entry> = [], damage: Text? = none }
+pub data Report {
+  name: Text,
+  entries: List<Entry> = [],
+  damage: Text? = none,
+  surroundings: List<Text> = [],  // Each test's host, and the name of every suite around it.
+}
 
 // One listing of a test. `suites` are the names around its class, from the outermost in.
 pub data Entry {
@@ -63,10 +68,36 @@ pub fn Report.read(name: Str, xml: [u8]) -> Report {
     parsed == xml and meaning.are_entries_of(result.entries, document)
   }
 
+  claim any Junit.parse(_) returned document {
+    every word: Text {
+      result.surroundings.has(word) == meaning.surrounds_a_test(document, word)
+    }
+  }
+
   document = Junit.parse(xml)
   entries = entries_of(document, name)
   damage = document.syntax_error else shortfall(document) else unlisted_failure(document, entries)
-  Report { name, entries, damage }
+  Report { name, entries, damage, surroundings: surroundings_of(document) }
+}
+
+// An entry's own `suites` won't do, since they leave out any that became its class.
+fn surroundings_of(document: Document) -> List<Text> {
+  claim every name: Text { result.has(name) == meaning.surrounds_a_test(document, name) }
+
+  with_cases = Set.of(document.cases.map(case => case.suite))
+  var names = Set<Text>()
+  for index, suite in document.suites {
+    invariant every name: Text {
+      names.has(name) == any at in 0..index { meaning.has_test_in(document, at, name) }
+    }
+
+    if with_cases.has(index) or not suite.children.is_empty() {
+      (suites, _) = place_of(document, index, "", :exact)
+      names.extend(suites)
+    }
+  }
+
+  names.keys()
 }
 
 // Node's runner gives the totals of a whole run only in the comments that close its report.

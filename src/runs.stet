@@ -128,7 +128,7 @@ pub fn merge(reports: [Report], baseline: [Report], naming: Naming, rules: Rules
   prove every id, attempts in tests { attempts == attempts_at(id, entries_in(reports), naming) }
 
   exact = Set.of(tests.keys().filter(id => naming.is_class_exact(id)))
-  damage = damage_in(reports) + damage_in(baseline)
+  damage = damage_of(reports, baseline)
   verdict = verdict_on(tests, damage, rules)
 
   // These steps keep the proof short, so that a small edit doesn't lose it.
@@ -217,6 +217,10 @@ fn add_missing(edit tests: Tests, last_good: Tests, rules: Rules) {
   for id, _ in last_good {
     if not tests.has(id) and not rules.excuses(id) { tests[id] = [] }
   }
+}
+
+pub fn damage_of(reports: [Report], baseline: [Report]) -> List<Damage> {
+  damage_in(reports) + damage_in(baseline)
 }
 
 fn damage_in(reports: [Report]) -> List<Damage> {
