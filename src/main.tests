@@ -382,3 +382,20 @@ test "a --separate is refused exactly when no test is in such a suite or on such
     }
   })
 }
+
+test "a compiler's terminal codes don't damage a report" with scenarios {
+  with_tool(() => {
+    message = "&#27;[01m&#27;[Kcart.c:7:&#x1b;[m&#x1B;[K error: no total"
+    details = "\x1b[?25l\x1b[2K\x1b[1Acart.c:7: \x1b[01;31m\x1b[Kerror\x1b[m\x1b[K"
+    builds = "<testcase name='builds'><failure message='{message}'>{details}</failure></testcase>"
+    write_file("gcc.xml", suite("A", builds + passing("links")))
+    expect_summary("gcc.xml -o merged.xml", 1, [
+      "Failed (1):",
+      "  cart.c:<n>: error: no total (1)",
+      "    A > builds (failed in gcc.xml)",
+      "",
+      "FAILED: 2 tests, 1 passed, 1 failed",
+    ])
+    expect read_file("merged.xml") is some(xml) and xml.contains(">cart.c:7: error</failure>")
+  })
+}
