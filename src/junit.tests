@@ -127,3 +127,24 @@ test "a comment that isn't UTF-8 does no harm" {
 test "color codes are dropped" {
   expect suite_name("<testsuite name='\x1b[1;31mred&#27;[0m'/>") == "red"
 }
+
+const letters = "abcdefghijklmnopqrstuvwxyzABCDEFGHIJKLMNOPQRSTUVWXYZ"
+
+test "a terminal code is dropped if it ends in a letter, and any other escape is refused" {
+  escape = each("\x1b", "&#27;", "&#x1b;", "&#x1B;")
+  parameters = each("", "2", "?25", "0123456789;;?")
+  for byte in u8(0)..=255 {
+    last = Char(byte)
+    code = "{escape}[{parameters}{last}"
+    document =
+      Junit.parse("<testsuite name='a{code}.'><error>b{code}.</error><testcase/></testsuite>")
+    if letters.bytes.has(byte) {
+      expect document.syntax_error is none and document.cases.size == 1
+      expect document.suites[0].name == "a." and document.suites[0].children[0].text == "b."
+    } else {
+      expect document.syntax_error is not none
+    }
+
+    expect syntax_error("<testsuite>{escape}{last}.</testsuite>") is not none
+  }
+}
