@@ -25,8 +25,6 @@ These can't:
 11. **What is a merged report's damage when it's merged again?** A failed test, so an incomplete
     run becomes a failed one, with exit code 1. If the damaged report is named as well, or is just
     named twice, the merged report lists it twice. It could stay damage, and be listed once.
-12. **Should terminal codes other than colors be dropped?** They aren't, so the `ESC[K` in GCC's
-    colored output makes a report damaged, and the tests after it are lost.
 13. **Should a suite's own `<system-out>` and `<system-err>` be kept if it has a failure?** They
     aren't, though some runners put all of their output there.
 
@@ -54,8 +52,9 @@ These can't:
   subtests without listing them can't get a pass.
 - A test's host is the innermost `hostname` around it.
 - White space at either end of a name is dropped before names are compared.
-- Reports may be in UTF-8, ASCII or ISO-8859-1. Terminal color codes in them are dropped. Any other
-  character that XML forbids makes the report damaged.
+- Reports may be in UTF-8, ASCII or ISO-8859-1. A terminal code is dropped if it's the escape
+  character, `[`, any digits, `;` or `?`, and one ASCII letter. The escape may be raw, `&#27;`,
+  `&#x1b;` or `&#x1B;`. Any other character that XML forbids makes the report damaged.
 - A report that's nested deeper than Go's encoding/xml allows, 10,000 levels, is damaged.
 - A file with several root elements is damaged, since a cut between two of them wouldn't show.
 - A report with a test or a suite inside a `<testcase>`, or inside a suite's own failure, is

@@ -21,12 +21,12 @@ func Parse(source []byte) Document {
 	return document
 }
 
-// XML forbids the escape character, but runners copy colored output into their reports anyway.
-var colorCode = regexp.MustCompile(`(?:\x1b|&#27;|&#x1[bB];)\[[0-9;]*m`)
+// XML forbids the escape character, but runners copy terminal output into their reports anyway.
+var terminalCode = regexp.MustCompile(`(?:\x1b|&#27;|&#x1[bB];)\[[0-9;?]*[A-Za-z]`)
 
 func newDecoder(source []byte) *xml.Decoder {
 	source = bytes.TrimPrefix(source, []byte("\uFEFF"))
-	decoder := xml.NewDecoder(bytes.NewReader(colorCode.ReplaceAll(source, nil)))
+	decoder := xml.NewDecoder(bytes.NewReader(terminalCode.ReplaceAll(source, nil)))
 	decoder.CharsetReader = toUTF8
 	return decoder
 }
