@@ -399,3 +399,25 @@ test "a compiler's terminal codes don't damage a report" with scenarios {
     expect read_file("merged.xml") is some(xml) and xml.contains(">cart.c:7: error</failure>")
   })
 }
+
+test "a damaged report is still one when it's merged again, and is listed once" with scenarios {
+  with_tool(() => {
+    write_browsers()
+    damage: List<Text> = ["Damaged reports (1):", "  webkit.xml: no such file or folder", ""]
+    verdict = "INCOMPLETE: 1 test, 1 passed, 1 damaged report"
+    expect_summary("chromium.xml webkit.xml -o merged.xml", 3, damage + [verdict])
+    for arguments in ["merged.xml", "merged.xml webkit.xml webkit.xml"] {
+      expect_summary("{arguments} -o again.xml", 3, damage + [verdict])
+      expect read_file("again.xml") == read_file("merged.xml")
+    }
+
+    changes = "Since the last good run: 0 new tests"
+    expect_summary(
+      "chromium.xml --baseline merged.xml -o other.xml",
+      3,
+      damage + [changes, verdict],
+    )
+    expect exit_code("chromium.xml --baseline merged.xml --removed '(damaged reports)'") == 3
+    expect exit_code("{each("", "chromium.xml --baseline")} merged.xml --separate webkit") == 3
+  })
+}

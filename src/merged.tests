@@ -33,7 +33,7 @@ test "a merged report shows the damage, and can't pass when it's merged again" {
   text = xml(run_of([suite("Cart", passing("adds")), "<testsuite"]))
   expect text.contains(`<testsuites verdict="incomplete" tests="2" failures="0" errors="1"`)
   expect text.contains(`<testcase classname="(damaged reports)" name="2.xml"`)
-  expect run_of([text]).verdict == :failed
+  expect run_of([text]).verdict == :incomplete
 }
 
 test "any text can be written" (name: Text, reason: Text) {
