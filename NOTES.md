@@ -22,9 +22,6 @@ These can let a run pass that shouldn't:
 
 These can't:
 
-11. **What is a merged report's damage when it's merged again?** A failed test, so an incomplete
-    run becomes a failed one, with exit code 1. If the damaged report is named as well, or is just
-    named twice, the merged report lists it twice. It could stay damage, and be listed once.
 13. **Should a suite's own `<system-out>` and `<system-err>` be kept if it has a failure?** They
     aren't, though some runners put all of their output there.
 
@@ -70,7 +67,7 @@ These can't:
   goes with the first.
 - A skip never cancels a failure or a pass, apart from a to-do's skip in its own Node entry.
 - A time that's negative or can't be read counts as zero.
-- A report that's named twice is read twice, so its tries count twice, and so does its damage.
+- A report that's named twice is read twice, so its tries count twice. Its damage is given once.
 - A report that doesn't exist is damaged. If one can't be read for another reason, there's no
   verdict, and `--out` is left as it was.
 - The summary lists a test once, under the message of its first failure in the order of the
@@ -80,8 +77,8 @@ These can't:
 - Every count that's printed is plain digits, with no separators.
 - A folder with no `.xml` file is a damaged report, and so is a link that leads out of a folder.
 - `--out`, `--baseline` and the reports mustn't overlap, or old results would count as attempts.
-- A damaged report that a merged baseline lists is shown as a test that never ran, so that it stops
-  a pass, unless this run has a damaged report of its own.
+- A merged report that's damaged itself comes before the damaged reports that it lists. One that an
+  earlier version listed as a test that never ran has the reason `it was damaged in an earlier run`.
 - A baseline's test that has no match is matched with a new test of the same name whose class only
   adds a package in front, as `shop.Cart` does to `Cart`. That never applies to a Node test. A new
   test stands for only one of the baseline's, which is the one with the longest class.

@@ -101,6 +101,10 @@ and each damaged report is a `<testcase>` with an `<error>`, so that any viewer 
 keep their details and output. Properties, the output of passing attempts, and output that's given
 for a whole suite are dropped.
 
+A damaged report that a merged report lists is still a damaged report when that's merged again or is
+a baseline, and is never a test. The summary and the merged report give each damaged report's name
+once, with the first reason, taking the reports in order and then the baselines.
+
 A Node test has the attribute `exact="true"`, and so does any other whose class might be misread. It
 says that the `classname` is the whole class, for when the report is merged again or is a baseline.
 
@@ -113,6 +117,7 @@ Reading a report:
 - Each `<testcase>` is one entry, with the name, class and suites that the rules give it. It counts
   as a failure or a pass exactly when they say so. That includes Surefire's reruns, the `status` and
   `result` attributes, to-do tests and the passes of Node namesakes.
+- The exception is one that lists a damaged report, which is kept as damage and is no entry.
 - An entry with a `<failure>` is never a pass, and nor is one whose status isn't listed above as a
   pass. A suite's own failure adds a failed entry.
 - A report that Go couldn't parse to its end is damaged. So is one in which a suite declares more
@@ -131,9 +136,10 @@ The run:
 - Every distinct test appears once, with all of its attempts and no others.
 - A test is flaky exactly when it both failed and passed.
 - A run fails exactly when a test failed and never passed, or was flaky under `--fail-on-flaky`.
-- Otherwise it passes exactly when no report or baseline is damaged, some test passed, and every
-  test has a result. That includes each test in the baseline that `--removed` doesn't name. A skip
-  counts as a result.
+- Otherwise it passes exactly when no report or baseline is damaged or lists damage, some test
+  passed, and every test has a result. That includes each test in the baseline that `--removed`
+  doesn't name. A skip counts as a result.
+- No damaged report's name is given twice.
 
 The merged report and the command:
 - Each test is written once, with the elements that show its status, and each damaged report is

@@ -5,6 +5,7 @@ import cli
 import io
 import ./identity { Naming }
 import ./inputs
+import ./meaning
 import ./merged
 import ./reports { Report }
 import ./runs { Rules }
@@ -61,7 +62,7 @@ fn conflict(options: Options) -> LogLine? {
 fn unknown_suite(names: [Text], current: [Report], baseline: [Report]) -> Text? {
   spec both = current + baseline
   claim (result is none)
-    == ((any report in both { report.damage is not none }) or every name in names {
+    == ((any report in both { not meaning.is_whole(report) }) or every name in names {
       any report in both { report.surroundings.has(name) }
     })
 

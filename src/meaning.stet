@@ -2,7 +2,7 @@
 // shares nothing with reports.stet, so that one slip can't change both.
 import ./attempts { ever_failed, ever_passed }
 import ./junit { Case, Child, Document }
-import ./reports { Entry }
+import ./reports { Entry, Report }
 
 pub spec fn is_node_entry(case: Case) -> Bool { case.class_name == "test" and case.exact != "true" }
 
@@ -14,6 +14,25 @@ pub spec fn is_todo(case: Case) -> Bool {
 // This is how a merged report lists a test that never ran.
 pub spec fn is_placeholder(case: Case) -> Bool {
   case.children is [only] and only.tag == "error" and only.kind == "merge-reports.NeverRan"
+}
+
+// This is how a merged report lists a damaged report, or how an earlier version listed it again.
+pub spec fn is_damage_mark(case: Case) -> Bool {
+  case.class_name == "(damaged reports)"
+    and case.exact != "true"
+    and not case.children.is_empty()
+    and (is_placeholder(case) or every child in case.children {
+      child.kind == "DamagedReport" and child.tag is "error" | "rerunError"
+    })
+}
+
+pub spec fn only_tests(document: Document) -> Document {
+  Document { ..document, cases: document.cases.filter(case => not is_damage_mark(case)) }
+}
+
+// Whether a report isn't damaged, and lists none that was.
+pub spec fn is_whole(report: Report) -> Bool {
+  report.damage is none and report.listed_damage.is_empty()
 }
 
 spec fn is_final_failure(tag: Str) -> Bool {

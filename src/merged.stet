@@ -2,8 +2,8 @@
 // Surefire writes them, so a viewer that knows no better shows a flaky test as a pass.
 import ./attempts { Attempt, Failure, Status, failures_in, status_of }
 import ./identity { TestId }
-import ./reports { never_ran_kind, node_classname }
-import ./runs { Damage, Run, Test, damage_class }
+import ./reports { Damage, damage_class, damage_kind, never_ran_kind, node_classname }
+import ./runs { Run, Test }
 import ./writer { Case, Child, Tag, Totals, Writer, attribute, escaped, holds }
 
 const never_ran_message = "this test is in the last good run, but has no result in this one"
@@ -20,7 +20,7 @@ pub fn xml(run: Run) -> Text {
       any case in cases[run.damage.size..] { case.id == id and shows(case, status_of(attempts)) }
     }
 
-  cases = damage_as_tests(run.damage).map(case_of) + run.sorted_tests().map(case_of)
+  cases = run.damage.map(damage_case) + run.sorted_tests().map(case_of)
   document(run.verdict.name, cases)
 }
 
@@ -90,15 +90,14 @@ fn add_class(edit out: Writer, cases: [Case]) {
 }
 
 // Most viewers look only at test cases, and would show a pass unless the damage were one.
-fn damage_as_tests(damage: [Damage]) -> List<Test> {
-  damage.map(each => {
-    failure = Failure { is_error: true, kind: "DamagedReport", message: each.reason }
-    Test {
-      id: TestId { suites: [], class_name: damage_class, name: each.report },
-      status: :failed,
-      attempts: [Attempt { outcome: :failed(failure) }],
-    }
-  })
+fn damage_case(damage: Damage) -> Case {
+  failure = Failure { kind: damage_kind, message: damage.reason }
+  Case {
+    id: TestId { suites: [], class_name: damage_class, name: damage.report },
+    ms: 0,
+    is_class_exact: false,
+    children: [failure_element(:error, failure, "")],
+  }
 }
 
 // Whether a viewer would take the case for a test with this status.
@@ -128,10 +127,12 @@ fn ms_of(test: Test) -> Int {
   (total + 500us).round_down(1ms).ms()
 }
 
-// Without the mark, the suites around such a test could become its class when it's read back.
+// Without the mark, the suites around such a test could become its class when it's read back, or it
+// could be taken for a damaged report.
 fn needs_exact_class(test: Test) -> Bool {
   test.is_class_exact
     or test.id.class_name == node_classname
+    or test.id.class_name == damage_class
     or (test.id.class_name.is_empty() and not test.id.suites.is_empty())
 }
 

@@ -39,7 +39,7 @@ test "a merged report shows the damage, and can't pass when it's merged again" {
 test "any text can be written" (name: Text, reason: Text) {
   run = Run { ..run_of([]), damage: [Damage { report: name, reason }] }
   report = Report.read("merged.xml", xml(run))
-  expect report.damage is none and report.entries.size == 1
+  expect report.damage is none and report.entries.is_empty() and report.listed_damage.size == 1
 }
 
 test "a test that never ran is an error, until a late report has its result" {
@@ -72,4 +72,43 @@ test "a failure keeps its details and output, however it's recorded" {
   )
 
   expect xml(run_of([suite("Cart", case)])).count("the cause") == 1
+}
+
+fn damage_lines(run: Run) -> List<Text> { run.damage.map(each => "{each.report}: {each.reason}") }
+
+fn listing(name: Str, reason: Str) -> Text {
+  xml(Run { ..run_of([]), damage: [Damage { report: name, reason }] })
+}
+
+test "each damaged report has its first reason, from the reports and then the baselines" {
+  files = [listing("2.xml", "first"), "", "", listing("3.xml", "later")]
+  expect damage_lines(run_of(files, baseline: [listing("2.xml", "last"), listing("a.xml", "lost")]))
+    == ["2.xml: first", "3.xml: it ends before any test suite begins", "a.xml: lost"]
+}
+
+test "a merged report that's cut is damaged, and so are those that it lists" {
+  expect damage_lines(run_of([listing("a.xml", "lost").trim().trim_suffix("</testsuites>")]))
+    == ["1.xml: XML syntax error on line 8: unexpected EOF", "a.xml: lost"]
+}
+
+test "damage that an earlier version took for a test is damage again" {
+  (children, reason) = each(
+    ("<error type='DamagedReport' message='cut'/><rerunError type='DamagedReport'/>", "cut"),
+    ("<error type='merge-reports.NeverRan'/>", "it was damaged in an earlier run"),
+  )
+
+  case = "<testcase classname='(damaged reports)' name='a.xml'>{children}</testcase>"
+  run = run_of([suite("(damaged reports)", case)])
+  expect damage_lines(run) == ["a.xml: {reason}"] and run.tests.is_empty()
+}
+
+test "a real failure is never taken for damage" {
+  (class, children) = each(
+    ("Cart", "<error type='DamagedReport'/>"),
+    ("(damaged reports)", "<error/>"),
+    ("(damaged reports)", "<error type='DamagedReport'/><failure/>"),
+  )
+
+  run = run_of([suite("all", "<testcase classname='{class}' name='a.xml'>{children}</testcase>")])
+  expect run.verdict == :failed and run.damage.is_empty()
 }

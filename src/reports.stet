@@ -11,7 +11,16 @@ pub data Report {
   name: Text,
   entries: List<Entry> = [],
   damage: Text? = none,
-  surroundings: List<Text> = [],  // Each test's host, and the name of every suite around it.
+  listed_damage: List<Damage> = [],  // A merged report lists those that were damaged in its run.
+  surroundings: List<Text> = [],     // Each test's host, and the name of every suite around it.
+}
+
+pub data Damage { report: Text, reason: Text }
+
+// Its own damage, and then any that it lists.
+pub fn Report.all_damage(self) -> List<Damage> {
+  reason = @damage else return @listed_damage
+  [Damage { report: @name, reason }] + @listed_damage
 }
 
 // One listing of a test. `suites` are the names around its class, from the outermost in.
@@ -50,6 +59,30 @@ fn never_ran(case: Case) -> Bool {
   case.children is [only] and only.tag == "error" and only.kind == never_ran_kind
 }
 
+// A merged report lists each damaged report as a <testcase> of this class, with an <error> of this
+// type. A real test of this class is marked as exact.
+pub const damage_class = "(damaged reports)"
+pub const damage_kind = "DamagedReport"
+
+// Earlier versions took such a case for a test, and so may have written it again with reruns, or as
+// one that never ran.
+fn marks_damage(case: Case) -> Bool {
+  if case.class_name != damage_class or form_of(case) == :exact { return false }
+  never_ran(case)
+    or (not case.children.is_empty()
+      and case.children.all(
+        child => child.tag is "error" | "rerunError" and child.kind == damage_kind
+      ))
+}
+
+fn marked_damage(case: Case) -> Damage {
+  if never_ran(case) {
+    return Damage { report: case.name, reason: "it was damaged in an earlier run" }
+  }
+
+  Damage { report: case.name, reason: case.children[0].message }
+}
+
 pub fn Report.read(name: Str, xml: [u8]) -> Report {
   // Whenever Go couldn't read a file to its end, the report is damaged.
   claim any Junit.parse(_) returned document {
@@ -65,19 +98,30 @@ pub fn Report.read(name: Str, xml: [u8]) -> Report {
 
   // No entry is lost, misplaced or given another outcome.
   claim any Junit.parse(parsed) returned document {
-    parsed == xml and meaning.are_entries_of(result.entries, document)
+    parsed == xml and meaning.are_entries_of(result.entries, meaning.only_tests(document))
+  }
+
+  // Nor is any damaged report that it lists.
+  claim any Junit.parse(_) returned document {
+    result.listed_damage.size == document.cases.count(case => meaning.is_damage_mark(case))
   }
 
   claim any Junit.parse(_) returned document {
     every word: Text {
-      result.surroundings.has(word) == meaning.surrounds_a_test(document, word)
+      result.surroundings.has(word) == meaning.surrounds_a_test(meaning.only_tests(document), word)
     }
   }
 
-  document = Junit.parse(xml)
+  var document = Junit.parse(xml)
+  listed_damage = document.cases.filter(marks_damage).map(marked_damage)
+
+  // A merged report's totals count its marks of damage, but nothing else takes them for tests.
+  shortage = document.syntax_error else shortfall(document)
+  document.cases.retain(case => not marks_damage(case))
+
   entries = entries_of(document, name)
-  damage = document.syntax_error else shortfall(document) else unlisted_failure(document, entries)
-  Report { name, entries, damage, surroundings: surroundings_of(document) }
+  damage = shortage else unlisted_failure(document, entries)
+  Report { name, entries, damage, listed_damage, surroundings: surroundings_of(document) }
 }
 
 // An entry's own `suites` won't do, since they leave out any that became its class.

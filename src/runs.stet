@@ -1,7 +1,8 @@
 // Merges reports into one run, and gives the verdict on it.
 import ./attempts { Attempt, Status, ever_failed, ever_passed, status_of }
 import ./identity { Naming, TestId }
-import ./reports { Entry, Report }
+import ./meaning { is_whole }
+import ./reports { Damage, Entry, Report }
 import ./spelling { full_class, may_stand_for, outer_suites }
 
 pub table Verdict | exit_code: u8 {
@@ -9,11 +10,6 @@ pub table Verdict | exit_code: u8 {
   failed          | 1
   incomplete      | 3
 }
-
-pub data Damage { report: Text, reason: Text }
-
-// A merged report lists each damaged report as a test of this class.
-pub const damage_class = "(damaged reports)"
 
 pub type Tests = Map<TestId, List<Attempt>>
 
@@ -56,33 +52,22 @@ fn Rules.excuses(self, id: TestId) -> Bool {
   @removed.has(id.class_name) or @removed.has(id.label())
 }
 
-// A baseline's damage isn't also listed as a missing test while this run has damage of its own.
-fn repeats_damage(id: TestId, reports: [Report]) -> Bool {
-  claim if result {
-    id.class_name == "(damaged reports)" and not damage_in(reports).is_empty()
-  }
-
-  id.class_name == damage_class and reports.any(report => report.damage is not none)
-}
-
 // `baseline` is the last good run. It says which tests to expect, and its results count for
 // nothing.
 pub fn merge(reports: [Report], baseline: [Report], naming: Naming, rules: Rules) -> Run {
   // What identity.stet proves of `identify` only holds for the reports that it has learned from.
   proved require naming.is_learned_from(reports, baseline)
 
-  // **A truncated report never passes.**
+  // **A truncated report never passes,** and nor does a merged report that lists one.
   claim if result.verdict == :passed {
-    every report in reports + baseline { report.damage is none }
+    every report in reports + baseline { is_whole(report) }
   }
 
   // **Each test appears once,** with all of its attempts and no others.
   claim every id: TestId {
     result.tests.has(id)
       == (lists(entries_in(reports), id, naming)
-        or (lists(entries_in(baseline), id, naming)
-          and not rules.excuses(id)
-          and not repeats_damage(id, reports)))
+        or (lists(entries_in(baseline), id, naming) and not rules.excuses(id)))
   }
 
   claim every id, attempts in result.tests {
@@ -109,21 +94,15 @@ pub fn merge(reports: [Report], baseline: [Report], naming: Naming, rules: Rules
 
   // **Nothing else stops a pass.** `verdict_on` says exactly when each verdict is given.
   claim result.verdict == verdict_on(result.tests, result.damage, rules)
-  claim result.damage.is_empty() == every report in reports + baseline { report.damage is none }
+  claim result.damage == damage_of(reports, baseline)
+  claim result.damage.is_empty() == every report in reports + baseline { is_whole(report) }
 
   // The lemmas below can only speak of calls that return.
   claim every entry in entries_in(reports) { naming.identify(entry) returns _ }
   claim every entry in entries_in(baseline) { naming.identify(entry) returns _ }
 
   var tests = gather(reports.flat_map(report => report.entries), naming)
-  var last_good = gather(baseline.flat_map(report => report.entries), naming)
-  last_good.retain((id, _) => tests.has(id) or not repeats_damage(id, reports))
-  prove every id: TestId {
-    last_good.has(id)
-      == (lists(entries_in(baseline), id, naming)
-        and (tests.has(id) or not repeats_damage(id, reports)))
-  }
-
+  last_good = gather(baseline.flat_map(report => report.entries), naming)
   add_missing(edit tests, last_good, rules)
   prove every id, attempts in tests { attempts == attempts_at(id, entries_in(reports), naming) }
 
@@ -220,13 +199,41 @@ fn add_missing(edit tests: Tests, last_good: Tests, rules: Rules) {
 }
 
 pub fn damage_of(reports: [Report], baseline: [Report]) -> List<Damage> {
-  damage_in(reports) + damage_in(baseline)
+  claim result.is_empty() == every report in reports + baseline { is_whole(report) }
+
+  first_of_each(damage_in(reports) + damage_in(baseline))
+}
+
+// **Each damaged report is given once,** with its first reason.
+fn first_of_each(damage: [Damage]) -> List<Damage> {
+  claim every each in damage { result.count(kept => kept.report == each.report) == 1 }
+  claim every kept in result {
+    damage.first_where(each => each.report == kept.report) == kept
+  }
+
+  var firsts = List<Damage>(), names = Set<Text>()
+  for at, each in damage {
+    invariant every name: Text {
+      names.has(name) == damage[..at].any(done => done.report == name)
+        and firsts.count(kept => kept.report == name) == if names.has(name) { 1 } else { 0 }
+    }
+
+    invariant every kept in firsts {
+      damage.first_where(done => done.report == kept.report) == kept
+    }
+
+    if names.has(each.report) { continue }
+    names.add(each.report)
+    firsts.push(each)
+  }
+
+  firsts
 }
 
 fn damage_in(reports: [Report]) -> List<Damage> {
-  claim result.is_empty() == every report in reports { report.damage is none }
+  claim result.is_empty() == every report in reports { is_whole(report) }
 
-  reports.filter_map(report => report.damage.map(reason => Damage { report: report.name, reason }))
+  reports.flat_map(report => report.all_damage())
 }
 
 // A known failure outranks missing results, since it's the first thing to mend.
@@ -241,18 +248,18 @@ fn verdict_on(tests: Tests, damage: [Damage], rules: Rules) -> Verdict {
       and (any _, attempts in tests { ever_passed(attempts) })
       and (every _, attempts in tests { not attempts.is_empty() }))
 
-  var has_pass_so_far = false, is_whole = damage.is_empty()
+  var has_pass_so_far = false, is_complete = damage.is_empty()
   for _, attempts in tests {
     match status_of(attempts) {
       :failed => return :failed
       :flaky if rules.fails_on_flaky => return :failed
       :passed | :flaky => has_pass_so_far = true
-      :never_ran => is_whole = false
+      :never_ran => is_complete = false
       :skipped => {}
     }
   }
 
-  if is_whole and has_pass_so_far { :passed } else { :incomplete }
+  if is_complete and has_pass_so_far { :passed } else { :incomplete }
 }
 
 // The rest are about harm. Their claims don't call `identify`, so a slip there can't change them.
@@ -288,6 +295,7 @@ pub proof fn failures_stand(
     retry = entries_in(reports).first_where(
       entry => naming.identify(entry) == naming.identify(failed) and ever_passed(entry.attempts)
     ) else return
+    prove any each in reports { each.entries.has(retry) }
     other = reports.first_where(each => each.entries.has(retry)) else return
     identity.keeps_its_title(naming, reports, baseline, report, failed)
     identity.keeps_its_title(naming, reports, baseline, other, retry)
@@ -325,6 +333,7 @@ pub proof fn losses_show(
     entry = entries_in(reports).first_where(
       each => naming.identify(each) == naming.identify(expected) and not each.attempts.is_empty()
     ) else return
+    prove any each in reports { each.entries.has(entry) }
     other = reports.first_where(each => each.entries.has(entry)) else return
     identity.keeps_its_title(naming, reports, baseline, report, expected)
     identity.keeps_its_title(naming, reports, baseline, other, entry)
