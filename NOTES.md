@@ -65,6 +65,7 @@ These can't:
 - Only an element that's directly in a `<testcase>` gives its outcome.
 - Several `<failure>` elements in one `<testcase>` are written as that many tries. The test's output
   goes with the first.
+- A failed test whose first error has the type `merge-reports.NeverRan` is written as a `<failure>`.
 - A skip never cancels a failure or a pass, apart from a to-do's skip in its own Node entry.
 - A time that's negative or can't be read counts as zero.
 - A report that's named twice is read twice, so its tries count twice. Its damage is given once.

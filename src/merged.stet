@@ -150,7 +150,9 @@ fn children_of(test: Test) -> List<Child> {
     }
     :failed => {
       first = failures[0]
-      tag: Tag = if first.is_error { :error } else { :failure }
+
+      // An <error> of that type would be read back as a test that never ran.
+      tag: Tag = if first.is_error and first.kind != never_ran_kind { :error } else { :failure }
       reruns = failures[1..].map(failure => rerun_element(:rerun_failure, :rerun_error, failure))
       [failure_element(tag, first, escaped(first.details))] + reruns + output_elements(first)
     }
