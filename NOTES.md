@@ -37,6 +37,8 @@ These can't:
 8. A merged report, used as the baseline for the same reports, shows no test as new and none as
    never run. Rule 6 outranks this: a test that it already marks as never run is still missing.
 9. An entry whose status isn't known to mean a pass never counts as one.
+10. A merged report, merged again by itself, gives the same verdict and counts, under the same
+    choice of `--fail-on-flaky`.
 
 ## Other rules
 - Two entries with one name, in the same suite of one report, are one test, since many runners
@@ -78,6 +80,8 @@ These can't:
 - Every count that's printed is plain digits, with no separators.
 - A folder with no `.xml` file is a damaged report, and so is a link that leads out of a folder.
 - `--out`, `--baseline` and the reports mustn't overlap, or old results would count as attempts.
+- If a damaged report's name has white space at an end, or a character that XML can't hold, its
+  `<error>` in the merged report also holds that name, percent-encoded.
 - A merged report that's damaged itself comes before the damaged reports that it lists. One that an
   earlier version listed as a test that never ran has the reason `it was damaged in an earlier run`.
 - A baseline's test that has no match is matched with a new test of the same name whose class only

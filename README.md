@@ -166,7 +166,8 @@ Each case that Go returns has to be in one of its suites, and each suite has to 
 - Which suite each test is written in, and the text of the XML. test/large.py checks the totals of
   100,000 tests with a second parser.
 - That a merged report, as the baseline for the same reports, shows no test as new or never run.
-  That's tried on generated reports.
+  That's tried on generated reports. So is that, merged again by itself, it gives the same verdict
+  and counts, and the same names and reasons for its damaged reports.
 - That `--out`, `--baseline` and the reports are refused if they overlap, and that a good
   `--separate` isn't.
 - Masking, grouping and the rest of the summary, and which exit code a run gets if it didn't pass.

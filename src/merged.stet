@@ -1,5 +1,6 @@
 // Writes a run as one JUnit report, with a suite for each class. Reruns are written as Maven
 // Surefire writes them, so a viewer that knows no better shows a flaky test as a pass.
+import unicode
 import ./attempts { Attempt, Failure, Status, failures_in, status_of }
 import ./identity { TestId }
 import ./reports { Damage, damage_class, damage_kind, never_ran_kind, node_classname }
@@ -96,8 +97,15 @@ fn damage_case(damage: Damage) -> Case {
     id: TestId { suites: [], class_name: damage_class, name: damage.report },
     ms: 0,
     is_class_exact: false,
-    children: [failure_element(:error, failure, "")],
+    children: [failure_element(:error, failure, encoded_name(damage.report))],
   }
+}
+
+// The `name` attribute loses white space at its ends, and characters that XML can't hold. Such a
+// name is also given percent-encoded, or two damaged reports could be read back as one.
+fn encoded_name(name: Str) -> Text {
+  is_kept = unicode.trim(name) == name and not escaped(name).contains("\u{fffd}")
+  if is_kept { "" } else { name.percent_encode() }
 }
 
 // Whether a viewer would take the case for a test with this status.

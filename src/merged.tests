@@ -39,7 +39,8 @@ test "a merged report shows the damage, and can't pass when it's merged again" {
 test "any text can be written" (name: Text, reason: Text) {
   run = Run { ..run_of([]), damage: [Damage { report: name, reason }] }
   report = Report.read("merged.xml", xml(run))
-  expect report.damage is none and report.entries.is_empty() and report.listed_damage.size == 1
+  expect report.damage is none and report.entries.is_empty()
+  expect report.listed_damage.map(each => each.report) == [name]
 }
 
 test "a test that never ran is an error, until a late report has its result" {

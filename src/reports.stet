@@ -80,7 +80,15 @@ fn marked_damage(case: Case) -> Damage {
     return Damage { report: case.name, reason: "it was damaged in an earlier run" }
   }
 
-  Damage { report: case.name, reason: case.children[0].message }
+  // The text is the percent-encoded name, if the attribute couldn't hold it.
+  error = case.children[0]
+  report = if not error.text.is_empty() and error.text.percent_decode() is some(name) {
+    name
+  } else {
+    case.name
+  }
+
+  Damage { report, reason: error.message }
 }
 
 pub fn Report.read(name: Str, xml: [u8]) -> Report {
