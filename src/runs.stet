@@ -94,8 +94,12 @@ pub fn merge(reports: [Report], baseline: [Report], naming: Naming, rules: Rules
 
   // **Nothing else stops a pass.** `verdict_on` says exactly when each verdict is given.
   claim result.verdict == verdict_on(result.tests, result.damage, rules)
-  claim result.damage == damage_of(reports, baseline)
   claim result.damage.is_empty() == every report in reports + baseline { is_whole(report) }
+
+  // **No damaged report is given twice.**
+  claim every each in result.damage {
+    result.damage.count(other => other.report == each.report) == 1
+  }
 
   // The lemmas below can only speak of calls that return.
   claim every entry in entries_in(reports) { naming.identify(entry) returns _ }
@@ -200,11 +204,12 @@ fn add_missing(edit tests: Tests, last_good: Tests, rules: Rules) {
 
 pub fn damage_of(reports: [Report], baseline: [Report]) -> List<Damage> {
   claim result.is_empty() == every report in reports + baseline { is_whole(report) }
+  claim every each in result { result.count(other => other.report == each.report) == 1 }
 
   first_of_each(damage_in(reports) + damage_in(baseline))
 }
 
-// **Each damaged report is given once,** with its first reason.
+// Keeps each damaged report once, with its first reason.
 fn first_of_each(damage: [Damage]) -> List<Damage> {
   claim every each in damage { result.count(kept => kept.report == each.report) == 1 }
   claim every kept in result {

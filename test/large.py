@@ -69,6 +69,12 @@ lost = len(range(7, TEST_COUNT, SHARD_COUNT))
 assert summary[-1].endswith(f"{len(retried)} failed, {lost} never ran"), summary[-1]
 check_merged("bad.xml")
 
+# Many reports are lost, and each is named twice. Merging the result again changes nothing.
+missing = [f"lost-{number}.xml" for number in range(5_000)]
+summary = merge(3, "good.xml", *missing, *missing, "-o", "cut.xml")
+assert summary[-1].endswith(f"{len(retried)} flaky, 5000 damaged reports"), summary[-1]
+assert merge(3, "cut.xml", "-o", "again.xml")[-1] == summary[-1]
+
 # A Node run, whose tests differ only in their outermost suite. Every tenth has a failing namesake,
 # and every tenth is to-do.
 def node_group(number):
