@@ -1,29 +1,10 @@
 # Notes
 
 ## Open questions
-SPEC.md doesn't settle these. Each gives today's answer, and then the alternative.
-
-These can let a run pass that shouldn't:
-2. **Is a pass that comes before a failure in one report a rerun?** Yes, so the test is flaky,
-   unless both are Node entries. But a runner only reruns what failed, so it may be a namesake, or a
-   failed try that was listed with no `<failure>`. Only a later pass could count.
-3. **With no `classname`, do the outer suites tell tests apart?** Not across reports. A pass of
-   `Orders > when empty > is valid` makes a failure of `Cart > when empty > is valid` flaky. Node's
-   rule could apply, but then a retry in a suite of another name wouldn't match.
-5. **May a new test in any package stand for a baseline's test?** Yes. A new `web.Utils > t` hides
-   the loss of `Utils > t`, even from the suite `api`. The summary could list each such match.
-7. **Must each declared failure be listed?** No, one is enough, even a flaky try. And a listed rerun
-   can make up for a missing test in `tests`. Exact counts would refuse some runners' whole reports.
-8. **Does a `<failure>` count if it's wrapped in another element of its test, or `status="failed"`
-   beside a `<skipped>`?** No: the first passes, and the second is skipped. Both could fail.
-9. **Is a baseline with no tests a baseline?** Yes, and it expects nothing. It could be refused.
-10. **Is a copy of the baseline among the reports an overlap?** No, and nor is a hard link, so its
-    passes make failures flaky. A report with the baseline's very bytes could be refused.
-
-These can't:
-
-13. **Should a suite's own `<system-out>` and `<system-err>` be kept if it has a failure?** They
-    aren't, though some runners put all of their output there.
+1. **Should a report that's nested almost 10,000 levels deep be refused?** It isn't. If nearly all
+   of those suites tell its tests apart, the merged report is a few levels deeper than Go can read,
+   and is damaged when it's merged again. That breaks rule 10, but can't cause a pass. Mending it
+   would take a lower limit on every report's depth.
 
 ## Rules that must always hold
 1. Every distinct test appears once, however often it was tried and however it was nested.
@@ -60,11 +41,14 @@ These can't:
   damaged, since that test can't be placed.
 - A report is also damaged if a suite declares failures and lists none, or has a total that isn't
   a count. Each to-do test may explain one of its `failures`, and one of its `errors` if it holds
-  an `<error>`.
+  an `<error>`. One listed failure is enough, even a flaky try, and a listed rerun counts toward
+  `tests`.
 - An `<error>` or `<failure>` that's in a suite but in no test is a failed test named
   `(the suite itself)`, and counts as one of those that the suite lists. No rerun lists it as
   passing, so the run fails until that report is left out.
-- Only an element that's directly in a `<testcase>` gives its outcome.
+- Only an element that's directly in a `<testcase>` gives its outcome, so a `<failure>` that's
+  wrapped in another doesn't count. Beside a `<skipped>`, even `status="failed"` is a skip.
+- A baseline may have no tests, and then expects nothing.
 - Several `<failure>` elements in one `<testcase>` are written as that many tries. The test's output
   goes with the first.
 - A failed test whose first error has the type `merge-reports.NeverRan` is written as a `<failure>`.
@@ -86,4 +70,5 @@ These can't:
   earlier version listed as a test that never ran has the reason `it was damaged in an earlier run`.
 - A baseline's test that has no match is matched with a new test of the same name whose class only
   adds a package in front, as `shop.Cart` does to `Cart`. That never applies to a Node test. A new
-  test stands for only one of the baseline's, which is the one with the longest class.
+  test stands for only one of the baseline's, which is the one with the longest class. Any package
+  will do, so a new `web.Utils > t` stands for `Utils > t`, even from the suite `api`.

@@ -94,6 +94,19 @@ A report that has a Node entry and lists no failed attempt is damaged if a comme
 root says `fail N` or `cancelled N`, with N above 0. A to-do's failure doesn't count as listed. The
 report's tests still count.
 
+## What the reports can't show
+In these cases the input doesn't say what was meant, and a real failure can look flaky.
+`--fail-on-flaky` stops such a failure from passing.
+
+- **A pass that's listed before a failure in one report** is taken for a rerun, unless both are Node
+  entries. It may really be another test of the same name. Give the tests of a class different names.
+- **With no `classname`, outer suites don't tell tests apart across reports.** A pass of
+  `Orders > when empty > is valid` makes a failure of `Cart > when empty > is valid` flaky. Have the
+  runner write a `classname`, or name those suites, as in `--separate Cart --separate Orders`.
+- **A copy of the baseline among the reports,** or a hard link to it, is read as part of this run.
+  Its passes also hide tests that never ran, even under `--fail-on-flaky`. Keep the baseline and old
+  merged reports out of the reports' folders, and begin each run with those folders empty.
+
 ## The merged report
 It has a suite for each class, with totals counted afresh. Further failed attempts are Maven
 Surefire's `<flakyFailure>` and `<rerunFailure>`, or their `Error` forms. Each test that never ran
@@ -168,6 +181,7 @@ Each case that Go returns has to be in one of its suites, and each suite has to 
 - That a merged report, as the baseline for the same reports, shows no test as new or never run.
   That's tried on generated reports. So is that, merged again by itself, it gives the same verdict
   and counts, and the same names and reasons for its damaged reports.
+- Which terminal codes are dropped, and which reason a damaged report is given.
 - That `--out`, `--baseline` and the reports are refused if they overlap, and that a good
   `--separate` isn't.
 - Masking, grouping and the rest of the summary, and which exit code a run gets if it didn't pass.
