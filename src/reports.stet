@@ -478,11 +478,9 @@ fn attempts_of(case: Case, report: Str) -> List<Attempt> {
 // They have many words for going wrong, so only a word that's listed here is a pass.
 fn outcome_of_status(case: Case) -> Outcome {
   match case.status.lower_ascii() {
-    "" | "run" | "pass" | "passed" | "ok" | "success" | "completed" => if case.result.lower_ascii()
-        == "skipped" {
-      :skipped("")
-    } else {
-      :passed
+    "" | "run" | "pass" | "passed" | "ok" | "success" | "completed" => {
+      is_skipped = case.result.lower_ascii() == "skipped"
+      if is_skipped { :skipped("") } else { :passed }
     }
     "notrun" | "disabled" | "ignored" | "skip" | "skipped" => :skipped("")
     "fail" | "failed" | "failure" => :failed(with_output(Failure {}, case))

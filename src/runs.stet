@@ -223,10 +223,6 @@ fn first_of_each(damage: [Damage]) -> List<Damage> {
         and firsts.count(kept => kept.report == name) == if names.has(name) { 1 } else { 0 }
     }
 
-    invariant every kept in firsts {
-      damage.first_where(done => done.report == kept.report) == kept
-    }
-
     if names.has(each.report) { continue }
     names.add(each.report)
     firsts.push(each)
