@@ -1,25 +1,34 @@
 # Notes
 
 ## Open questions
-1. **Should a report that's nested almost 10,000 levels deep be refused?** It isn't. If nearly all
-   of those suites tell its tests apart, the merged report is a few levels deeper than Go can read,
-   and is damaged when it's merged again. That breaks rule 10, but can't cause a pass. Mending it
-   would take a lower limit on every report's depth.
+1. **Should a real test that's named like a setup failure stay ordinary after a flaky run?** It
+   doesn't. Once a baseline lists a test such as `Pay > classMethod` with a failed attempt, nothing
+   tells it from a setup failure that was cleared. So it's no longer expected, and its class can
+   clear its next failure. Keeping it ordinary would take a mark in the merged report.
+2. **Is a test due if only a discarded report lists it, and the baseline doesn't expect it?** It is,
+   even if it passed there, since it has no attempts without that report. Otherwise it would drop
+   out of the next merge, and so out of the next baseline. If it's a setup failure that isn't
+   clearable, it's stuck.
 
 ## Rules that must always hold
 1. Every distinct test appears once, however often it was tried and however it was nested.
 2. A suite's totals equal the tests listed beneath it.
-3. A test that both failed and passed is called flaky, and no other test is.
+3. A test that both failed and passed is called flaky, and no other test is. A pass that a setup
+   failure gains from its class counts, here and in rule 5.
 4. A truncated report can never produce an overall pass.
 5. A run never passes while one of its tests failed and never passed. A to-do test hasn't failed.
-6. A test from the last good run can't go missing unnoticed.
+6. A test from the last good run can't go missing unnoticed, unless it's a setup failure there.
 7. Node tests whose classes or names differ are never taken for one test, however they are divided
    among reports.
 8. A merged report, used as the baseline for the same reports, shows no test as new and none as
    never run. Rule 6 outranks this: a test that it already marks as never run is still missing.
 9. An entry whose status isn't known to mean a pass never counts as one.
 10. A merged report, merged again by itself, gives the same verdict and counts, under the same
-    choice of `--fail-on-flaky`.
+    choice of `--fail-on-flaky`. README.md gives the one limit, for very deep nesting.
+11. Only its own pass cancels an ordinary test's failure.
+12. Every test that's called failed or never ran is retried by the plan, singly or with its class,
+    or is stuck.
+13. A plan never changes the verdict or the merged report.
 
 ## Other rules
 - Two entries with one name, in the same suite of one report, are one test, since many runners
@@ -45,7 +54,7 @@
   `tests`.
 - An `<error>` or `<failure>` that's in a suite but in no test is a failed test named
   `(the suite itself)`, and counts as one of those that the suite lists. No rerun lists it as
-  passing, so the run fails until that report is left out.
+  passing, so the run fails until it's cleared as a setup failure, or that report is left out.
 - Only an element that's directly in a `<testcase>` gives its outcome, so a `<failure>` that's
   wrapped in another doesn't count. Beside a `<skipped>`, even `status="failed"` is a skip.
 - A baseline may have no tests, and then expects nothing.
@@ -72,3 +81,10 @@
   adds a package in front, as `shop.Cart` does to `Cart`. That never applies to a Node test. A new
   test stands for only one of the baseline's, which is the one with the longest class. Any package
   will do, so a new `web.Utils > t` stands for `Utils > t`, even from the suite `api`.
+- A setup failure's gained passes take no time, and are listed among its own in the order of the
+  reports. A report may clear it though some of the class's tests failed or were skipped there.
+- A baseline that has only setup failures, or only tests that `--removed` names, still has tests, so
+  the plan discards reports. A damaged baseline is never discarded.
+- A merged report that lists damage is discarded under its own name.
+- In the plan, a test with no class has the class `""`.
+- The plan is saved before the merged report. If it can't be, `--out` is left as it was.
