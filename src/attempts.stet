@@ -25,6 +25,14 @@ pub spec fn ever_failed(attempts: [Attempt]) -> Bool {
   any attempt in attempts { attempt.outcome is :failed(_) }
 }
 
+pub fn has_passed(attempts: [Attempt]) -> Bool {
+  attempts.any(attempt => attempt.outcome is :passed)
+}
+
+pub fn has_failed(attempts: [Attempt]) -> Bool {
+  attempts.any(attempt => attempt.outcome is :failed(_))
+}
+
 // The order of the attempts doesn't matter, since workers' reports arrive in any order.
 pub fn status_of(attempts: [Attempt]) -> Status {
   claim (result == :flaky) == (ever_failed(attempts) and ever_passed(attempts))
@@ -33,9 +41,7 @@ pub fn status_of(attempts: [Attempt]) -> Status {
   claim (result == :never_ran) == attempts.is_empty()
 
   if attempts.is_empty() { return :never_ran }
-  has_passed = attempts.any(attempt => attempt.outcome is :passed)
-  has_failed = attempts.any(attempt => attempt.outcome is :failed(_))
-  match (has_passed, has_failed) {
+  match (has_passed(attempts), has_failed(attempts)) {
     (true, true) => :flaky
     (true, false) => :passed
     (false, true) => :failed

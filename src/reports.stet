@@ -1,7 +1,7 @@
 // Turns a parsed file into the tests that it lists, and decides whether the file is whole.
 part reports_terms
 
-import ./attempts { Attempt, Failure, Outcome, ever_failed, ever_passed, status_of }
+import ./attempts { Attempt, Failure, Outcome, ever_failed, ever_passed, has_failed, status_of }
 import ./counts { counted }
 import ./junit { Case, Child, Document, Junit }
 import ./meaning { host_around, is_node_entry, names_around, records_failure, records_pass }
@@ -164,10 +164,6 @@ fn declares_failure(comment: Text) -> Bool {
   comment.words().list() is ["fail" | "cancelled", count]
     and count.bytes.all(byte => byte.is_digit())
     and count.bytes.any(byte => byte != '0')
-}
-
-fn has_failed(attempts: [Attempt]) -> Bool {
-  attempts.any(attempt => attempt.outcome is :failed(_))
 }
 
 // A runner that's stopped early may still close its tags, and then only its totals give it away.

@@ -3,6 +3,7 @@ import ./attempts { Attempt, Status, ever_failed, ever_passed, status_of }
 import ./identity { Naming, TestId }
 import ./meaning { is_whole }
 import ./reports { Damage, Entry, Report }
+import ./setups { is_setup_failure }
 import ./spelling { full_class, may_stand_for, outer_suites }
 
 pub table Verdict | exit_code: u8 {
@@ -50,6 +51,11 @@ fn Rules.excuses(self, id: TestId) -> Bool {
   claim result == any name in @removed { name == id.class_name or name == id.label() }
 
   @removed.has(id.class_name) or @removed.has(id.label())
+}
+
+pub fn Rules.expects(self, id: TestId, last_good: Tests) -> Bool {
+  attempts = last_good.get(id) else return false
+  not is_setup_failure(id, attempts, last_good) and not @excuses(id)
 }
 
 // `baseline` is the last good run. It says which tests to expect, and its results count for
@@ -198,7 +204,7 @@ fn add_missing(edit tests: Tests, last_good: Tests, rules: Rules) {
   claim every id, attempts in tests { attempts == ((old tests).get(id) else []) }
 
   for id, _ in last_good {
-    if not tests.has(id) and not rules.excuses(id) { tests[id] = [] }
+    if not tests.has(id) and rules.expects(id, last_good) { tests[id] = [] }
   }
 }
 

@@ -4,6 +4,7 @@ import ./attempts { Failure, Outcome, Status, failures_in, status_of }
 import ./counts { counted }
 import ./masking
 import ./runs { Run, Test }
+import ./setups { is_setup_failure }
 
 pub fn text(run: Run) -> Text {
   tests = run.sorted_tests()
@@ -26,10 +27,15 @@ fn add_changes(edit out: Text, run: Run, tests: [Test]) {
   )
   add_section(edit out, "Newly skipped", newly_skipped.map(test => test.id.label()))
 
-  removed = run.last_good.keys().filter(id => not run.tests.has(id)).sorted()
-  add_section(edit out, "Removed", removed.map(id => id.label()))
+  removed = run.last_good.keys().filter(
+    id => not run.tests.has(id) and not is_setup_failure(id, run.last_good[id], run.last_good)
+  )
+  add_section(edit out, "Removed", removed.sorted().map(id => id.label()))
 
-  added = tests.count(test => not run.last_good.has(test.id))
+  added = tests.count(test => {
+    not run.last_good.has(test.id) and not is_setup_failure(test.id, test.attempts, run.last_good)
+  })
+
   out.add("Since the last good run: {counted(added, "new test")}\n")
 }
 
