@@ -19,6 +19,11 @@ pub fn TestId.label(self) -> Text {
   (@suites + [@class_name, @name]).filter(part => not part.is_empty()).join(" > ")
 }
 
+// A class under distinguishing suites, such as `firefox > shop.Cart`, is a class of its own.
+pub data Class { suites: List<Text>, name: Text }
+
+pub fn TestId.class(self) -> Class { Class { suites: @suites, name: @class_name } }
+
 // What the reports, taken together, show about how their tests are named.
 pub type Naming {
   classes: Classes,

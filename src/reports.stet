@@ -23,6 +23,8 @@ pub fn Report.all_damage(self) -> List<Damage> {
   [Damage { report: @name, reason }] + @listed_damage
 }
 
+pub fn Report.is_whole(self) -> Bool { @damage is none and @listed_damage.is_empty() }
+
 // One listing of a test. `suites` are the names around its class, from the outermost in.
 pub data Entry {
   suites: List<Text>,

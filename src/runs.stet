@@ -18,7 +18,8 @@ pub type Tests = Map<TestId, List<Attempt>>
 pub data Run {
   tests: Tests,
   last_good: Tests,
-  exact: Set<TestId>,  // The classes of these tests must never be spelled another way.
+  exact: Set<TestId>,      // The classes of these tests must never be spelled another way.
+  clearable: Set<TestId>,  // These are setup failures that a run of their whole class can clear.
   damage: List<Damage>,
   verdict: Verdict,
 }
@@ -116,6 +117,9 @@ pub fn merge(reports: [Report], baseline: [Report], naming: Naming, rules: Rules
   add_missing(edit tests, last_good, rules)
   prove every id, attempts in tests { attempts == attempts_at(id, entries_in(reports), naming) }
 
+  clearable = setups.clearable(tests, last_good, rules)
+  setups.clear(edit tests, clearable, reports, naming)
+
   exact = Set.of(tests.keys().filter(id => naming.is_class_exact(id)))
   damage = damage_of(reports, baseline)
   verdict = verdict_on(tests, damage, rules)
@@ -134,7 +138,7 @@ pub fn merge(reports: [Report], baseline: [Report], naming: Naming, rules: Rules
       or tests.has(naming.identify(expected))
   }
 
-  Run { tests, last_good, exact, damage, verdict }
+  Run { tests, last_good, exact, clearable, damage, verdict }
 }
 
 // Whether a test has a result, and a pass if it has a failure.
@@ -179,7 +183,7 @@ spec fn has_pass(id: TestId, entries: [Entry], naming: Naming) -> Bool {
   any entry in entries { naming.identify(entry) == id and ever_passed(entry.attempts) }
 }
 
-fn gather(entries: [Entry], naming: Naming) -> Tests {
+pub fn gather(entries: [Entry], naming: Naming) -> Tests {
   claim every id: TestId { result.has(id) == lists(entries, id, naming) }
   claim every id, attempts in result { attempts == attempts_at(id, entries, naming) }
   claim every entry in entries { naming.identify(entry) returns _ }
