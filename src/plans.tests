@@ -1,0 +1,77 @@
+import ./identity { Naming }
+import ./merged
+import ./runs { Rules }
+import ./samples { failing, passing, run_of, skipping, suite }
+
+// Plans for files named 1.xml, 2.xml and so on.
+fn plan_of(files: [Text], baseline: [Text] = [], rules: Rules = Rules {}) -> Plan {
+  reports = List.filled_by(files.size, index => Report.read("{index + 1}.xml", files[index]))
+  last_good = baseline.map(xml => Report.read("good.xml", xml))
+  plan(runs.merge(reports, last_good, Naming.learn(reports, last_good, []), rules), reports)
+}
+
+fn Plan.labels(self) -> List<Text> { @retry.map(each => each.label()) }
+
+fn cart(body: Str) -> Text { suite("Cart", body) }
+
+fn cut(xml: Str) -> Text { xml.trim_suffix("</testsuite>") }
+
+fn good() -> List<Text> { [cart(passing("a") + passing("b") + passing("c"))] }
+
+test "tests that failed or never ran are retried singly, if their class has others" {
+  result = plan_of([cart(failing("c") + each(passing("b"), skipping("b")))], good())
+  expect result.labels() == ["Cart > a", "Cart > c"]
+}
+
+test "a class is retried whole if all of its ordinary tests are due" {
+  expect plan_of([cart(failing("b"))], good()).labels() == ["Cart (whole class)"]
+}
+
+test "tests with no class are always retried singly" {
+  expect plan_of([suite("", failing("a") + failing("classMethod"))]).labels()
+    == ["a", "classMethod"]
+}
+
+test "a flaky test isn't retried, even if it fails the run" {
+  expect plan_of([cart(failing("a") + passing("a"))], [], Rules { fails_on_flaky: true })
+    == Plan { verdict: :failed, retry: [], stuck: [], discard: [] }
+}
+
+test "a setup failure has its class retried whole until it's cleared" {
+  first = cart(passing("a") + passing("b") + passing("c") + failing("executionError"))
+  result = plan_of([first], good())
+  expect result.labels() == ["Cart (whole class)"] and result.stuck.is_empty()
+  expect plan_of([first] + good(), good()).retry.is_empty()
+}
+
+test "a setup failure that isn't clearable is stuck, and its class's tests are planned as usual" {
+  (others, labels): (Text, List<Text>) = each(
+    ("", []),
+    (failing("a"), ["Cart (whole class)"]),
+    (failing("a") + passing("b"), ["Cart > a"]),
+  )
+
+  result = plan_of([cart(failing("classMethod") + others)])
+  expect result.stuck.map(id => id.label()) == ["Cart > classMethod"] and result.labels() == labels
+}
+
+test "reports that aren't whole are discarded only if the baseline has a test" {
+  files = [merged.xml(run_of(["", ""])), cart(passing("a")), cut(cart(passing("b")))]
+  expect plan_of(files, [each(good()[0], cut(good()[0]), cart(failing("classMethod")))]).discard
+    == ["1.xml", "3.xml"]
+  for baseline in [List<Text>(), [cart("")], [""]] {
+    result = plan_of(files, baseline)
+    expect result.discard.is_empty() and result.retry.is_empty()
+  }
+}
+
+test "a test is due if it has a result, or a pass, only in a discarded report" {
+  whole = cart(failing("a") + passing("c"))
+  lost = cut(cart(passing("a") + skipping("b") + failing("c") + passing("new")))
+  expect plan_of([whole, lost], good()).labels() == ["Cart > a", "Cart > b", "Cart > new"]
+}
+
+test "a test that's called failed is due, though it would only be skipped" {
+  whole = cart(skipping("a") + passing("b") + passing("c"))
+  expect plan_of([whole, cut(cart(failing("a")))], good()).labels() == ["Cart > a"]
+}
