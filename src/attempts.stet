@@ -52,3 +52,11 @@ pub fn status_of(attempts: [Attempt]) -> Status {
 pub fn failures_in(attempts: [Attempt]) -> List<Failure> {
   attempts.filter_map(attempt => if attempt.outcome is :failed(failure) { failure } else { none })
 }
+
+// A test's time. It's rounded before it's added to a total, so that the times in a merged report
+// add up as they're written.
+pub fn ms_of(attempts: [Attempt]) -> Int {
+  var total = 0s
+  for attempt in attempts { total += attempt.time }
+  (total + 500us).round_down(1ms).ms()
+}

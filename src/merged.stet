@@ -1,7 +1,7 @@
 // Writes a run as one JUnit report, with a suite for each class. Reruns are written as Maven
 // Surefire writes them, so a viewer that knows no better shows a flaky test as a pass.
 import unicode
-import ./attempts { Attempt, Failure, Status, failures_in, status_of }
+import ./attempts { Attempt, Failure, Status, failures_in, ms_of, status_of }
 import ./identity { TestId }
 import ./reports { Damage, damage_class, damage_kind, never_ran_kind, node_classname }
 import ./runs { Run, Test }
@@ -122,17 +122,10 @@ fn case_of(test: Test) -> Case {
 
   Case {
     id: test.id,
-    ms: ms_of(test),
+    ms: ms_of(test.attempts),
     is_class_exact: needs_exact_class(test),
     children: children_of(test),
   }
-}
-
-// This is rounded before it's added to a total, so that the times add up as they're written.
-fn ms_of(test: Test) -> Int {
-  var total = 0s
-  for attempt in test.attempts { total += attempt.time }
-  (total + 500us).round_down(1ms).ms()
 }
 
 // Without the mark, the suites around such a test could become its class when it's read back, or it

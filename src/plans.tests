@@ -4,10 +4,15 @@ import ./runs { Rules }
 import ./samples { failing, passing, run_of, skipping, suite }
 
 // Plans for files named 1.xml, 2.xml and so on.
-fn plan_of(files: [Text], baseline: [Text] = [], rules: Rules = Rules {}) -> Plan {
+fn plan_of(
+  files: [Text],
+  baseline: [Text] = [],
+  rules: Rules = Rules {},
+  count: Worker = 1,
+) -> Plan {
   reports = List.filled_by(files.size, index => Report.read("{index + 1}.xml", files[index]))
   last_good = baseline.map(xml => Report.read("good.xml", xml))
-  plan(runs.merge(reports, last_good, Naming.learn(reports, last_good, []), rules), reports)
+  plan(runs.merge(reports, last_good, Naming.learn(reports, last_good, []), rules), reports, count)
 }
 
 fn Plan.labels(self) -> List<Text> { @retry.map(each => each.label()) }
@@ -74,4 +79,44 @@ test "a test is due if it has a result, or a pass, only in a discarded report" {
 test "a test that's called failed is due, though it would only be skipped" {
   whole = cart(skipping("a") + passing("b") + passing("c"))
   expect plan_of([whole, cut(cart(failing("a")))], good()).labels() == ["Cart > a"]
+}
+
+fn timed(name: Str, time: Str, children: Str = "<failure/>") -> Text {
+  "<testcase name='{name}' time='{time}'>{children}</testcase>"
+}
+
+// The retries of a report's suites, shared between two workers.
+fn shares(suites: [Text], baseline: [Text] = []) -> List<Text> {
+  result = plan_of([suite("", suites.join(""))], baseline, count: 2)
+  result.retry.map(each => "{each.worker}: {each.label()}")
+}
+
+test "a class's retries stay together, and weigh only what they rerun" {
+  singles = cart(timed("a", "1") + timed("b", "1") + timed("c", "60", ""))
+  expect shares([singles, timed("x", "3"), timed("y", "1.5")])
+    == ["1: x", "2: y", "2: Cart > a", "2: Cart > b"]
+}
+
+test "a whole class weighs all of its ordinary tests, but not its setup failure" {
+  whole = cart(timed("a", "2", "") + timed("classMethod", "60"))
+  expect shares([whole, timed("x", "3"), timed("y", "1.5")], [cart(timed("a", "2", ""))])
+    == ["1: x", "2: y", "2: Cart (whole class)"]
+}
+
+test "a test weighs its time in the baseline, or else all of its time in this run" {
+  tests = [timed("x", "60"), timed("y", "2"), timed("y", "2"), timed("z", "3")]
+  expect shares(tests, [suite("", timed("x", "", ""))]) == ["1: y", "2: x", "2: z"]
+}
+
+test "a time is rounded as in the merged report, and is at least 1 ms" {
+  expect shares([timed("x", "0"), timed("y", "0.0014"), timed("z", "0.0015")])
+    == ["1: z", "2: x", "2: y"]
+  expect shares([timed("x", "0"), timed("y", "0.0014"), timed("z", "0")])
+    == ["1: x", "1: z", "2: y"]
+}
+
+test "weights add up past the longest Duration" {
+  long = "1000000000000"
+  expect shares([cart(timed("a", long) + timed("b", long)), timed("x", long)])
+    == ["1: Cart (whole class)", "2: x"]
 }
