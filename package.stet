@@ -3,7 +3,7 @@ stet 55 sha384:26ddffcae810c9e652173bd82c143449b901fbec22662ef3d37be99e9c436ea6b
 // All that this program may access. If its code needs more, stet check says what to add.
 limits src/main.stet
   may read args
-  may edit $--out
+  may edit $--out, $--retry
   only src/main, src/inputs may use files
   // These group a number's digits with commas, and scripts read the counts that are printed.
   nobody may use prelude.Int.with_noun, prelude.Int.with_commas

@@ -6,6 +6,7 @@
 // are *distinguishing*, and become part of the identity of that class and name in every report.
 part identity_terms
 
+import json { Json }
 import ./classes { Classes, Title }
 import ./reports { Entry, Report }
 import ./spelling { full_class, may_stand_for, outer_suites }
@@ -14,6 +15,7 @@ import ./spelling { full_class, may_stand_for, outer_suites }
 pub data TestId { suites: List<Text>, class_name: Text, name: Text }
 
 pub TestId is Ordered
+pub TestId is Json { class_name as "class" }
 
 pub fn TestId.label(self) -> Text {
   (@suites + [@class_name, @name]).filter(part => not part.is_empty()).join(" > ")

@@ -1,15 +1,18 @@
-// merge-reports REPORT... --out FILE [--baseline REPORT]
+// merge-reports REPORT... --out FILE [--baseline REPORT] [--retry FILE]
 //
-// Reads the reports, saves the merged one, prints the summary, and exits with the verdict.
+// Reads the reports, saves any plan and the merged report, prints the summary, and exits with the
+// verdict.
 import cli
 import io
 import ./identity { Naming }
 import ./inputs
 import ./meaning
 import ./merged
+import ./plans
 import ./reports { Report }
 import ./runs { Rules }
 import ./summary
+import ./workers { Worker }
 
 // Merges JUnit XML reports from parallel workers and reruns into one verdict. Exits with 0 if the
 // run passed, 1 if it failed, 3 if it's incomplete, and 2 if there's no verdict.
@@ -20,7 +23,9 @@ data Options {
   removed: List<Text>,  // a class, or a test as the summary names it, that's no longer expected
   separate: List<Text>,  // a suite or host, such as firefox, that tells tests apart
   fail_on_flaky: Bool,  // fail the run if a test is flaky
-}
+  retry: cli.File?,  // where to write a plan of what to rerun, as JSON
+  workers: Worker?,  // how many workers share the plan's retries (1 by default)
+} where workers is none or retry is not none, "--workers needs --retry"
 
 type Files = List<cli.File> where it.size > 0
 
@@ -29,7 +34,9 @@ Options is cli.Cli {
   out as "-o --out FILE",
   baseline as "--baseline REPORT",
   removed as "--removed NAME",
-  separate as "--separate SUITE"
+  separate as "--separate SUITE",
+  retry as "--retry FILE",
+  workers as "--workers N"
 }
 
 const no_verdict: u8 = 2
@@ -51,6 +58,17 @@ fn conflict(options: Options) -> LogLine? {
   // A bad run would replace the last good one.
   for good in options.baseline {
     if io.is_within(options.out.path(), good.path()) { return "--out is in the baseline" }
+  }
+
+  // The plan would replace that file, or be read with it next time.
+  plan = try options.retry?.path()
+  if io.is_within(plan, options.out.path()) { return "--retry is the same file as --out" }
+  for report in options.reports {
+    if io.is_within(plan, report.path()) { return "--retry is among the reports" }
+  }
+
+  for good in options.baseline {
+    if io.is_within(plan, good.path()) { return "--retry is in the baseline" }
   }
 
   none
@@ -116,8 +134,17 @@ fn merge_files(options: Options) -> u8 {
   naming = Naming.learn(reports, baseline, options.separate)
   rules = Rules { fails_on_flaky: options.fail_on_flaky, removed: Set.of(options.removed) }
   run = runs.merge(reports, baseline, naming, rules)
+
+  // The plan is saved first, since the merged report gives a verdict and there's none without it.
+  var plan: plans.Plan? = none
+  if options.retry is some(file) {
+    planned = plans.plan(run, reports, options.workers else 1)
+    io.save(file.path(), planned.json())
+    plan = planned
+  }
+
   io.save(options.out.path(), merged.xml(run))
-  io.write_stdout(summary.text(run))
+  io.write_stdout(summary.text(run, plan))
   run.verdict.exit_code
 }
 

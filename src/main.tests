@@ -1,4 +1,5 @@
 // These tests run the real main on a simulated machine.
+import json
 import server/scenarios { CommandResult, check_all_or_nothing, read_file, run_command, write_file }
 import ./samples { Word, failing, node_case, node_failure, passing, suite }
 
@@ -419,5 +420,74 @@ test "a damaged report is still one when it's merged again, and is listed once" 
     )
     expect exit_code("chromium.xml --baseline merged.xml --removed '(damaged reports)'") == 3
     expect exit_code("{each("", "chromium.xml --baseline")} merged.xml --separate webkit") == 3
+  })
+}
+
+// Checks plan.json, whatever its spacing.
+fn expect_plan(verdict: Str, retry: [Text] = [], stuck: [Text] = [], discard: [Text] = []) {
+  lists = [("retry", retry), ("stuck", stuck), ("discard", discard)].map(
+    ((key, items)) => "\"{key}\":[{items.join(",")}]"
+  )
+  expect read_file("plan.json") is some(text)
+    and json.encode(json.decode<json.Tree>(text))
+      == "\{\"verdict\":\"{verdict}\",{lists.join(",")}}"
+}
+
+test "--retry saves a plan with every key and every verdict, and changes nothing else"
+    with scenarios {
+  with_tool(() => {
+    for (reports, verdict) in [("retry.xml", "passed"), ("cut.xml", "incomplete")] {
+      plain = run_command("{reports} -o plain.xml")
+      expect run_command("{reports} -o out.xml --retry plan.json --workers 1000") == plain
+      expect read_file("out.xml") == read_file("plain.xml")
+      expect_plan(verdict)
+    }
+
+    expect exit_code("first.xml --retry plan.json") == 1
+    expect_plan("failed", [`{"worker":1,"suites":[],"class":"Cart","name":"totals"}`])
+  })
+}
+
+test "a report that's named twice is discarded once" with scenarios {
+  with_tool(() => {
+    expect exit_code(
+      "lost.xml cut.xml lost.xml retry.xml cut.xml --baseline first.xml --retry plan.json"
+    ) == 3
+    adds = `{"worker":1,"suites":[],"class":"Cart","name":"adds"}`
+    expect_plan("incomplete", [adds], discard: [`"lost.xml"`, `"cut.xml"`])
+  })
+}
+
+test "a wrong --workers or --retry is refused by name, and nothing is written" with scenarios {
+  with_tool(() => {
+    (arguments, option) = each(
+      ("first.xml --workers 1", "--workers"),
+      ("first.xml --retry plan.json --workers 0", "--workers"),
+      ("first.xml --retry plan.json --workers -1", "--workers"),
+      ("first.xml --retry plan.json --workers 1001", "--workers"),
+      ("first.xml --retry ./out.xml", "--retry"),
+      ("first.xml --retry first.xml", "--retry"),
+      ("first.xml plan.json --retry plan.json", "--retry"),
+      ("shards --retry shards/plan.json", "--retry"),
+      ("retry.xml --baseline first.xml --retry first.xml", "--retry"),
+      ("retry.xml --baseline shards --retry shards/plan.json", "--retry"),
+    )
+
+    files = ["out.xml", "plan.json", "shards/plan.json", "first.xml"]
+    before = files.map(name => read_file(name))
+    result = run_command("{arguments} -o out.xml")
+    expect result.exit_code == 2
+      and result.stdout == ""
+      and result.stderr.lines()[0].contains(option)
+    expect files.map(name => read_file(name)) == before
+  })
+}
+
+test "if the plan can't be saved, there's no verdict, and --out is left as it was" with scenarios {
+  with_tool(() => {
+    write_file("out.xml", "an earlier run")
+    expect run_command("retry.xml -o out.xml --retry no/plan.json")
+      == refusal(`"no/plan.json": no such file or folder`)
+    expect read_file("out.xml") == "an earlier run"
   })
 }

@@ -1,5 +1,6 @@
 // Plans the retry of a run: what to run again, what no retry can mend, and which reports to leave
 // out of the next merge. It only reads the run.
+import json { Json }
 import ./attempts { ms_of, status_of }
 import ./identity { Class, TestId }
 import ./reports { Report }
@@ -9,8 +10,14 @@ import ./workers { Worker, share_out }
 
 pub data Plan { verdict: Verdict, retry: List<Retry>, stuck: List<TestId>, discard: List<Text> }
 
+Plan is Json
+
+pub fn Plan.json(self) -> Text { "{json.pretty(json.encode(self))}\n" }
+
 // With no `name`, it's a retry of the whole class.
 pub data Retry { worker: Worker, suites: List<Text>, class: Text, name: Text? }
+
+Retry is Json { writes_null = true }
 
 pub fn Retry.label(self) -> Text {
   id = TestId { suites: @suites, class_name: @class, name: @name else "" }

@@ -1,4 +1,5 @@
 // Merges reports into one run, and gives the verdict on it.
+import json { Json }
 import ./attempts { Attempt, Status, ever_failed, ever_passed, status_of }
 import ./identity { Naming, TestId }
 import ./meaning { is_whole }
@@ -11,6 +12,8 @@ pub table Verdict | exit_code: u8 {
   failed          | 1
   incomplete      | 3
 }
+
+pub Verdict is Json
 
 pub type Tests = Map<TestId, List<Attempt>>
 

@@ -3,19 +3,27 @@ import printf
 import ./attempts { Failure, Outcome, Status, failures_in, status_of }
 import ./counts { counted }
 import ./masking
+import ./plans { Plan }
 import ./runs { Run, Test }
 import ./setups { is_setup_failure }
 
-pub fn text(run: Run) -> Text {
+pub fn text(run: Run, plan: Plan? = none) -> Text {
   tests = run.sorted_tests()
   var out = ""
   add_section(edit out, "Damaged reports", run.damage.map(each => "{each.report}: {each.reason}"))
   add_grouped(edit out, "Failed", having(tests, :failed))
   add_grouped(edit out, "Flaky", having(tests, :flaky))
   add_section(edit out, "Never ran", having(tests, :never_ran).map(test => test.id.label()))
+  if plan is some(planned) { add_plan(edit out, planned) }
   add_changes(edit out, run, tests)
   out.add("{run.verdict.name.upper_ascii()}: {tally(run, tests)}\n")
   out
+}
+
+fn add_plan(edit out: Text, plan: Plan) {
+  add_section(edit out, "To retry", plan.retry.map(each => "worker {each.worker}: {each.label()}"))
+  add_section(edit out, "Stuck", plan.stuck.map(id => id.label()))
+  add_section(edit out, "To discard", plan.discard)
 }
 
 // These differences from the last good run don't affect the verdict.
