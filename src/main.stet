@@ -24,7 +24,7 @@ data Options {
   separate: List<Text>,  // a suite or host, such as firefox, that tells tests apart
   fail_on_flaky: Bool,  // fail the run if a test is flaky
   retry: cli.File?,  // where to write a plan of what to rerun, as JSON
-  workers: Worker?,  // how many workers share the plan's retries (1 by default)
+  workers: Worker?,  // how many workers share the plan's retries, if more than one
 } where workers is none or retry is not none, "--workers needs --retry"
 
 type Files = List<cli.File> where it.size > 0

@@ -491,3 +491,237 @@ test "if the plan can't be saved, there's no verdict, and --out is left as it wa
     expect read_file("out.xml") == "an earlier run"
   })
 }
+
+// A test in the package shop.
+fn shop(class: Str, name: Str, children: Str = "", time: Str = "") -> Text {
+  "<testcase classname='shop.{class}' name='{name}' time='{time}'>{children}</testcase>"
+}
+
+fn write_report(name: Str, parts: [Text], declared: Str = "") {
+  write_file(name, "<testsuites tests='{declared}'>{parts.join("\n")}</testsuites>")
+}
+
+const boom = "<failure message='boom'/>"
+const setup_error = "<error message='database not ready'/>"
+const setup_failure = "<failure message='database not ready'/>"
+
+test "a retry of the whole class clears a setup failure, if there's a baseline" with scenarios {
+  with_tool(() => {
+    all = [
+      shop("Cart", "adds"),
+      shop("Cart", "saves"),
+      shop("Orders", "refunds"),
+      shop("Pay", "charges"),
+    ]
+    write_report("good.xml", all)
+    write_report("retry.xml", all)
+    write_report("first.xml", [
+      suite("shop.Cart", setup_error),
+      shop("Orders", "initializationError", setup_failure),
+      shop("Pay", "", setup_error),
+    ])
+    expect_summary("first.xml retry.xml --baseline good.xml -o merged.xml", 0, [
+      "Flaky (3):",
+      "  database not ready (3)",
+      "    shop.Cart > (the suite itself) (failed in first.xml; passed in retry.xml)",
+      "    shop.Orders > initializationError (failed in first.xml; passed in retry.xml)",
+      "    shop.Pay (failed in first.xml; passed in retry.xml)",
+      "",
+      "Since the last good run: 0 new tests",
+      "PASSED: 7 tests, 4 passed, 3 flaky",
+    ])
+    expect_summary("retry.xml --baseline merged.xml -o next.xml --retry plan.json", 0, [
+      "Since the last good run: 0 new tests",
+      "PASSED: 4 tests, 4 passed",
+    ])
+    expect_plan("passed")
+
+    write_report("cut.xml", [shop("Users", "joins"), shop("Users", "leaves", boom)], declared: "3")
+    expect_summary("first.xml retry.xml cut.xml -o next.xml --retry plan.json", 1, [
+      "Damaged reports (1):",
+      "  cut.xml: a suite declares 3 tests, but lists 2",
+      "",
+      "Failed (4):",
+      "  database not ready (3)",
+      "    shop.Cart > (the suite itself) (failed in first.xml)",
+      "    shop.Orders > initializationError (failed in first.xml)",
+      "    shop.Pay (failed in first.xml)",
+      "  boom (1)",
+      "    shop.Users > leaves (failed in cut.xml)",
+      "",
+      "To retry (1):",
+      "  worker 1: shop.Users > leaves",
+      "",
+      "Stuck (3):",
+      "  shop.Cart > (the suite itself)",
+      "  shop.Orders > initializationError",
+      "  shop.Pay",
+      "",
+      "FAILED: 9 tests, 5 passed, 4 failed, 1 damaged report",
+    ])
+    expect_plan(
+      "failed",
+      [`{"worker":1,"suites":[],"class":"shop.Users","name":"leaves"}`],
+      [
+        `{"suites":[],"class":"shop.Cart","name":"(the suite itself)"}`,
+        `{"suites":[],"class":"shop.Orders","name":"initializationError"}`,
+        `{"suites":[],"class":"shop.Pay","name":""}`,
+      ],
+    )
+  })
+}
+
+test "the baseline says which setup failures are cleared, retried, stuck or tests" with scenarios {
+  with_tool(() => {
+    ran = [shop("Cart", "adds"), shop("Orders", "refunds"), shop("Pay", "charges")]
+    others = [shop("Cart", "saves"), shop("Orders", "ships"), shop("Pay", "classMethod")]
+    write_report("good.xml", ran[..] + others)
+    write_report("retry.xml", ran)
+    write_report("first.xml", [
+      shop("Cart", "classMethod", setup_failure),
+      shop("Orders", "executionError", setup_failure),
+      shop("Pay", "classMethod", boom),
+      suite("shard-2", setup_error),
+    ])
+    arguments = "first.xml retry.xml --baseline good.xml --removed 'shop.Orders > ships'"
+      + " -o merged.xml --retry plan.json"
+    expect_summary(arguments, 1, [
+      "Failed (3):",
+      "  database not ready (2)",
+      "    shard-2 > (the suite itself) (failed in first.xml)",
+      "    shop.Cart > classMethod (failed in first.xml)",
+      "  boom (1)",
+      "    shop.Pay > classMethod (failed in first.xml)",
+      "",
+      "Flaky (1):",
+      "  database not ready (1)",
+      "    shop.Orders > executionError (failed in first.xml; passed in retry.xml)",
+      "",
+      "Never ran (1):",
+      "  shop.Cart > saves",
+      "",
+      "To retry (2):",
+      "  worker 1: shop.Cart (whole class)",
+      "  worker 1: shop.Pay > classMethod",
+      "",
+      "Stuck (1):",
+      "  shard-2 > (the suite itself)",
+      "",
+      "Removed (1):",
+      "  shop.Orders > ships",
+      "",
+      "Since the last good run: 0 new tests",
+      "FAILED: 8 tests, 3 passed, 1 flaky, 3 failed, 1 never ran",
+    ])
+  })
+}
+
+test "following a plan for two workers makes the run pass" with scenarios {
+  with_tool(() => {
+    adds = shop("Cart", "adds", time: "9.0")
+    refunds = shop("Orders", "refunds", time: "1.0")
+    joins = shop("Users", "joins", time: "1.0")
+    write_report("good.xml", [
+      adds,
+      shop("Cart", "saves", time: "2.0"),
+      refunds,
+      shop("Orders", "ships", time: "2.0"),
+      shop("Pay", "charges", time: "4.0"),
+      joins,
+    ])
+    failed = [shop("Cart", "saves", boom, "60.0"), shop("Users", "leaves", boom, "2.0")]
+    write_report("one.xml", [adds, failed[0], joins, failed[1]])
+    write_report("cut.xml", [refunds], declared: "2")
+    options = "--baseline good.xml -o merged.xml --retry plan.json --workers 2"
+    expect_summary("one.xml cut.xml lost.xml {options}", 1, [
+      "Damaged reports (2):",
+      "  cut.xml: a suite declares 2 tests, but lists 1",
+      "  lost.xml: no such file or folder",
+      "",
+      "Failed (2):",
+      "  boom (2)",
+      "    shop.Cart > saves (failed in one.xml)",
+      "    shop.Users > leaves (failed in one.xml)",
+      "",
+      "Never ran (2):",
+      "  shop.Orders > ships",
+      "  shop.Pay > charges",
+      "",
+      "To retry (4):",
+      "  worker 1: shop.Pay (whole class)",
+      "  worker 1: shop.Users > leaves",
+      "  worker 2: shop.Cart > saves",
+      "  worker 2: shop.Orders (whole class)",
+      "",
+      "To discard (2):",
+      "  cut.xml",
+      "  lost.xml",
+      "",
+      "Since the last good run: 1 new test",
+      "FAILED: 7 tests, 3 passed, 2 failed, 2 never ran, 2 damaged reports",
+    ])
+
+    write_report("w1.xml", [shop("Pay", "charges"), shop("Users", "leaves")])
+    write_report("w2.xml", [
+      shop("Cart", "saves"),
+      shop("Orders", "refunds"),
+      shop("Orders", "ships"),
+    ])
+    expect_summary("one.xml w1.xml w2.xml {options}", 0, [
+      "Flaky (2):",
+      "  boom (2)",
+      "    shop.Cart > saves (failed in one.xml; passed in w2.xml)",
+      "    shop.Users > leaves (failed in one.xml; passed in w1.xml)",
+      "",
+      "Since the last good run: 1 new test",
+      "PASSED: 7 tests, 5 passed, 2 flaky",
+    ])
+  })
+}
+
+test "a browser's class is retried by itself, and so is each test with no class" with scenarios {
+  with_tool(() => {
+    cart = [shop("Cart", "adds"), shop("Cart", "saves")]
+    chromium = cart.map(case => suite("chromium", case))
+    slow = suite("chromium", shop("Cart", "adds", "<failure message='slow'/>"))
+    write_report("good.xml", chromium + cart.map(case => suite("firefox", case)))
+    write_report("firefox.xml", [
+      suite("firefox", suite("shop.Cart", "<error message='browser crashed'/>")),
+    ])
+    write_report("chromium.xml", [slow] + chromium)
+    write_report("node.xml", [node_case("parses", boom), node_case("prints", boom)])
+    arguments = "firefox.xml chromium.xml node.xml --baseline good.xml --separate firefox"
+      + " --separate chromium --fail-on-flaky -o merged.xml --retry plan.json --workers 5"
+    expect_summary(arguments, 1, [
+      "Failed (3):",
+      "  boom (2)",
+      "    parses (failed in node.xml)",
+      "    prints (failed in node.xml)",
+      "  browser crashed (1)",
+      "    firefox > shop.Cart > (the suite itself) (failed in firefox.xml)",
+      "",
+      "Flaky (1):",
+      "  slow (1)",
+      "    chromium > shop.Cart > adds (failed in chromium.xml; passed in chromium.xml)",
+      "",
+      "Never ran (2):",
+      "  firefox > shop.Cart > adds",
+      "  firefox > shop.Cart > saves",
+      "",
+      "To retry (3):",
+      "  worker 1: firefox > shop.Cart (whole class)",
+      "  worker 2: parses",
+      "  worker 3: prints",
+      "",
+      "Since the last good run: 2 new tests",
+      "FAILED: 7 tests, 1 passed, 1 flaky, 3 failed, 2 never ran",
+    ])
+    expect_plan("failed", [
+      `{"worker":1,"suites":["firefox"],"class":"shop.Cart","name":null}`,
+      `{"worker":2,"suites":[],"class":"","name":"parses"}`,
+      `{"worker":3,"suites":[],"class":"","name":"prints"}`,
+    ])
+    expect run_command("chromium.xml --baseline good.xml -o merged.xml --retry good.xml")
+      == refusal("--retry is in the baseline")
+  })
+}
