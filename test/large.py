@@ -1,6 +1,7 @@
 #!/usr/bin/env python3
 # Merges a large run with the built program, $PROGRAM, and checks the result with another XML
 # parser. An argument sets the number of tests.
+import json
 import os
 import subprocess
 import sys
@@ -68,6 +69,29 @@ summary = merge(1, "shards", "--baseline", "good.xml", "-o", "bad.xml")
 lost = len(range(7, TEST_COUNT, SHARD_COUNT))
 assert summary[-1].endswith(f"{len(retried)} failed, {lost} never ran"), summary[-1]
 check_merged("bad.xml")
+
+# Every class's setup fails. The plan shares the classes evenly, and following it clears them all.
+classes = range(-(-TEST_COUNT // 20))
+setup = '<testcase classname="shop.Class{}" name="classMethod"><error/></testcase>'
+write("setups.xml", "all", "".join(map(setup.format, classes)))
+planning = ["--baseline", "good.xml", "-o", "planned.xml", "--retry", "plan.json", "--workers", "1000"]
+merge(1, "setups.xml", "lost.xml", *planning)
+with open("plan.json") as file:
+    plan = json.load(file)
+assert (plan["verdict"], plan["stuck"], plan["discard"]) == ("failed", [], ["lost.xml"])
+assert len(plan["retry"]) == len(classes) and all(each["name"] is None for each in plan["retry"])
+shares = {}
+for each in plan["retry"]:
+    first = int(each["class"].removeprefix("shop.Class")) * 20
+    shares.setdefault(each["worker"], []).extend(range(first, min(first + 20, TEST_COUNT)))
+assert max(map(len, shares.values())) - min(map(len, shares.values())) <= 20
+os.mkdir("workers")
+for worker, numbers in shares.items():
+    write(f"workers/{worker}.xml", "retry", "".join(case(number, False) for number in numbers))
+assert merge(0, "setups.xml", "workers", *planning)[-2:] == [
+    "Since the last good run: 0 new tests",
+    f"PASSED: {TEST_COUNT + len(classes)} tests, {TEST_COUNT} passed, {len(classes)} flaky",
+]
 
 # Many reports are lost, and each is named twice. Merging the result again changes nothing.
 missing = [f"lost-{number}.xml" for number in range(5_000)]
