@@ -93,8 +93,15 @@ fn has_suite(all: [Report], name: Text) -> Bool { all.any(report => report.surro
 fn merge_files(options: Options) -> u8 {
   // The exit code is 0 only for a run that passed and was saved.
   claim if succeeds and result == 0 {
-    (any runs.merge(_, _, _, _) returned run { run.verdict == :passed }) and io.save returned _
+    (any runs.merge(_, _, _, _) returned run { run.verdict == :passed })
+      and last io.save(_, contents) returned _
+      and last merged.xml returned xml
+      and xml.bytes == contents
   }
+
+  // **A plan never changes the verdict.**
+  claim runs.merge.calls.size <= 1
+  claim if succeeds and last runs.merge returned run { result == run.verdict.exit_code }
 
   // The run is merged from what the command line names, and under its options.
   claim before runs.merge(reports, baseline, naming, rules) {
@@ -116,9 +123,17 @@ fn merge_files(options: Options) -> u8 {
     unknown_suite(options.separate, reports, baseline) is none
   }
 
-  // What's saved is that run's report.
+  // What's saved is any plan, and then that run's report.
   claim before merged.xml(written) { last runs.merge returned run and identical(run, written) }
-  claim before io.save(_, contents) { last merged.xml returned xml and xml.bytes == contents }
+  claim before io.save(_, contents) {
+    (last merged.xml returned xml and xml.bytes == contents)
+      or (merged.xml never called and last plans.Plan.json returned json and json.bytes == contents)
+  }
+
+  // Any plan is for that run, and for the reports that it was merged from.
+  claim before plans.plan(planned, listed, _) {
+    any runs.merge(reports, _, _, _) returned run { identical(run, planned) and reports == listed }
+  }
 
   if conflict(options) is some(reason) { return io.report(no_verdict, "merge-reports: {reason}") }
 

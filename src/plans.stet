@@ -1,8 +1,11 @@
 // Plans the retry of a run: what to run again, what no retry can mend, and which reports to leave
 // out of the next merge. It only reads the run.
+part plans_terms
+
 import json { Json }
-import ./attempts { ms_of, status_of }
+import ./attempts { Attempt, ever_failed, ever_passed, ms_of, status_of }
 import ./identity { Class, TestId }
+import ./meaning
 import ./reports { Report }
 import ./runs { Run, Test, Verdict }
 import ./setups { is_setup_failure }
@@ -25,7 +28,8 @@ pub fn Retry.label(self) -> Text {
 }
 
 // A test, and what the plan has to know of it.
-data Candidate { id: TestId, role: Role, is_due: Bool, weight: Int }
+type Candidate { id: TestId, role: Role, is_due: Bool, weight: Int }
+  claim @role == :ordinary or not @id.class_name.is_empty()
 
 type Role = ordinary | clearable_setup | unclearable_setup
 
@@ -34,22 +38,72 @@ data Batch { class: Class, names: List<Text?>, weight: i128 }
 
 // `reports` are those that the run was merged from.
 pub fn plan(run: Run, reports: [Report], worker_count: Worker) -> Plan {
-  discarded = discarded_names(run, reports)
-  candidates = run.sorted_tests().map(test => candidate_of(test, run, discarded))
-  stuck = candidates.filter(each => each.is_due and each.role == :unclearable_setup)
-  batches = candidates.chunks_by(each => each.id.class()).flat_map(batches_of)
+  // **Every test that's called failed or never ran is retried or stuck,** and so is any that would
+  // be without the discarded reports.
+  claim every id, attempts in run.tests {
+    if is_due(attempts, result.discard) {
+      result.stuck.has(id) or any retry in result.retry { retry.reruns(id) }
+    }
+  }
+
+  // Giving up isn't an answer for anything else.
+  claim every id: TestId {
+    result.stuck.has(id)
+      == (run.tests.get(id) is some(attempts)
+        and is_due(attempts, result.discard)
+        and is_setup_failure(id, attempts, run.last_good)
+        and not run.clearable.has(id))
+  }
+
+  // **Nothing is retried without cause.**
+  claim every retry in result.retry {
+    any id, attempts in run.tests { retry.reruns(id) and is_due(attempts, result.discard) }
+  }
+
+  claim every name: Text {
+    result.discard.has(name)
+      == (not run.last_good.is_empty()
+        and any report in reports { report.name == name and not meaning.is_whole(report) })
+  }
+
+  discard = discarded_names(run, reports)
+  candidates = candidates_of(run, discard)
   Plan {
     verdict: run.verdict,
-    retry: assigned(batches, worker_count),
-    stuck: stuck.map(each => each.id),
-    discard: discarded.keys(),
+    retry: retries_of(candidates, worker_count),
+    stuck: candidates
+      .filter(each => each.is_due and each.role == :unclearable_setup)
+      .map(each => each.id),
+    discard,
   }
 }
 
 // With no tests in the baseline, nothing would show what a discarded report had lost.
-fn discarded_names(run: Run, reports: [Report]) -> Set<Text> {
-  if run.last_good.is_empty() { return Set() }
-  Set.of(reports.filter_map(report => if report.is_whole() { none } else { report.name }))
+fn discarded_names(run: Run, reports: [Report]) -> List<Text> {
+  claim every name: Text {
+    result.has(name)
+      == (not run.last_good.is_empty()
+        and any report in reports { report.name == name and not meaning.is_whole(report) })
+  }
+
+  if run.last_good.is_empty() { return [] }
+  names: List<Text> =
+    reports.filter_map(report => if report.is_whole() { none } else { report.name })
+  Set.of(names).keys()
+}
+
+// They're in the merged report's order.
+fn candidates_of(run: Run, discard: [Text]) -> List<Candidate> {
+  claim every id, _ in run.tests {
+    any each in result { each.id == id }
+  }
+
+  claim every each in result {
+    run.tests.get(each.id) is some(attempts) and each.describes(attempts, run, discard)
+  }
+
+  discarded = Set.of(discard)
+  run.sorted_tests().map(test => candidate_of(test, run, discarded))
 }
 
 fn candidate_of(test: Test, run: Run, discarded: Set<Text>) -> Candidate {
@@ -61,14 +115,82 @@ fn candidate_of(test: Test, run: Run, discarded: Set<Text>) -> Candidate {
     :unclearable_setup
   }
 
-  kept = test.attempts.filter(attempt => not discarded.has(attempt.report))
-  is_due = test.status is :failed | :never_ran or status_of(kept) is :failed | :never_ran
   weight = max(ms_of(run.last_good.get(test.id) else test.attempts), 1)
-  Candidate { id: test.id, role, is_due, weight }
+  Candidate { id: test.id, role, is_due: needs_retry(test.attempts, discarded), weight }
+}
+
+fn needs_retry(attempts: [Attempt], discarded: Set<Text>) -> Bool {
+  claim result
+    == (is_unsettled(attempts)
+      or is_unsettled(attempts.filter(each => not discarded.has(each.report))))
+
+  kept = attempts.filter(attempt => not discarded.has(attempt.report))
+  status_of(attempts) is :failed | :never_ran or status_of(kept) is :failed | :never_ran
+}
+
+fn retries_of(candidates: [Candidate], worker_count: Worker) -> List<Retry> {
+  claim every each in candidates {
+    if each.is_due and each.role != :unclearable_setup {
+      any retry in result { retry.reruns(each.id) }
+    }
+  }
+
+  claim every retry in result {
+    any each in candidates { each.is_due and retry.reruns(each.id) }
+  }
+
+  classes = candidates.chunks_by(each => each.id.class())
+  prove every members in classes {
+    every each in members { each.id.class() == members[0].id.class() }
+  }
+
+  prove every each in candidates {
+    any members in classes { members.has(each) }
+  }
+
+  prove every members in classes {
+    every each in members { candidates.has(each) }
+  }
+
+  batches = classes.flat_map(batches_of)
+  prove every each in candidates {
+    if each.is_due and each.role != :unclearable_setup {
+      any batch in batches {
+        any name in batch.names { batch.reruns(name, each.id) }
+      }
+    }
+  }
+
+  prove every batch in batches {
+    every name in batch.names {
+      any each in candidates { each.is_due and batch.reruns(name, each.id) }
+    }
+  }
+
+  assigned(batches, worker_count)
 }
 
 // The members all have one class, or none.
 fn batches_of(members: [Candidate]) -> List<Batch> {
+  spec is_one_class = every each in members { each.id.class() == members[0].id.class() }
+  claim if is_one_class {
+    every each in members {
+      if each.is_due and each.role != :unclearable_setup {
+        any batch in result {
+          any name in batch.names { batch.reruns(name, each.id) }
+        }
+      }
+    }
+  }
+
+  claim if is_one_class {
+    every batch in result {
+      every name in batch.names {
+        any each in members { each.is_due and batch.reruns(name, each.id) }
+      }
+    }
+  }
+
   class = members[0].id.class()
   ordinary = members.filter(each => each.role == :ordinary)
   if is_retried_whole(class, members) {
@@ -95,6 +217,18 @@ fn weight_of(tests: [Candidate]) -> i128 { tests.sum(each => i128(each.weight)) 
 
 // The batches are in the merged report's order, which each worker's retries keep.
 fn assigned(batches: [Batch], worker_count: Worker) -> List<Retry> {
+  claim every batch in batches {
+    every name in batch.names {
+      any retry in result { retry.is_from(batch, name) }
+    }
+  }
+
+  claim every retry in result {
+    any batch in batches {
+      any name in batch.names { retry.is_from(batch, name) }
+    }
+  }
+
   chosen = share_out(batches.map(batch => batch.weight), worker_count)
   var retries = List<Retry>()
   for at, batch in batches {

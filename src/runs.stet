@@ -1,9 +1,14 @@
 // Merges reports into one run, and gives the verdict on it.
+part runs_terms
+
 import json { Json }
 import ./attempts { Attempt, Status, ever_failed, ever_passed, status_of }
 import ./identity { Naming, TestId }
 import ./meaning { is_whole }
 import ./reports { Damage, Entry, Report }
+import ./results {
+  attempts_at, entries_in, fails_setup, has_failure, has_pass, is_expected, lists, share_class,
+}
 import ./setups { is_setup_failure }
 import ./spelling { full_class, may_stand_for, outer_suites }
 
@@ -36,6 +41,9 @@ pub fn Run.sorted_tests(self) -> List<Test> {
   }
 
   claim every test in result { test.status == status_of(test.attempts) }
+  claim every test in result {
+    @tests.get(test.id) is some(attempts) and attempts == test.attempts
+  }
 
   var tests = @tests.map((id, attempts) => Test {
     id,
@@ -52,12 +60,14 @@ pub fn Run.sorted_tests(self) -> List<Test> {
 pub data Rules { fails_on_flaky: Bool = false, removed: Set<Text> = Set() }
 
 fn Rules.excuses(self, id: TestId) -> Bool {
-  claim result == any name in @removed { name == id.class_name or name == id.label() }
+  claim result == results.is_removed(id, self)
 
   @removed.has(id.class_name) or @removed.has(id.label())
 }
 
 pub fn Rules.expects(self, id: TestId, last_good: Tests) -> Bool {
+  claim result == @is_expecting(id, last_good)
+
   attempts = last_good.get(id) else return false
   not is_setup_failure(id, attempts, last_good) and not @excuses(id)
 }
@@ -73,31 +83,44 @@ pub fn merge(reports: [Report], baseline: [Report], naming: Naming, rules: Rules
     every report in reports + baseline { is_whole(report) }
   }
 
-  // **Each test appears once,** with all of its attempts and no others.
+  // **Each test appears once,** with all of its attempts. Only a clearable setup failure has
+  // others.
   claim every id: TestId {
     result.tests.has(id)
       == (lists(entries_in(reports), id, naming)
-        or (lists(entries_in(baseline), id, naming) and not rules.excuses(id)))
+        or is_expected(id, entries_in(baseline), naming, rules))
   }
 
   claim every id, attempts in result.tests {
-    attempts == attempts_at(id, entries_in(reports), naming)
+    attempts
+      == if result.clearable.has(id) {
+        results.attempts_with_gains(id, reports, result.tests.keys(), result.clearable, naming)
+      } else {
+        attempts_at(id, entries_in(reports), naming)
+      }
   }
 
-  // **No failure is overlooked.** A run only passes if whatever failed in it also passed.
+  claim every id: TestId {
+    result.clearable.has(id)
+      == results.is_clearable(id, entries_in(reports), entries_in(baseline), naming, rules)
+  }
+
+  // **No failure is overlooked.** A run only passes if whatever failed in it also passed, or is a
+  // setup failure in whose class some test passed.
   claim if result.verdict == :passed {
     every entry in entries_in(reports) {
       if ever_failed(entry.attempts) {
-        has_pass(naming.identify(entry), entries_in(reports), naming)
+        is_canceled(naming.identify(entry), entries_in(reports), result.clearable, naming)
       }
     }
   }
 
-  // **No test goes missing.** A run only passes if it has a result for all that the baseline lists.
+  // **No test goes missing.** A run only passes if it has a result for all that the baseline
+  // expects.
   claim if result.verdict == :passed {
     every expected in entries_in(baseline) {
-      rules.excuses(naming.identify(expected)) or any entry in entries_in(reports) {
-        naming.identify(entry) == naming.identify(expected) and not entry.attempts.is_empty()
+      if is_expected(naming.identify(expected), entries_in(baseline), naming, rules) {
+        has_result(naming.identify(expected), entries_in(reports), naming)
       }
     }
   }
@@ -117,10 +140,23 @@ pub fn merge(reports: [Report], baseline: [Report], naming: Naming, rules: Rules
 
   var tests = gather(reports.flat_map(report => report.entries), naming)
   last_good = gather(baseline.flat_map(report => report.entries), naming)
+  prove every id: TestId {
+    rules.is_expecting(id, last_good) == is_expected(id, entries_in(baseline), naming, rules)
+  } by {
+    reads_baseline(id, last_good, entries_in(baseline), naming, rules)
+  }
+
   add_missing(edit tests, last_good, rules)
   prove every id, attempts in tests { attempts == attempts_at(id, entries_in(reports), naming) }
 
   clearable = setups.clearable(tests, last_good, rules)
+  prove every id: TestId {
+    clearable.has(id)
+      == results.is_clearable(id, entries_in(reports), entries_in(baseline), naming, rules)
+  } by {
+    reads_clearable(id, tests, last_good, entries_in(reports), entries_in(baseline), naming, rules)
+  }
+
   setups.clear(edit tests, clearable, reports, naming)
 
   exact = Set.of(tests.keys().filter(id => naming.is_class_exact(id)))
@@ -129,61 +165,20 @@ pub fn merge(reports: [Report], baseline: [Report], naming: Naming, rules: Rules
 
   // These steps keep the proof short, so that a small edit doesn't lose it.
   prove every id: TestId {
-    if verdict == :passed and tests.has(id) { is_answered(id, entries_in(reports), naming) }
+    if verdict == :passed and tests.has(id) {
+      is_answered(id, entries_in(reports), clearable, naming)
+    }
   } by {
-    answers(tests[id], id, entries_in(reports), naming)
+    if clearable.has(id) {
+      setup_answers(tests[id], id, reports, tests.keys(), clearable, naming)
+    } else {
+      answers(tests[id], id, entries_in(reports), clearable, naming)
+    }
   }
 
   prove every entry in entries_in(reports) { tests.has(naming.identify(entry)) }
-  prove every expected in entries_in(baseline) {
-    verdict != :passed
-      or rules.excuses(naming.identify(expected))
-      or tests.has(naming.identify(expected))
-  }
 
   Run { tests, last_good, exact, clearable, damage, verdict }
-}
-
-// Whether a test has a result, and a pass if it has a failure.
-spec fn is_answered(id: TestId, entries: [Entry], naming: Naming) -> Bool {
-  (any entry in entries {
-    naming.identify(entry) == id and not entry.attempts.is_empty()
-  })
-    and every entry in entries {
-      if naming.identify(entry) == id and ever_failed(entry.attempts) {
-        has_pass(id, entries, naming)
-      }
-    }
-}
-
-proof fn answers(attempts: [Attempt], id: TestId, entries: [Entry], naming: Naming) {
-  require attempts == attempts_at(id, entries, naming), not attempts.is_empty()
-  require ever_passed(attempts) or not ever_failed(attempts)
-  claim is_answered(id, entries, naming)
-}
-
-spec fn lists(entries: [Entry], id: TestId, naming: Naming) -> Bool {
-  any entry in entries { naming.identify(entry) == id }
-}
-
-spec fn entries_in(reports: [Report]) -> [Entry] { reports.flat_map(report => report.entries) }
-
-spec fn attempts_at(id: TestId, entries: [Entry], naming: Naming) -> [Attempt] {
-  claim ever_passed(result) == has_pass(id, entries, naming)
-  claim every entry in entries {
-    if naming.identify(entry) == id and ever_failed(entry.attempts) { ever_failed(result) }
-  }
-
-  claim result.is_empty()
-    == every entry in entries { naming.identify(entry) != id or entry.attempts.is_empty() }
-
-  last = entries.last() else return []
-  earlier = attempts_at(id, entries[..entries.size - 1], naming)
-  if naming.identify(last) == id { earlier + last.attempts } else { earlier }
-}
-
-spec fn has_pass(id: TestId, entries: [Entry], naming: Naming) -> Bool {
-  any entry in entries { naming.identify(entry) == id and ever_passed(entry.attempts) }
 }
 
 pub fn gather(entries: [Entry], naming: Naming) -> Tests {
@@ -205,7 +200,7 @@ pub fn gather(entries: [Entry], naming: Naming) -> Tests {
 
 fn add_missing(edit tests: Tests, last_good: Tests, rules: Rules) {
   claim every id: TestId {
-    tests.has(id) == ((old tests).has(id) or (last_good.has(id) and not rules.excuses(id)))
+    tests.has(id) == ((old tests).has(id) or rules.is_expecting(id, last_good))
   }
 
   claim every id, attempts in tests { attempts == ((old tests).get(id) else []) }
@@ -279,7 +274,8 @@ fn verdict_on(tests: Tests, damage: [Damage], rules: Rules) -> Verdict {
 // The rest are about harm. Their claims don't call `identify`, so a slip there can't change them.
 
 // **Only a test's own pass cancels its failure.** A pass in the same report has to be in the same
-// place too.
+// place too. For what's named like a setup failure, another pass in its class may do, but never
+// without a baseline.
 pub proof fn failures_stand(
   reports: [Report],
   baseline: [Report],
@@ -292,24 +288,33 @@ pub proof fn failures_stand(
   require reports.has(report), report.entries.has(failed), ever_failed(failed.attempts)
 
   spec both = reports + baseline
-  claim if merge(reports, baseline, naming, rules).verdict == :passed {
+  spec may_be_setup = results.is_setup_name(failed.name)
+    and not full_class(failed, both).is_empty()
+    and not baseline.is_empty()
+  claim if merge(reports, baseline, naming, rules) returns run and run.verdict == :passed {
     any other in reports {
       any retry in other.entries {
         ever_passed(retry.attempts)
-          and retry.name == failed.name
           and full_class(retry, both) == full_class(failed, both)
-          and (other != report or outer_suites(retry, both) == outer_suites(failed, both))
+          and (may_be_setup
+            or (retry.name == failed.name
+              and (other != report or outer_suites(retry, both) == outer_suites(failed, both))))
       }
     }
   }
 
   prove entries_in(reports).has(failed)
-  if merge(reports, baseline, naming, rules).verdict == :passed {
-    prove has_pass(naming.identify(failed), entries_in(reports), naming)
-    retry = entries_in(reports).first_where(
-      entry => naming.identify(entry) == naming.identify(failed) and ever_passed(entry.attempts)
-    ) else return
-    prove any each in reports { each.entries.has(retry) }
+  if merge(reports, baseline, naming, rules) returns run and run.verdict == :passed {
+    id = naming.identify(failed)
+    prove is_canceled(id, entries_in(reports), run.clearable, naming)
+    retry = entries_in(reports).first_where(entry => {
+      ever_passed(entry.attempts)
+        and share_class(naming.identify(entry), id)
+        and (naming.identify(entry) == id or run.clearable.has(id))
+    }) else return
+
+    prove entries_in(reports).has(retry)
+    is_from_a_report(retry, reports)
     other = reports.first_where(each => each.entries.has(retry)) else return
     identity.keeps_its_title(naming, reports, baseline, report, failed)
     identity.keeps_its_title(naming, reports, baseline, other, retry)
@@ -331,9 +336,14 @@ pub proof fn losses_show(
   require naming.is_learned_from(reports, baseline)
   require baseline.has(report), report.entries.has(expected), rules.removed.is_empty()
 
+  // It isn't a setup failure in the baseline.
+  require not results.is_setup_name(expected.name) or every entry in entries_in(baseline) {
+    entry.name != expected.name or not ever_failed(entry.attempts)
+  }
+
   spec both = reports + baseline
   spec class_name = full_class(expected, both)
-  claim if merge(reports, baseline, naming, rules).verdict == :passed {
+  claim if merge(reports, baseline, naming, rules) returns run and run.verdict == :passed {
     any entry in entries_in(reports) {
       not entry.attempts.is_empty()
         and entry.name == expected.name
@@ -343,7 +353,9 @@ pub proof fn losses_show(
   }
 
   prove entries_in(baseline).has(expected)
-  if merge(reports, baseline, naming, rules).verdict == :passed {
+  if merge(reports, baseline, naming, rules) returns run and run.verdict == :passed {
+    prove is_expected(naming.identify(expected), entries_in(baseline), naming, rules)
+    prove has_result(naming.identify(expected), entries_in(reports), naming)
     entry = entries_in(reports).first_where(
       each => naming.identify(each) == naming.identify(expected) and not each.attempts.is_empty()
     ) else return
@@ -366,12 +378,14 @@ pub proof fn exact_tests_stay(
   require naming.is_learned_from(reports, baseline)
   require reports.has(report), report.entries.has(entry), entry.is_class_exact
 
-  claim any id, _ in merge(reports, baseline, naming, rules).tests {
-    id.class_name == entry.class_name and id.name == entry.name
+  claim if merge(reports, baseline, naming, rules) returns run {
+    any id, _ in run.tests { id.class_name == entry.class_name and id.name == entry.name }
   }
 
   prove entries_in(reports).has(entry)
-  prove merge(reports, baseline, naming, rules).tests.has(naming.identify(entry))
+  prove if merge(reports, baseline, naming, rules) returns run {
+    run.tests.has(naming.identify(entry))
+  }
 
   identity.keeps_its_title(naming, reports, baseline, report, entry)
 }

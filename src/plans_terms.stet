@@ -1,0 +1,28 @@
+// The terms that the proofs in plans.stet use.
+part of plans
+
+spec fn is_unsettled(attempts: [Attempt]) -> Bool {
+  attempts.is_empty() or (ever_failed(attempts) and not ever_passed(attempts))
+}
+
+spec fn is_due(attempts: [Attempt], discard: [Text]) -> Bool {
+  is_unsettled(attempts) or is_unsettled(attempts.filter(each => not discard.has(each.report)))
+}
+
+spec fn Candidate.describes(self, attempts: [Attempt], run: Run, discard: [Text]) -> Bool {
+  @is_due == is_due(attempts, discard)
+    and (@role == :unclearable_setup)
+      == (is_setup_failure(@id, attempts, run.last_good) and not run.clearable.has(@id))
+}
+
+spec fn Retry.reruns(self, id: TestId) -> Bool {
+  @suites == id.suites and @class == id.class_name and (@name is none or @name == id.name)
+}
+
+spec fn Batch.reruns(self, name: Text?, id: TestId) -> Bool {
+  @class == id.class() and (name is none or name == id.name)
+}
+
+spec fn Retry.is_from(self, batch: Batch, name: Text?) -> Bool {
+  @suites == batch.class.suites and @class == batch.class.name and @name == name
+}
