@@ -105,6 +105,9 @@ pub fn merge(reports: [Report], baseline: [Report], naming: Naming, rules: Rules
       == results.is_clearable(id, entries_in(reports), entries_in(baseline), naming, rules)
   }
 
+  // The plan goes by these.
+  claim is_gathered(result.last_good, entries_in(baseline), naming)
+
   // **No failure is overlooked.** A run only passes if whatever failed in it also passed, or is a
   // setup failure in whose class some test passed.
   claim if result.verdict == :passed {
