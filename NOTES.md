@@ -87,4 +87,8 @@
   the plan discards reports. A damaged baseline is never discarded.
 - A merged report that lists damage is discarded under its own name.
 - In the plan, a test with no class has the class `""`.
+- A Node suite's own failure has only its innermost suite as its class, so the tests of a nested
+  suite can't clear it.
+- A link to a file that doesn't exist yet isn't seen to overlap with it. If such a link joins
+  `--retry` and `--out`, the merged report replaces the plan.
 - The plan is saved before the merged report. If it can't be, `--out` is left as it was.

@@ -1,7 +1,8 @@
 # merge-reports
 Combines JUnit-style XML reports from parallel workers and reruns into one verdict. It writes one
 merged report, and prints a summary that separates real failures, flaky tests and tests that never
-ran. The XML is parsed by Go's encoding/xml, in a sandbox with no files and no network.
+ran. It can also plan the retry. The XML is parsed by Go's encoding/xml, in a sandbox with no files
+and no network.
 
 ## Running it
 Build it with `stet release -o out/merge-reports`, which needs Go 1.23 or later and a C compiler.
@@ -35,6 +36,8 @@ Each operand is a report, or a folder with .xml files below it.
 | `--removed NAME` | A class, or a test such as `'shop.Orders > refunds'`, that's no longer expected. |
 | `--separate SUITE` | A suite or host, such as `firefox`, that tells tests apart. |
 | `--fail-on-flaky` | Fail the run if a test is flaky. |
+| `--retry FILE` | Where to write a plan of what to rerun. It can't be `--out`, or be among the reports or the baseline. |
+| `--workers N` | How many workers share that plan's retries, from 1, the default, to 1000. |
 
 `--baseline`, `--removed` and `--separate` can be repeated.
 
@@ -94,6 +97,77 @@ A report that has a Node entry and lists no failed attempt is damaged if a comme
 root says `fail N` or `cancelled N`, with N above 0. A to-do's failure doesn't count as listed. The
 report's tests still count.
 
+## Setup failures
+When a class's setup fails, runners list a test that no retry will list as passing. A *setup failure*
+is a test with a class and a failed attempt, whose name is empty, `(the suite itself)`,
+`initializationError`, `executionError` or `classMethod`, unless the baseline lists it with no failed
+attempt. Other tests are *ordinary*. A class under suites that tell tests apart, such as
+`firefox > shop.Cart`, is a class of its own. A report is *whole* unless it's damaged or lists damage.
+
+A setup failure is *clearable* if the baseline expects an ordinary test of its class, after
+`--removed`. It then gains a pass, which makes it flaky, from each whole report that has both:
+- no failed attempt at any setup failure of that class;
+- a result for each of that class's ordinary tests, whether listed in this run or expected, with a
+  pass among them.
+
+A setup failure never counts as new. One in the baseline is neither expected nor listed as removed.
+
+Name each browser's suite with `--separate`, even if they share a report. Otherwise a setup failure
+on just one is in `shop.Cart`, while its tests are in `firefox > shop.Cart`, and can't clear it.
+
+## Planning the retry
+`--retry FILE` writes a plan with every verdict. It always has these keys, and a null name means the
+whole class. The summary lists the same under `To retry`, `Stuck` and `To discard`.
+
+```json
+{"verdict": "failed",
+ "retry": [{"worker": 1, "suites": ["firefox"], "class": "shop.Cart", "name": null}],
+ "stuck": [{"suites": [], "class": "shard-2", "name": "(the suite itself)"}],
+ "discard": ["cut.xml"]}
+```
+
+- If the baseline has any test, the plan *discards* each of this run's reports that isn't whole: the
+  next merge should omit it. Nothing is deleted.
+- A test is *due* if it's called failed or never ran, or would be without the discarded reports'
+  attempts. `--fail-on-flaky` doesn't change that.
+- A due setup failure is *stuck* if it isn't clearable. Otherwise its class is retried whole. So is a
+  class whose ordinary tests, one or more, are all due.
+- Other due tests are retried singly. Tests with no class always are.
+
+All of a class's retries go to one worker, and each test with no class goes by itself. Each such
+batch weighs the sum of the ordinary tests that it reruns. A test weighs its time in the baseline if
+it's there, else in this run, but at least 1 ms. The heaviest batch goes first, to the worker with
+least weight so far. Ties go by the merged report's order, and to the lowest worker. Retries are
+ordered by worker and then, like the stuck, as in the merged report. Discards are in the order read.
+
+This loop retries up to three times, and stops if anything is stuck. `./rerun` is your own script. It
+runs each worker's retries, and writes a report for each worker in the folder that it's given.
+
+```sh
+merge() {
+  code=0
+  out/merge-reports reports --baseline last-good.xml --out merged.xml \
+    --retry plan.json --workers 4 || code=$?
+}
+
+merge
+for round in 1 2 3; do
+  case $code in 1 | 3) ;; *) break ;; esac
+  jq -e '.stuck == [] and .retry + .discard != []' plan.json > /dev/null || break
+  jq -r '.discard[]' plan.json | while IFS= read -r report; do
+    mv "$report" "$(mktemp -d discarded-XXXXXX)"
+  done
+  mkdir -p "reports/retry-$round"
+  ./rerun plan.json "reports/retry-$round" || true
+  merge
+done
+exit $code
+```
+
+**A lost test that the baseline lacks can't be planned.** If a new test was in the part of a report
+that's lost, nothing names it, so the run can pass without it once that report is discarded. If that
+matters, rerun the whole shard of each discarded report.
+
 ## What the reports can't show
 In these cases the input doesn't say what was meant, and a real failure can look flaky.
 `--fail-on-flaky` stops such a failure from passing.
@@ -103,6 +177,9 @@ In these cases the input doesn't say what was meant, and a real failure can look
 - **With no `classname`, outer suites don't tell tests apart across reports.** A pass of
   `Orders > when empty > is valid` makes a failure of `Cart > when empty > is valid` flaky. Have the
   runner write a `classname`, or name those suites, as in `--separate Cart --separate Orders`.
+- **A real test that's named like a setup failure** is taken for one if it's new, or was flaky in the
+  baseline. The rest of its class can then clear its failure, and if it was flaky, it isn't missed
+  when it doesn't run. Give it another name.
 - **A copy of the baseline among the reports,** or a hard link to it, is read as part of this run.
   Its passes also hide tests that never ran, even under `--fail-on-flaky`. Keep the baseline and old
   merged reports out of the reports' folders, and begin each run with those folders empty.
@@ -121,10 +198,15 @@ once, with the first reason, taking the reports in order and then the baselines.
 A Node test has the attribute `exact="true"`, and so does any other whose class might be misread. It
 says that the `classname` is the whole class, for when the report is merged again or is a baseline.
 
+A report can be nested 10,000 levels deep, which is all that Go reads. If it's within a few levels of
+that, and nearly all of its suites tell its tests apart, the merged report is deeper still. That one
+is damaged when it's merged again or is a baseline, so it can't cause a pass.
+
 ## What's proved
 The proofs begin with the suites and cases that Go returns for each file, and end with the elements
 and numbers that are handed to the XML writer. They cover the calls that return, so they don't rule
-out a panic. src/meaning.stet and src/spelling.stet restate this page's rules for them.
+out a panic. src/meaning.stet, src/spelling.stet and src/results.stet restate this page's rules for
+them.
 
 Reading a report:
 - Each `<testcase>` is one entry, with the name, class and suites that the rules give it. It counts
@@ -146,13 +228,21 @@ Matching entries to tests, once `Cart` in the suite `shop` has become `shop.Cart
   package. Two of the baseline's classes never share a match.
 
 The run:
-- Every distinct test appears once, with all of its attempts and no others.
+- Every distinct test appears once, with all of its attempts. An ordinary test has no others, so
+  only its own pass cancels its failure.
+- A setup failure is clearable, and gains a pass from a report, exactly when the rules above say so.
 - A test is flaky exactly when it both failed and passed.
 - A run fails exactly when a test failed and never passed, or was flaky under `--fail-on-flaky`.
 - Otherwise it passes exactly when no report or baseline is damaged or lists damage, some test
-  passed, and every test has a result. That includes each test in the baseline that `--removed`
-  doesn't name. A skip counts as a result.
+  passed, and every test has a result. That includes each ordinary test in the baseline that
+  `--removed` doesn't name. A skip counts as a result.
 - No damaged report's name is given twice.
+
+The plan, before it's written as JSON:
+- Every test that's due is retried, singly or with its class, or is stuck. That includes each one
+  that's called failed or never ran.
+- Just the due setup failures that aren't clearable are stuck, and every retry reruns a due test.
+- It discards just the reports that aren't whole, and none if the baseline has no test.
 
 The merged report and the command:
 - Each test is written once, with the elements that show its status, and each damaged report is
@@ -161,6 +251,7 @@ The merged report and the command:
   failures, errors, skips, flakes and time.
 - The command merges what was read for its operands and `--baseline`, under its options, and saves
   that run's report. A merge exits with 0 only if the run passed and the report was saved.
+- Any plan is made from that run, and changes neither its merged report nor its verdict.
 - Nothing is merged or saved if a `--separate` is no test's suite or host, unless there's damage.
 
 ## What's checked at run time
@@ -172,7 +263,10 @@ Each case that Go returns has to be in one of its suites, and each suite has to 
 - That a whole report isn't called damaged, and the checks of a report's declared failures, in its
   totals and in Node's closing comments.
 - That a baseline's class does find the new one that adds its package, and that a retry finds the
-  right one of a test's two places. The label by which `--removed` names a test.
+  right one of a test's two places.
+- Whether a class is retried whole or test by test, how the workers share the retries, the order of
+  the plan's lists, and its JSON. That no test is left failed or due once a plan with nothing stuck
+  has been followed, and every retry has passed.
 - A test's own time, its messages, and whether it's written as a failure or an error. That each
   failure's details and output are written just once. The class under which a suite's own failure
   is listed.
@@ -182,13 +276,15 @@ Each case that Go returns has to be in one of its suites, and each suite has to 
   That's tried on generated reports. So is that, merged again by itself, it gives the same verdict
   and counts, and the same names and reasons for its damaged reports.
 - Which terminal codes are dropped, and which reason a damaged report is given.
-- That `--out`, `--baseline` and the reports are refused if they overlap, and that a good
-  `--separate` isn't.
+- That `--out`, `--retry`, `--baseline` and the reports are refused if they overlap, that a wrong
+  `--workers` is, and that a good `--separate` isn't. That each file is saved where it's asked for.
 - Masking, grouping and the rest of the summary, and which exit code a run gets if it didn't pass.
 
-Three slow models check whole merges, from XML on, in generated runs. src/model.tests has the
+Four slow models check whole merges, from XML on, in generated runs. src/model.tests has the
 options, nestings, hosts, reruns and cuts, and compares every total. src/node.tests has Node's
 rules, and src/matching.tests mixes Node entries with others, in classes that are easily confused.
+src/retrying.tests has setup failures, the plan and its workers.
 
 Everything is held in memory. A million tests, with a baseline, took 23 seconds and 1.7 GB. A
-million Node tests, each in a class of its own, took 43 seconds and 2 GB.
+million Node tests, each in a class of its own, took 43 seconds and 2 GB. Clearing a setup failure
+and planning the retry added about an eighth to that time.
