@@ -85,6 +85,9 @@
   reports. A report may clear it though some of the class's tests failed or were skipped there.
 - A baseline that has only setup failures, or only tests that `--removed` names, still has tests, so
   the plan discards reports. A damaged baseline is never discarded.
+- A plan goes by which tests are setup failures now, and by the passes that they've gained. If a
+  discard takes all of one's failures and leaves a pass or a skip, it's ordinary in the next merge.
+  Another setup failure of its class then needs its result too, which may take one more plan.
 - A merged report that lists damage is discarded under its own name.
 - In the plan, a test with no class has the class `""`.
 - A Node suite's own failure has only its innermost suite as its class, so the tests of a nested

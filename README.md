@@ -266,7 +266,7 @@ Each case that Go returns has to be in one of its suites, and each suite has to 
   right one of a test's two places.
 - Whether a class is retried whole or test by test, how the workers share the retries, the order of
   the plan's lists, and its JSON. That no test is left failed or due once a plan with nothing stuck
-  has been followed, and every retry has passed.
+  has been followed, and every retry has passed. NOTES.md has the one case that takes a second plan.
 - A test's own time, its messages, and whether it's written as a failure or an error. That each
   failure's details and output are written just once. The class under which a suite's own failure
   is listed.

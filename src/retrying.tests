@@ -198,13 +198,10 @@ fn expect_as_modeled(world: World, worker_count: FewWorkers) {
     == positions.filter(at => world.discards(world.files[at])).map(at => "{at}.xml")
 }
 
-// The harm, whatever the rules are: a team does all that the plan says, and is no better off.
-fn expect_plan_to_work(world: World) {
-  (_, plan) = world.merge()
-  if not plan.stuck.is_empty() { return }
-
+// Returns the world once a plan has been followed, and every retry has passed.
+fn World.after(self, plan: Plan) -> World {
   var files = List<File>()
-  for at, file in world.files {
+  for at, file in @files {
     if not plan.discard.has("{at}.xml") { files.push(file) }
   }
 
@@ -212,12 +209,26 @@ fn expect_plan_to_work(world: World) {
     group = Group.all.first_where(
       each => each.class == retry.class and each.suite == retry.suites.join("")
     ) else panic("there's no other class")
-    keys =
-      world.ordinary(group).filter(key => retry.name is none or retry.name == key.name.spelling)
+    keys = @ordinary(group).filter(key => retry.name is none or retry.name == key.name.spelling)
     files.push(File { tries: keys.map(key => Try { key }) })
   }
 
-  (run, next) = World { ..world, files }.merge()
+  World { ..self, files }
+}
+
+// The harm, whatever the rules are: a team does all that the plan says, and is no better off.
+fn expect_plan_to_work(world: World) {
+  (_, plan) = world.merge()
+  if not plan.stuck.is_empty() { return }
+
+  // A setup failure becomes an ordinary test if its failures are discarded and a pass or a skip is
+  // left. Its class's other setup failures then need its result, which only the next plan can know.
+  var later = world.after(plan)
+  if Group.all.any(group => world.setups(group).any(key => later.ordinary(group).has(key))) {
+    later = later.after(later.merge().1)
+  }
+
+  (run, next) = later.merge()
   expect run.verdict != :failed
     and next == Plan { verdict: run.verdict, retry: [], stuck: [], discard: [] }
 
@@ -270,4 +281,16 @@ test "so is every retry of a class whose setup failed" {
       }
     }
   }
+}
+
+test "a second plan works, if a discard makes one of a class's setup failures an ordinary test" {
+  good = File { tries: in_cart(:adds, :pass) }
+  cut = File { tries: in_cart(:method, :failure), is_cut: true }
+  whole = File { tries: in_cart(:empty, :failure) + in_cart(:method, :pass) }
+  retries: List<File> = each([], [good])
+  world = World { files: [cut, whole] + retries, good, removed: [] }
+  expect_as_modeled(world, 1)
+  expect world.after(world.merge().1).merge().1.retry.map(each => each.label())
+    == ["Cart (whole class)"]
+  expect_plan_to_work(world)
 }
