@@ -1,14 +1,13 @@
 # Notes
 
 ## Open questions
-1. **Should a real test that's named like a setup failure stay ordinary after a flaky run?** It
-   doesn't. Once a baseline lists a test such as `Pay > classMethod` with a failed attempt, nothing
-   tells it from a setup failure that was cleared. So it's no longer expected, and its class can
-   clear its next failure. Keeping it ordinary would take a mark in the merged report.
-2. **Is a test due if only a discarded report lists it, and the baseline doesn't expect it?** It is,
-   even if it passed there, since it has no attempts without that report. Otherwise it would drop
-   out of the next merge, and so out of the next baseline. If it's a setup failure that isn't
-   clearable, it's stuck.
+1. **Should a file that can't be read to its end be ignored, if it shows no test up to there?** It
+   isn't, since rules 4 and 15 outrank that. An empty file, or one that's cut before its first suite,
+   may be all that's left of a report. So a coverage.xml that's cut or malformed, or is in another
+   encoding such as UTF-16, is still a damaged report.
+2. **Is a folder damaged if all its .xml files are ignored, and it has a link that leads out?** Only
+   the link is. Without those files the plan wouldn't discard the folder, so by rule 14 it can't with
+   them. The run doesn't pass either way.
 
 ## Rules that must always hold
 1. Every distinct test appears once, however often it was tried and however it was nested.
@@ -29,6 +28,8 @@
 12. Every test that's called failed or never ran is retried by the plan, singly or with its class,
     or is stuck.
 13. A plan never changes the verdict or the merged report.
+14. The verdict and the plan are what they would be if the ignored files weren't there.
+15. A file that lists a test is never ignored.
 
 ## Other rules
 - Two entries with one name, in the same suite of one report, are one test, since many runners
@@ -72,6 +73,11 @@
   before a number. Chinese, Japanese, Korean or Thai is only in it straight after a slash.
 - Every count that's printed is plain digits, with no separators.
 - A folder with no `.xml` file is a damaged report, and so is a link that leads out of a folder.
+- A file that's named on the command line isn't ignored where a folder holds it too, by any name.
+- A file with no suite or test is ignored even if it has several roots, or text outside them. One
+  with no element at all is damaged. A namespace makes no difference: `<j:testcase>` is a test.
+- Ignored files are told apart by name, as damaged reports are. So a folder that's given as both
+  `reports` and `./reports` has its ignored files listed under both.
 - `--out`, `--baseline` and the reports mustn't overlap, or old results would count as attempts.
 - If a damaged report's name has white space at an end, or a character that XML can't hold, its
   `<error>` in the merged report also holds that name, percent-encoded.
@@ -88,6 +94,8 @@
 - A plan goes by which tests are setup failures now, and by the passes that they've gained. If a
   discard takes all of one's failures and leaves a pass or a skip, it's ordinary in the next merge.
   Another setup failure of its class then needs its result too, which may take one more plan.
+- A test that only a discarded report lists is due, even if it passed there and the baseline lacks
+  it. If it's a setup failure that isn't clearable, it's stuck.
 - A merged report that lists damage is discarded under its own name.
 - In the plan, a test with no class has the class `""`.
 - A Node suite's own failure has only its innermost suite as its class, so the tests of a nested
