@@ -18,7 +18,26 @@ func Parse(source []byte) Document {
 		message := strings.ToValidUTF8(err.Error(), "\uFFFD")
 		document.SyntaxError = &message
 	}
+	document.IsOtherXML = len(document.Suites) == 0 && isOtherXML(newDecoder(source))
 	return document
+}
+
+// isOtherXML reports whether a file has elements, and none is a suite or a test. That's only known
+// if it can be read to its end. A file with no element may be a report that was cut before its root.
+func isOtherXML(decoder *xml.Decoder) bool {
+	hasElement := false
+	for {
+		token, err := decoder.Token()
+		if err != nil {
+			return err == io.EOF && hasElement
+		}
+		if element, ok := token.(xml.StartElement); ok {
+			if isSuiteOrCase(element.Name) {
+				return false
+			}
+			hasElement = true
+		}
+	}
 }
 
 // XML forbids the escape character, but runners copy terminal output into their reports anyway.
@@ -121,6 +140,8 @@ func readRoot(decoder *xml.Decoder, root xml.StartElement, document *Document) e
 
 func isSuite(name xml.Name) bool { return name.Local == "testsuites" || name.Local == "testsuite" }
 
+func isSuiteOrCase(name xml.Name) bool { return isSuite(name) || name.Local == "testcase" }
+
 func addSuite(document *Document, element xml.StartElement, parent *Int) Int {
 	document.Suites = append(document.Suites, Suite{
 		Tag:      element.Name.Local,
@@ -189,7 +210,7 @@ func readWhole(decoder *xml.Decoder, start xml.StartElement, label string) (xmlE
 // testTagInside returns the tag of the first test or suite at any depth, or "".
 func (element xmlElement) testTagInside() string {
 	for _, child := range element.Children {
-		if child.XMLName.Local == "testcase" || isSuite(child.XMLName) {
+		if isSuiteOrCase(child.XMLName) {
 			return child.XMLName.Local
 		}
 		if tag := child.testTagInside(); tag != "" {

@@ -7,10 +7,14 @@ pub data Document {
   cases: List<Case>,
   comments: List<Text>,  // Only those that are directly in the root.
   syntax_error: Text?,
+  // It was read to its end and has elements, but no suite or case at any depth.
+  is_other_xml: Bool,
 }
   where (every index, suite in suites {
     if suite.parent is some(parent) { parent < index }
-  }) and (every case in cases { case.suite < suites.size })
+  })
+    and (every case in cases { case.suite < suites.size })
+    and (not is_other_xml or suites.is_empty())
 
 // A <testsuites> or <testsuite>. `parent` is the index of an earlier suite.
 pub data Suite {

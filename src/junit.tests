@@ -148,3 +148,52 @@ test "a terminal code is dropped if it ends in a letter, and any other escape is
     expect syntax_error("<testsuite>{escape}{last}.</testsuite>") is not none
   }
 }
+
+fn is_other_xml(xml: [u8]) -> Bool { Junit.parse(xml).is_other_xml }
+
+test "a file is other XML if none of its elements is a suite or a test" {
+  expect is_other_xml(
+    each(
+      "<coverage/>",
+      "\u{feff}<?xml version='1.0'?><!DOCTYPE coverage SYSTEM 'c.dtd'><coverage><a/></coverage>\n",
+      "<a><!-- <testsuite> --><![CDATA[<testcase/>]]>&lt;testsuites/><?b <testcase/>?></a>",
+      "<a testcase='testsuite'><testcases/><error/><failure/></a>",
+      "<a/>and<b/>",
+    )
+  )
+}
+
+test "a suite or a test is noticed wherever it is" {
+  element = "<{each("", "j:")}{each("testsuites", "testsuite", "testcase")}/>"
+  expect not is_other_xml(
+    each(
+      element,
+      "<results><run/><run>{element}</run></results>",
+      "{"<a>".repeat(10_001)}{element}{"</a>".repeat(10_001)}",
+      "<coverage/>{element}",
+      "Starting{element}",
+    )
+  )
+}
+
+test "a report that's cut at any byte isn't other XML, even inside another root" {
+  xml: Text = each(sample, "<results><about>all</about><run><testcase/></run></results>")
+  for size in 0..=xml.size { expect not is_other_xml(xml.bytes[..size]) }
+}
+
+test "nor is a file that can't be read, since it may hide a test" {
+  hidden = "<testcase name='t'/>"
+  expect not is_other_xml(
+    each(
+      "<results>&{hidden}</results>",
+      "<results>\0\0\0</results>",
+      "<?xml version='1.0' encoding='Shift_JIS'?><testsuite>{hidden}</testsuite>",
+      "<!DOCTYPE results [<!ENTITY all \"{hidden}\">]><results>&all;</results>",
+      "Killed",
+    )
+  )
+
+  var utf16: List<u8> = [0xff, 0xfe]
+  for byte in hidden.bytes { utf16.put_le16(byte) }
+  expect not is_other_xml(utf16)
+}
