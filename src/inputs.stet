@@ -3,36 +3,43 @@ import cli
 import io
 import ./reports { Report }
 
-// A folder stands for every .xml file below it.
-pub fn read_all(files: [cli.File]) -> List<Report> {
-  var reports = List<Report>()
+// `ignored` has the names of the other XML files that were in folders, in the order read.
+pub data Inputs { reports: List<Report> = [], ignored: List<Text> = [] }
+
+// A folder stands for every .xml file below it, apart from those that are ignored.
+pub fn read_all(files: [cli.File]) -> Inputs {
+  var inputs = Inputs {}
   for file in files {
     if io.stat(file.path()) is some(stat) and stat.kind == :folder {
-      reports.append(read_folder(file.text(), file.path()))
+      found = read_folder(file.text(), file.path())
+      inputs.reports.append(found.reports)
+      inputs.ignored.append(found.ignored)
     } else {
-      reports.push(read_file(file.text(), file.path()))
+      inputs.reports.push(read_file(file.text(), file.path()))
     }
   }
 
-  reports
+  inputs
 }
 
-fn read_folder(folder_name: Str, folder: Path) -> List<Report> {
-  var reports = List<Report>()
+fn read_folder(folder_name: Str, folder: Path) -> Inputs {
+  var reports = List<Report>(), ignored = List<Text>()
   for entry in io.walk(folder, enter: _ => true) {
     name = "{folder_name.trim_suffix("/")}/{entry.name}"
     if entry.stat.kind == :link and leads_out(entry.path) {
       reports.push(Report { name, damage: "it's a link that leads out of the folder" })
     } else if entry.stat.kind != :folder and entry.name.lower_ascii().ends_with(".xml") {
-      reports.push(read_file(name, entry.path))
+      report = read_file(name, entry.path)
+      if report.is_other_xml { ignored.push(name) } else { reports.push(report) }
     }
   }
 
   if reports.is_empty() {
-    return [Report { name: folder_name, damage: "it has no .xml files" }]
+    damage = if ignored.is_empty() { "it has no .xml files" } else { "it has no test reports" }
+    reports.push(Report { name: folder_name, damage })
   }
 
-  reports
+  Inputs { reports, ignored }
 }
 
 // Such a link can't be followed, and may hide a whole folder of reports.

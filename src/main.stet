@@ -5,7 +5,7 @@
 import cli
 import io
 import ./identity { Naming }
-import ./inputs
+import ./inputs { Inputs }
 import ./meaning
 import ./merged
 import ./plans
@@ -106,10 +106,10 @@ fn merge_files(options: Options) -> u8 {
   // The run is merged from what the command line names, and under its options.
   claim before runs.merge(reports, baseline, naming, rules) {
     (any inputs.read_all(files) returned read {
-      identical(files, options.reports) and read == reports
+      identical(files, options.reports) and read.reports == reports
     })
       and (any inputs.read_all(files) returned read {
-        identical(files, options.baseline) and read == baseline
+        identical(files, options.baseline) and read.reports == baseline
       })
       and rules.fails_on_flaky == options.fail_on_flaky
       and every name: Text {
@@ -137,8 +137,8 @@ fn merge_files(options: Options) -> u8 {
 
   if conflict(options) is some(reason) { return io.report(no_verdict, "merge-reports: {reason}") }
 
-  reports = inputs.read_all(options.reports)
-  baseline = inputs.read_all(options.baseline)
+  Inputs { reports, ignored } = inputs.read_all(options.reports)
+  Inputs { reports: baseline, ignored: ignored_in_baseline } = inputs.read_all(options.baseline)
   if unknown_suite(options.separate, reports, baseline) is some(name) {
     return io.report(
       no_verdict,
@@ -159,7 +159,7 @@ fn merge_files(options: Options) -> u8 {
   }
 
   io.save(options.out.path(), merged.xml(run))
-  io.write_stdout(summary.text(run, plan))
+  io.write_stdout(summary.text(run, plan, ignored + ignored_in_baseline))
   run.verdict.exit_code
 }
 

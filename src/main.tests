@@ -725,3 +725,127 @@ test "a browser's class is retried by itself, and so is each test with no class"
       == refusal("--retry is in the baseline")
   })
 }
+
+const coverage = """
+  <?xml version="1.0" ?>
+  <!DOCTYPE coverage SYSTEM "coverage-04.dtd">
+  <coverage line-rate="0.9"><packages/></coverage>
+  """
+
+fn write_cart(name: Str, of_saves: Str = "") {
+  write_file(name, suite("shop", shop("Cart", "adds") + shop("Cart", "saves", of_saves)))
+}
+
+test "a folder's other XML files are ignored, and only the summary names them" with scenarios {
+  with_tool(() => {
+    write_cart("reports/cart.xml")
+    write_file("reports/site/coverage.xml", coverage)
+    write_file(
+      "reports/checkstyle.xml",
+      """
+        <checkstyle>
+        <!-- not a <testsuite> -->
+        <file name="Cart.java"><error message="too long"/><![CDATA[<testcase name="x"/>]]></file>
+        </checkstyle>
+        """,
+    )
+    write_file(
+      "reports/failsafe-summary.xml",
+      """
+        <?xml version="1.0" encoding="UTF-8"?>
+        <failsafe-summary result="null" timeout="false">
+        <completed>2</completed><errors>0</errors><failures>0</failures><skipped>0</skipped>
+        </failsafe-summary>
+        """,
+    )
+    expect_summary("{each("reports", "reports/ reports")} -o merged.xml", 0, [
+      "Ignored files (3):",
+      "  reports/checkstyle.xml",
+      "  reports/failsafe-summary.xml",
+      "  reports/site/coverage.xml",
+      "",
+      "PASSED: 2 tests, 2 passed",
+    ])
+    expect_summary("merged.xml -o again.xml", 0, ["PASSED: 2 tests, 2 passed"])
+    expect run_command("reports --separate firefx -o merged.xml") == unknown_separate("firefx")
+  })
+}
+
+test "a baseline's ignored files are listed last, and the plan discards none" with scenarios {
+  with_tool(() => {
+    write_cart("reports/cart.xml", "<failure message='disk full'/>")
+    write_cart("good/cart.xml")
+    for folder in ["reports", "good"] { write_file("{folder}/coverage.xml", coverage) }
+    expect_summary("--baseline good reports --retry plan.json -o merged.xml", 1, [
+      "Ignored files (2):",
+      "  reports/coverage.xml",
+      "  good/coverage.xml",
+      "",
+      "Failed (1):",
+      "  disk full (1)",
+      "    shop.Cart > saves (failed in reports/cart.xml)",
+      "",
+      "To retry (1):",
+      "  worker 1: shop.Cart > saves",
+      "",
+      "Since the last good run: 0 new tests",
+      "FAILED: 2 tests, 1 passed, 1 failed",
+    ])
+    expect_plan("failed", [`{"worker":1,"suites":[],"class":"shop.Cart","name":"saves"}`])
+  })
+}
+
+test "a named folder whose files are all ignored is a damaged report" with scenarios {
+  with_tool(() => {
+    write_cart("shard-1/cart.xml")
+    write_file("shard-2/coverage.xml", coverage)
+    expect_summary("shard-1 {each("", "--baseline")} shard-2 -o merged.xml", 3, [
+      "Damaged reports (1):",
+      "  shard-2: it has no test reports",
+      "",
+      "Ignored files (1):",
+      "  shard-2/coverage.xml",
+      "",
+      "INCOMPLETE: 2 tests, 2 passed, 1 damaged report",
+    ])
+  })
+}
+
+test "a file that lists a test, or may have been cut before one, isn't ignored" with scenarios {
+  with_tool(() => {
+    wrong_root = "its root is <results>, not a test suite"
+    (xml, reason) = each(
+      ("<results><run>{shop("Pay", "charges", boom)}</run></results>", wrong_root),
+      ("<results><run>", wrong_root),
+      ("<testsuite name='sh", "XML syntax error on line 1: unexpected EOF"),
+      ("<?xml version='1.0'?>\n", "it ends before any test suite begins"),
+      ("", "it ends before any test suite begins"),
+    )
+
+    write_cart("reports/cart.xml")
+    write_file("reports/coverage.xml", coverage)
+    write_file("reports/wrapped.xml", xml)
+    expect_summary("reports -o merged.xml", 3, [
+      "Damaged reports (1):",
+      "  reports/wrapped.xml: {reason}",
+      "",
+      "Ignored files (1):",
+      "  reports/coverage.xml",
+      "",
+      "INCOMPLETE: 2 tests, 2 passed, 1 damaged report",
+    ])
+  })
+}
+
+test "other XML that's named on the command line is a damaged report" with scenarios {
+  with_tool(() => {
+    write_cart("cart.xml")
+    write_file("coverage.xml", coverage)
+    expect_summary("cart.xml {each("", "--baseline")} coverage.xml -o merged.xml", 3, [
+      "Damaged reports (1):",
+      "  coverage.xml: its root is <coverage>, not a test suite",
+      "",
+      "INCOMPLETE: 2 tests, 2 passed, 1 damaged report",
+    ])
+  })
+}

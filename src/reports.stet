@@ -13,6 +13,7 @@ pub data Report {
   damage: Text? = none,
   listed_damage: List<Damage> = [],  // A merged report lists those that were damaged in its run.
   surroundings: List<Text> = [],     // Each test's host, and the name of every suite around it.
+  is_other_xml: Bool = false,        // It has no suite or test, and so may be no report at all.
 }
 
 pub data Damage { report: Text, reason: Text }
@@ -131,7 +132,8 @@ pub fn Report.read(name: Str, xml: [u8]) -> Report {
 
   entries = entries_of(document, name)
   damage = shortage else unlisted_failure(document, entries)
-  Report { name, entries, damage, listed_damage, surroundings: surroundings_of(document) }
+  surroundings = surroundings_of(document)
+  Report { name, entries, damage, listed_damage, surroundings, is_other_xml: document.is_other_xml }
 }
 
 // An entry's own `suites` won't do, since they leave out any that became its class.

@@ -7,10 +7,11 @@ import ./plans { Plan }
 import ./runs { Run, Test }
 import ./setups { is_setup_failure }
 
-pub fn text(run: Run, plan: Plan? = none) -> Text {
+pub fn text(run: Run, plan: Plan? = none, ignored: [Text] = []) -> Text {
   tests = run.sorted_tests()
   var out = ""
   add_section(edit out, "Damaged reports", run.damage.map(each => "{each.report}: {each.reason}"))
+  add_section(edit out, "Ignored files", Set.of(ignored).keys())
   add_grouped(edit out, "Failed", having(tests, :failed))
   add_grouped(edit out, "Flaky", having(tests, :flaky))
   add_section(edit out, "Never ran", having(tests, :never_ran).map(test => test.id.label()))
