@@ -8,10 +8,11 @@ pub data Inputs { reports: List<Report> = [], ignored: List<Text> = [] }
 
 // A folder stands for every .xml file below it, apart from those that are ignored.
 pub fn read_all(files: [cli.File]) -> Inputs {
+  named = Set.of(files.filter_map(file => file_id(file.path())))
   var inputs = Inputs {}
   for file in files {
     if io.stat(file.path()) is some(stat) and stat.kind == :folder {
-      found = read_folder(file.text(), file.path())
+      found = read_folder(file.text(), file.path(), named)
       inputs.reports.append(found.reports)
       inputs.ignored.append(found.ignored)
     } else {
@@ -22,7 +23,13 @@ pub fn read_all(files: [cli.File]) -> Inputs {
   inputs
 }
 
-fn read_folder(folder_name: Str, folder: Path) -> Inputs {
+// A device and an inode, which are the same however a file's path is spelled.
+type FileId = (Int, Int)
+
+fn file_id(path: Path) -> FileId? { io.stat(path).map(stat => (stat.device, stat.inode)) }
+
+// The user meant the `named` files as reports, so they aren't ignored here either.
+fn read_folder(folder_name: Str, folder: Path, named: Set<FileId>) -> Inputs {
   var reports = List<Report>(), ignored = List<Text>()
   for entry in io.walk(folder, enter: _ => true) {
     name = "{folder_name.trim_suffix("/")}/{entry.name}"
@@ -30,7 +37,8 @@ fn read_folder(folder_name: Str, folder: Path) -> Inputs {
       reports.push(Report { name, damage: "it's a link that leads out of the folder" })
     } else if entry.stat.kind != :folder and entry.name.lower_ascii().ends_with(".xml") {
       report = read_file(name, entry.path)
-      if report.is_other_xml { ignored.push(name) } else { reports.push(report) }
+      is_ignored = report.is_other_xml and not (file_id(entry.path) is some(id) and named.has(id))
+      if is_ignored { ignored.push(name) } else { reports.push(report) }
     }
   }
 

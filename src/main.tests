@@ -849,3 +849,23 @@ test "other XML that's named on the command line is a damaged report" with scena
     ])
   })
 }
+
+test "a named file isn't ignored where a folder holds it too" with scenarios {
+  with_tool(() => {
+    write_file("site/coverage.xml", coverage)
+    reason = "its root is <coverage>, not a test suite"
+    expect_summary("{each("site site/coverage.xml", "site/coverage.xml site")} -o merged.xml", 3, [
+      "Damaged reports (1):",
+      "  site/coverage.xml: {reason}",
+      "",
+      "INCOMPLETE: 0 tests, 1 damaged report",
+    ])
+    expect_summary("site ./site/coverage.xml -o merged.xml", 3, [
+      "Damaged reports (2):",
+      "  site/coverage.xml: {reason}",
+      "  ./site/coverage.xml: {reason}",
+      "",
+      "INCOMPLETE: 0 tests, 2 damaged reports",
+    ])
+  })
+}
