@@ -869,3 +869,62 @@ test "a named file isn't ignored where a folder holds it too" with scenarios {
     ])
   })
 }
+
+table Filling    | xml: Str                                  | is_other: Bool {
+  passes         | "<testsuite name='A'><testcase name='t'/></testsuite>" | false
+  passes_another | "<testsuite name='B'><testcase name='t'/></testsuite>" | false
+  failure        | "<testsuite name='A'><testcase name='t' status='fail'/></testsuite>" | false
+  no_tests       | "<testsuites/>"                           | false
+  wrapped        | "<results><testcase name='t'/></results>" | false
+  cut            | "<results>"                               | false
+  empty          | ""                                        | false
+  coverage       | "<coverage/>"                             | true
+  style          | "<checkstyle><error/><!-- <testcase/> --></checkstyle>" | true
+}
+
+table Folder | path: Str {
+  first      | "one"
+  nested     | "one/site"
+  second     | "two"
+  baseline   | "good"
+}
+
+data Placed { folder: Folder, filling: Filling }
+
+test "ignored files change neither the verdict, the plan nor the merged report" (
+  files: List<Placed>,
+) with scenarios {
+  with_tool(() => {
+    names = List.filled_by(files.size, at => "{files[at].folder.path}/{at.zero_pad(6)}.xml")
+    for folder in Folder.all { write_file("{folder.path}/log.txt", "") }
+    for at, file in files {
+      if not file.filling.is_other { write_file(names[at], file.filling.xml) }
+    }
+
+    arguments = "one two one/site --baseline good -o out.xml --retry plan.json --workers 2"
+    without = run_command(arguments)
+    (some(plan), some(xml)) =
+      (read_file("plan.json"), read_file("out.xml")) else panic("both were saved")
+
+    var ignored = List<Text>()
+    for folder in Folder.all {
+      for at, file in files {
+        if file.folder != folder or not file.filling.is_other { continue }
+        write_file(names[at], file.filling.xml)
+        ignored.push("  {names[at]}\n")
+      }
+    }
+
+    result = run_command(arguments)
+    expect result.exit_code == without.exit_code and read_file("plan.json") == plan
+    expect read_file("out.xml").map(text => as_if_emptied(text)) == xml
+
+    section = "Ignored files ({ignored.size}):\n{ignored.join("")}\n"
+    expect result.stdout.contains(section) == not ignored.is_empty()
+    expect as_if_emptied(result.stdout.replace(section, "")) == without.stdout
+  })
+}
+
+fn as_if_emptied(text: Str) -> Text {
+  text.replace("it has no test reports", "it has no .xml files")
+}

@@ -99,6 +99,20 @@ summary = merge(3, "good.xml", *missing, *missing, "-o", "cut.xml")
 assert summary[-1].endswith(f"{len(retried)} flaky, 5000 damaged reports"), summary[-1]
 assert merge(3, "cut.xml", "-o", "again.xml")[-1] == summary[-1]
 
+# Many other files are ignored, and so is a large one, unless a test comes at its very end.
+os.mkdir("build")
+lines = '<line number="1" hits="0"/>' * TEST_COUNT
+others = {f"{number}.xml": "" for number in range(5_000)}
+for name, body in {**others, "large.xml": lines, "late.xml": lines + case(1, True)}.items():
+    with open(f"build/{name}", "w") as file:
+        file.write(f"<coverage>{body}</coverage>")
+assert merge(3, "retry.xml", "build", "build", "-o", "again.xml")[:4] == [
+    "Damaged reports (1):",
+    "  build/late.xml: its root is <coverage>, not a test suite",
+    "",
+    "Ignored files (5001):",
+]
+
 # A Node run, whose tests differ only in their outermost suite. Every tenth has a failing namesake,
 # and every tenth is to-do.
 def node_group(number):

@@ -45,5 +45,14 @@ ln -s ../elsewhere shards/more
 expect_exit 3 "$PROGRAM" shards -o merged.xml
 expect_text out "shards/more: it's a link that leads out of the folder"
 
+# An ignored file beside such a link doesn't change the plan.
+mkdir linked
+ln -s ../elsewhere linked/more
+expect_exit 3 "$PROGRAM" linked --baseline retry.xml -o merged.xml --retry without.json
+echo '<coverage/>' > linked/coverage.xml
+expect_exit 3 "$PROGRAM" linked --baseline retry.xml -o merged.xml --retry plan.json
+expect_text out 'Ignored files (1):'
+cmp without.json plan.json
+
 expect_exit 0 "$PROGRAM" --help
 expect_text out usage
