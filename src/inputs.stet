@@ -8,6 +8,16 @@ pub data Inputs { reports: List<Report> = [], ignored: List<Text> = [] }
 
 // A folder stands for every .xml file below it, apart from those that are ignored.
 pub fn read_all(files: [cli.File]) -> Inputs {
+  // Only other XML is left out, so any other file's damage still stops a pass.
+  claim if succeeds {
+    every Report.read returned report { report.is_other_xml or result.reports.has(report) }
+  }
+
+  // **A file that lists a test is never ignored.**
+  claim if succeeds {
+    every Report.read returned report { report.entries.is_empty() or result.reports.has(report) }
+  }
+
   named = Set.of(files.filter_map(file => file_id(file.path())))
   var inputs = Inputs {}
   for file in files {
@@ -30,6 +40,9 @@ fn file_id(path: Path) -> FileId? { io.stat(path).map(stat => (stat.device, stat
 
 // The user meant the `named` files as reports, so they aren't ignored here either.
 fn read_folder(folder_name: Str, folder: Path, named: Set<FileId>) -> Inputs {
+  // A folder can't drop out of the run, however many of its files are ignored.
+  claim if succeeds { not result.reports.is_empty() }
+
   var reports = List<Report>(), ignored = List<Text>()
   for entry in io.walk(folder, enter: _ => true) {
     name = "{folder_name.trim_suffix("/")}/{entry.name}"

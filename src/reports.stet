@@ -123,6 +123,12 @@ pub fn Report.read(name: Str, xml: [u8]) -> Report {
     }
   }
 
+  // It's other XML only if Go says so, and then it lists nothing.
+  claim any Junit.parse(_) returned document { result.is_other_xml == document.is_other_xml }
+  claim if result.is_other_xml {
+    result.entries.is_empty() and result.listed_damage.is_empty()
+  }
+
   var document = Junit.parse(xml)
   listed_damage = document.cases.filter(marks_damage).map(marked_damage)
 
