@@ -50,6 +50,21 @@ Each operand is a report, or a folder with .xml files below it.
 
 A run that's both failed and incomplete exits with 1.
 
+## Which files are ignored
+Build tools leave other XML beside their reports, such as failsafe-summary.xml or coverage.xml. A
+file that's found in a folder, even a baseline's, is ignored if it has no `<testsuites>`,
+`<testsuite>` or `<testcase>` element at any depth. Those words in a comment or in text don't count.
+The summary lists such files under `Ignored files`. They're in no count, merged report or plan, and
+the verdict is what it would be without them. Results in another format, such as NUnit's
+`<test-case>`, are ignored too, so have each runner write JUnit XML.
+
+These are still damaged reports:
+- Such a file, if it's named on the command line.
+- A file that has no element at all, or can't be read to its end: one that's empty, cut, malformed or
+  not in UTF-8, ASCII or ISO-8859-1. It may be a report whose tests can't be seen.
+- A folder on the command line that has only ignored files. Its reason is `it has no test reports`.
+  A folder below it needs no report, so name each worker's folder, or give a baseline.
+
 ## Which entries passed
 An element such as `<failure>`, `<error>` or `<skipped>` gives an entry's outcome. If none does, its
 `status` attribute does, in any letter case:
@@ -217,6 +232,8 @@ Reading a report:
   pass. A suite's own failure adds a failed entry.
 - A report that Go couldn't parse to its end is damaged. So is one in which a suite declares more
   tests than it lists, though that proof leaves out any report in which a suite has its own failure.
+- Each file that's read is merged, unless Go says that it has no suite or test. One with an entry
+  always is.
 
 Matching entries to tests, once `Cart` in the suite `shop` has become `shop.Cart`, as above:
 - Two of this run's entries are one test only if they have the same name and class. A Node test
@@ -256,10 +273,13 @@ The merged report and the command:
 
 ## What's checked at run time
 Each case that Go returns has to be in one of its suites, and each suite has to follow its parent.
+Go can't return a suite for a file that it says has no suite or test.
 
 ## What's only tested
 - Finding the files, and parsing them. That includes Go noticing a cut, which is tried at every byte
   of a sample, and that Go drops no test, which is tried in every nesting of three known elements.
+- Which files are ignored. That includes Go noticing a test under another root, or a cut before one.
+  That ignored files change neither the verdict nor the plan, which is tried on generated folders.
 - That a whole report isn't called damaged, and the checks of a report's declared failures, in its
   totals and in Node's closing comments.
 - That a baseline's class does find the new one that adds its package, and that a retry finds the
