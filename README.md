@@ -223,30 +223,35 @@ and numbers that are handed to the XML writer. They cover the calls that return,
 out a panic. src/meaning.stet, src/spelling.stet and src/results.stet restate this page's rules for
 them.
 
+Each proof is about one merge, and none covers a retry loop. **The next merge knows nothing of a
+discarded report,** so a new test that failed there can't stop a pass if its retry is lost too.
+
 Reading a report:
 - Each `<testcase>` is one entry, with the name, class and suites that the rules give it. It counts
   as a failure or a pass exactly when they say so. That includes Surefire's reruns, the `status` and
   `result` attributes, to-do tests and the passes of Node namesakes.
-- The exception is one that lists a damaged report, which is kept as damage and is no entry.
-- An entry with a `<failure>` is never a pass, and nor is one whose status isn't listed above as a
-  pass. A suite's own failure adds a failed entry.
+- The exception is a `<testcase>` by which a merged report lists a damaged one. That stays damage.
+- An entry with a `<failure>` directly inside it is never a pass, and nor is one whose status isn't
+  listed above as a pass. A `<failure>` that's wrapped in another element doesn't count.
+- A failure that's in a suite, but in none of its tests, adds a failed entry.
 - A report that Go couldn't parse to its end is damaged. So is one in which a suite declares more
   tests than it lists, though that proof leaves out any report in which a suite has its own failure.
-- Each file that's read is merged, unless Go says that it has no suite or test. One with an entry
-  always is.
+- Each file that's read is merged, unless Go says that it has no suite or test. A file with an entry
+  is always merged.
 
 Matching entries to tests, once `Cart` in the suite `shop` has become `shop.Cart`, as above:
 - Two of this run's entries are one test only if they have the same name and class. A Node test
   keeps exactly its own class, in the baseline too.
 - Entries with the same name and class are one test however they're nested, unless `--separate`
   names a suite around one, or a single report lists that class and name in two places.
-- Two places in one report are two tests. So are entries in and out of a suite that's `--separate`.
+- Entries that one report lists under different suites or hosts are different tests. So are an entry
+  that's in a suite named by `--separate` and one that isn't.
 - A baseline's test is only matched by one with its name, in its class or in a new one that adds a
   package. Two of the baseline's classes never share a match.
 
 The run:
-- Every distinct test appears once, with all of its attempts. An ordinary test has no others, so
-  only its own pass cancels its failure.
+- Every distinct test appears once, with all of its attempts. Only its own pass cancels an ordinary
+  test's failure.
 - A setup failure is clearable, and gains a pass from a report, exactly when the rules above say so.
 - A test is flaky exactly when it both failed and passed.
 - A run fails exactly when a test failed and never passed, or was flaky under `--fail-on-flaky`.
@@ -256,14 +261,17 @@ The run:
 - No damaged report's name is given twice.
 
 The plan, before it's written as JSON:
-- Every test that's due is retried, singly or with its class, or is stuck. That includes each one
-  that's called failed or never ran.
-- Just the due setup failures that aren't clearable are stuck, and every retry reruns a due test.
+- Every test that's called failed or never ran is retried, singly or with its class, or is stuck.
+- So is every test that's due because a report is discarded, though which attempts came from that
+  report is only tested.
+- A test is stuck exactly when it's a due setup failure that isn't clearable.
+- Every retry reruns a due test.
 - It discards just the reports that aren't whole, and none if the baseline has no test.
 
 The merged report and the command:
-- Each test is written once, with the elements that show its status, and each damaged report is
-  written as an error.
+- Each test is written once, with the elements that show its status.
+- Each damaged report is written as an error. It's proved that at least one is, if there are any, and
+  only tested that none is left out.
 - Every suite, at any depth, is given the totals of the cases that are written beneath it: tests,
   failures, errors, skips, flakes and time.
 - The command merges what was read for its operands and `--baseline`, under its options, and saves
@@ -278,6 +286,8 @@ Go can't return a suite for a file that it says has no suite or test.
 ## What's only tested
 - Finding the files, and parsing them. That includes Go noticing a cut, which is tried at every byte
   of a sample, and that Go drops no test, which is tried in every nesting of three known elements.
+- That a missing file, a folder with no reports, or other XML that's named on the command line is a
+  damaged report.
 - Which files are ignored. That includes Go noticing a test under another root, or a cut before one.
   That ignored files change neither the verdict nor the plan, which is tried on generated folders.
 - That a whole report isn't called damaged, and the checks of a report's declared failures, in its
@@ -288,8 +298,8 @@ Go can't return a suite for a file that it says has no suite or test.
   the plan's lists, and its JSON. That no test is left failed or due once a plan with nothing stuck
   has been followed, and every retry has passed. NOTES.md has the one case that takes a second plan.
 - A test's own time, its messages, and whether it's written as a failure or an error. That each
-  failure's details and output are written just once. The class under which a suite's own failure
-  is listed.
+  failure's details and output are written just once. The class and suites under which a suite's own
+  failure is listed.
 - Which suite each test is written in, and the text of the XML. test/large.py checks the totals of
   100,000 tests with a second parser.
 - That a merged report, as the baseline for the same reports, shows no test as new or never run.
