@@ -105,3 +105,125 @@ These can stop a good run:
   that's a link out of the folder. A link to itself gives no verdict.
 - **The plan can be lost.** If `--retry` is a link to an `--out` that doesn't exist yet, it ends up
   holding the merged report.
+
+## 2027-01-06, a second review, of commit 905d4f8
+The code is the same, so I looked where the review above didn't, and its findings aren't repeated.
+I tried real reports from Rust 1.95's `cargo test` and CPython 3.11's `python -m test`, merging in
+stages, one day's merged report as the next day's baseline, `--separate` in different nestings, slips
+on the command line, and about 40 messages for masking. I also tried a full or closed standard
+output, killing the command or its parser, eight merges into one file at once, and the released
+program through a link. One test in 40,000 suites, 40,000 groups of failures, 20,000 `--removed`, and
+3,000 retries of a class of 100,000 tests each took under 3 seconds. A 2.2 GB report took 3 minutes.
+Node's, Maven's and pytest's own reports are still untried.
+
+### Bugs, worst first
+None of these passed a bad run, but the first group of gaps under the next heading can.
+
+**1. With `--separate`, nesting splits one test in two.** Merge these with `--separate firefox`:
+
+    <testsuites name="firefox"><testsuite name="firefox"><testcase classname="shop.Cart" name="t"><failure message="boom"/></testcase></testsuite></testsuites>
+    <testsuite name="firefox"><testcase classname="shop.Cart" name="t"/></testsuite>
+
+- Right: `PASSED: 1 test, 1 flaky`, as it is without the option. Both entries are in `firefox`, and a
+  test appears once "however it was nested" (SPEC.md, and rules 1 and 3).
+- Seen: `FAILED: 2 tests, 1 passed, 1 failed`, and the failed one is `firefox > firefox > shop.Cart > t`.
+  It's the same if the first has `<testsuite name="firefox" hostname="firefox">`, or for
+  `linux > firefox` against `firefox > linux` with both named. A baseline that's nested like the
+  first report makes the test "never ran".
+
+**2. A retry that matches a report doesn't match its merged report.** a.xml has a failure of
+`Cart > t` in the suite `shop`, and b.xml a pass of `shop.Cart > t`. Merge a.xml into first.xml, and
+then merge first.xml with b.xml.
+- Right: `PASSED: 1 test, 1 flaky`, which is what a.xml and b.xml give (rules 1 and 3).
+- Seen: `FAILED: 2 tests, 1 passed, 1 failed`. A late report fares the same. If first.xml says that the
+  baseline's `Cart > t` never ran, it still "never ran" beside b.xml, under the same baseline, though
+  the unmerged reports pass.
+
+**3. `--removed` doesn't excuse a test that a merged report says never ran.** good.xml has
+`shop.Cart > t` and `shop.Cart > u`, and a.xml has only a pass of the first. Merge them into first.xml.
+Then merge `first.xml --baseline good.xml --removed 'shop.Cart > u'`.
+- Right: `PASSED: 1 test, 1 passed`, with `u` under `Removed`, as with a.xml in place of first.xml.
+  README.md says that it's "no longer expected", and no report has an attempt at it.
+- Seen: `INCOMPLETE: 2 tests, 1 passed, 1 never ran`, and the plan retries the removed test.
+
+**4. Messages that differ only in a number are in different groups.**
+- Right: one group for each of these pairs, by SPEC.md.
+- Seen: two for each.
+
+  | Messages | Groups |
+  |-|-|
+  | `read 9999B` and `read 10000B` | `read <n>B` and `read <n>` |
+  | `took 1.5s/2s` and `took 1.5s/2.0s` | `took <n>s/<n>s` and `took <path>` |
+  | `at 0X7FFE` and `at 0X7A1B` | `at <n>X<n>FFE` and `at <n>X<n>A<n>B` |
+  | `off by +5` and `off by -5` | `off by +<n>` and `off by <n>` |
+
+**5. A path with a space keeps the part that changes.** Two tests fail with
+`no C:\Users\Jane Doe\AppData\Local\Temp\tmpabc`, and the same ending in `tmpxyz`.
+- Right: one group, by SPEC.md.
+- Seen: two, such as `no <path> Doe\AppData\Local\Temp\tmpabc`. Likewise `/var/jenkins/My Job/abc`
+  becomes `<path> Job/abc`. `build\tmp\abc` and `C:/abc` aren't masked at all.
+
+**6. A test can't be removed by the name that the summary gives it, if that has a line break or a
+tab.** The baseline has `<testcase classname="K" name="a&#10;b"/>`, and the run, which otherwise
+passes, lacks it. Copy its line under `Never ran` into `--removed`.
+- Right: a pass. `--help` says that the option takes "a test as the summary names it".
+- Seen: it still never ran, exit 3. The summary has U+FFFD there, and only the real character works.
+
+**7. A report in ISO-8859-1 is damaged if it calls that `latin-1`.** Python's ElementTree does, given
+`encoding='latin-1'`:
+
+    <?xml version='1.0' encoding='latin-1'?><testsuite><testcase name="é"/></testsuite>
+
+- Right: a pass, since NOTES.md allows that encoding.
+- Seen: `INCOMPLETE`, because "only UTF-8, ASCII and ISO-8859-1 can be read". `ISO_8859-1` and
+  `ISO8859-1` are refused too.
+
+**8. A failure's details are put out of order if they hold markup.** A test has
+`<failure>expected <b>1</b> but got <b>2</b></failure>`.
+- Right: `expected 1 but got 2`. README.md says that failures keep their details.
+- Seen: the merged report has `expected  but got`, and then `1` and `2` on lines of their own. The
+  summary's group is `expected but got`.
+
+### For the owner to decide
+Each of these was seen, and looks deliberate or isn't ruled out, but could hurt a user.
+
+These can pass a run that shouldn't pass:
+- **`--baseline old/*.xml` makes all but the first of those files reports of this run.** With two
+  files there, a run with a failed test and a lost one gave `PASSED: 3 tests, 2 passed, 1 flaky`.
+  `--baseline old` fails it. Nothing warns of the slip.
+- **A run that CPython's runner failed can pass.** It writes a test with a failed `subTest` as a bare
+  `<testcase />`, which counts as a pass with no name. Once the report's one other failure passed a
+  retry, the run passed. A baseline that has the test stops that. An unexpected success, written as
+  `<outcome>UNEXPECTED_SUCCESS</outcome>`, is a plain pass.
+- **Rust gives the top-level tests of every file in tests/ the class `integration`.** So a pass of
+  `works` in orders.rs made a failure of `works` in cart.rs flaky. Every suite is named `test`, so
+  `--separate` has nothing to go by.
+- **A `--separate` can be accepted, and miss some of its tests.** With `--separate linux --separate mac`
+  for two reports' hosts, a test in an inner suite with `hostname="localhost"` is in neither, so its
+  pass on one cancels its failure on the other. And a merged report doesn't keep the option: two
+  browsers that were each merged with it are one flaky test if they're then merged without it.
+- **Some lost results leave no trace without a baseline.** A folder passes with a cut b.xml.tmp, a
+  failed c.xml.gz and a dangling link named shard-3, and none is listed as ignored. A worker's named
+  folder that has only `<testsuites/>` doesn't stop a pass either.
+- **`--removed 'Cart > x'` excuses both the test `x` of `Cart`, and the whole class `Cart > x`.**
+- **Names that differ only in a terminal code are one test,** so one's pass hides the other's failure.
+
+These can stop a good run:
+- **`cargo test` rarely gets a pass.** One `#[ignore]` test makes its report damaged, since it's
+  counted in `tests` and `skipped` but isn't listed. And for a library, its output has one root for
+  the unit tests and another for the doc tests.
+- **A baseline can tie a test to the machines or shards of its day.** If one of its reports has
+  `chromium` on `ci-1` and `firefox` on `ci-2`, the same passes on `ci-3` and `ci-4` are two new tests
+  and two that never ran, even with both `--separate`. So too if it lists a test under `shard-1` and
+  `shard-2`, and today it's in `shard-3`.
+- **A suite's own error is stuck if the suite isn't named after its tests' class,** as with
+  `Cart tests` around `shop.Cart`.
+- **phpunit.xml, and the `._a.xml` that macOS puts beside a.xml, are damaged reports** in a folder.
+
+These can mislead:
+- **Unrelated failures share a group.** Rust's panics are all under `assert`, since the message is in
+  `<system-out>`. With Go's `message="Failed"`, a test goes by the first line that it logged.
+- **Exit code 2 can leave a file that says "passed".** The plan does if `--out` can't be written, and
+  the merged report does if the summary can't be.
+- **If the parser's process is killed,** the command panics and exits with 101, which README.md
+  doesn't list. `--out` is left as it was.
