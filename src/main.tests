@@ -679,6 +679,65 @@ test "following a plan for two workers makes the run pass" with scenarios {
   })
 }
 
+test "a cut report is kept while only such reports show that a due test failed" with scenarios {
+  with_tool(() => {
+    write_file("good.xml", suite("Old", passing("t") + passing("u")))
+    write_file("a.xml", "<testsuite name='New'>{failing("t", "boom")}")
+    write_file("b.xml", "<testsuite name='Old'>{failing("u", "boom")}")
+    write_file("w1.xml", suite("Old", passing("t") + failing("u", "boom")))
+    write_file("w2.xml", "<testsuite name='New'><testcase name='t'><fail")
+    options = "--baseline good.xml --retry plan.json -o merged.xml"
+    cut = "XML syntax error on line 1: unexpected EOF"
+    expect_summary("a.xml b.xml w1.xml w2.xml {options}", 1, [
+      "Damaged reports (3):",
+      "  a.xml: {cut}",
+      "  b.xml: {cut}",
+      "  w2.xml: {cut}",
+      "",
+      "Failed (2):",
+      "  boom (2)",
+      "    New > t (failed in a.xml)",
+      "    Old > u (failed in b.xml, w1.xml)",
+      "",
+      "To retry (2):",
+      "  worker 1: New (whole class)",
+      "  worker 1: Old > u",
+      "",
+      "To discard (2):",
+      "  b.xml",
+      "  w2.xml",
+      "",
+      "Since the last good run: 1 new test",
+      "FAILED: 3 tests, 1 passed, 2 failed, 3 damaged reports",
+    ])
+
+    write_report("w3.xml", [suite("New", passing("t")), suite("Old", passing("u"))])
+    expect_summary("a.xml w1.xml w3.xml {options}", 3, [
+      "Damaged reports (1):",
+      "  a.xml: {cut}",
+      "",
+      "Flaky (2):",
+      "  boom (2)",
+      "    New > t (failed in a.xml; passed in w3.xml)",
+      "    Old > u (failed in w1.xml; passed in w3.xml)",
+      "",
+      "To discard (1):",
+      "  a.xml",
+      "",
+      "Since the last good run: 1 new test",
+      "INCOMPLETE: 3 tests, 1 passed, 2 flaky, 1 damaged report",
+    ])
+    expect_summary("w1.xml w3.xml {options}", 0, [
+      "Flaky (1):",
+      "  boom (1)",
+      "    Old > u (failed in w1.xml; passed in w3.xml)",
+      "",
+      "Since the last good run: 1 new test",
+      "PASSED: 3 tests, 2 passed, 1 flaky",
+    ])
+  })
+}
+
 test "a browser's class is retried by itself, and so is each test with no class" with scenarios {
   with_tool(() => {
     cart = [shop("Cart", "adds"), shop("Cart", "saves")]
