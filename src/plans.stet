@@ -46,6 +46,16 @@ pub fn plan(run: Run, reports: [Report], worker_count: Worker) -> Plan {
     }
   }
 
+  // **A test that failed and never passed keeps a report in which it failed.** Otherwise the next
+  // merge could pass without it.
+  claim every _, attempts in run.tests {
+    if ever_failed(attempts) and not ever_passed(attempts) {
+      any each in attempts {
+        each.outcome is :failed(_) and not result.discard.has(each.report)
+      }
+    }
+  }
+
   // Giving up isn't an answer for anything else.
   claim every id: TestId {
     result.stuck.has(id)

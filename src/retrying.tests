@@ -198,13 +198,18 @@ fn expect_as_modeled(world: World, worker_count: FewWorkers) {
     == positions.filter(at => world.discards(world.files[at])).map(at => "{at}.xml")
 }
 
-// Returns the world once a plan has been followed, and every retry has passed.
-fn World.after(self, plan: Plan) -> World {
+fn World.files_kept(self, plan: Plan) -> List<File> {
   var files = List<File>()
   for at, file in @files {
     if not plan.discard.has("{at}.xml") { files.push(file) }
   }
 
+  files
+}
+
+// Returns the world once a plan has been followed, and every retry has passed.
+fn World.after(self, plan: Plan) -> World {
+  var files = @files_kept(plan)
   for retry in plan.retry {
     group = Group.all.first_where(
       each => each.class == retry.class and each.suite == retry.suites.join("")
@@ -235,6 +240,25 @@ fn expect_plan_to_work(world: World) {
   // Discarding a report loses none of its tests.
   labels = run.tests.keys().map(id => id.label())
   expect Group.all.all(group => world.ordinary(group).all(key => labels.has(key.label())))
+}
+
+// Another harm: the team follows plan after plan, and a test that never passes is forgotten. Each
+// round's retry may list anything, and may be cut.
+test "an ordinary test that failed fails every round of retries until it passes" (
+  first: World,
+  retries: List<File>,
+) {
+  var world = copy first, seen = copy first.files
+  for retry in retries + [File { tries: [], is_cut: true }] {
+    world.files = world.files_kept(world.merge().1) + [retry]
+    seen.push(retry)
+    keys = seen.flat_map(file => file.tries.map(each => each.key))
+    if keys.any(
+      key => not key.name.is_of_setup and fails_in(key, seen) and not passes_in(key, seen)
+    ) {
+      expect world.merge().0.verdict == :failed
+    }
+  }
 }
 
 // Rules 8 and 10 of NOTES.md.
