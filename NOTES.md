@@ -1,13 +1,7 @@
 # Notes
 
 ## Open questions
-1. **Should a file that can't be read to its end be ignored, if it shows no test up to there?** It
-   isn't, since rules 4 and 15 outrank that. An empty file, or one that's cut before its first suite,
-   may be all that's left of a report. So a coverage.xml that's cut or malformed, or is in another
-   encoding such as UTF-16, is still a damaged report.
-2. **Is a folder damaged if all its .xml files are ignored, and it has a link that leads out?** Only
-   the link is. Without those files the plan wouldn't discard the folder, so by rule 14 it can't with
-   them. The run doesn't pass either way.
+None.
 
 ## Rules that must always hold
 1. Every distinct test appears once, however often it was tried and however it was nested.
@@ -30,6 +24,7 @@
 13. A plan never changes the verdict or the merged report.
 14. The verdict and the plan are what they would be if the ignored files weren't there.
 15. A file that lists a test is never ignored.
+16. If a test failed and never passed, no plan discards every report in which it failed.
 
 ## Other rules
 - Two entries with one name, in the same suite of one report, are one test, since many runners
@@ -73,6 +68,7 @@
   before a number. Chinese, Japanese, Korean or Thai is only in it straight after a slash.
 - Every count that's printed is plain digits, with no separators.
 - A folder with no `.xml` file is a damaged report, and so is a link that leads out of a folder.
+  If a folder has such a link and only ignored files, just the link is damaged.
 - A file that's named on the command line isn't ignored where a folder holds it too, by any name.
 - A file with no suite or test is ignored even if it has several roots, or text outside them. One
   with no element at all is damaged. A namespace makes no difference: `<j:testcase>` is a test.
@@ -94,7 +90,7 @@
 - A plan goes by which tests are setup failures now, and by the passes that they've gained. If a
   discard takes all of one's failures and leaves a pass or a skip, it's ordinary in the next merge.
   Another setup failure of its class then needs its result too, which may take one more plan.
-- A test that only a discarded report lists is due, even if it passed there and the baseline lacks
+- A test that only a discardable report lists is due, even if it passed there and the baseline lacks
   it. If it's a setup failure that isn't clearable, it's stuck.
 - A merged report that lists damage is discarded under its own name.
 - In the plan, a test with no class has the class `""`.

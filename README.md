@@ -141,10 +141,11 @@ whole class. The summary lists the same under `To retry`, `Stuck` and `To discar
  "discard": ["cut.xml"]}
 ```
 
-- If the baseline has any test, the plan *discards* each of this run's reports that isn't whole: the
-  next merge should omit it. Nothing is deleted.
-- A test is *due* if it's called failed or never ran, or would be without the discarded reports'
+- If the baseline has any test, each of this run's reports that isn't whole is *discardable*.
+- A test is *due* if it's called failed or never ran, or would be without the discardable reports'
   attempts. `--fail-on-flaky` doesn't change that.
+- The plan *discards* a discardable report: the next merge should omit it. Nothing is deleted. But it
+  keeps one that has a failed attempt at a due test, unless that test also failed in a whole report.
 - A due setup failure is *stuck* if it isn't clearable. Otherwise its class is retried whole. So is a
   class whose ordinary tests, one or more, are all due.
 - Other due tests are retried singly. Tests with no class always are.
@@ -178,6 +179,11 @@ for round in 1 2 3; do
 done
 exit $code
 ```
+
+A report that was kept for a failure is discarded by a later plan, once that test has passed or failed
+in a whole report. That takes a round of its own, with nothing to rerun, so a run whose pass only comes
+in the last round is still incomplete. **A later discard can make a flaky test a plain pass,** even
+under `--fail-on-flaky`, since the next merge knows nothing of the discarded report's failure.
 
 **A lost test that the baseline lacks can't be planned.** If a new test was in the part of a report
 that's lost, nothing names it, so the run can pass without it once that report is discarded. If that
@@ -223,8 +229,7 @@ and numbers that are handed to the XML writer. They cover the calls that return,
 out a panic. src/meaning.stet, src/spelling.stet and src/results.stet restate this page's rules for
 them.
 
-Each proof is about one merge, and none covers a retry loop. **The next merge knows nothing of a
-discarded report,** so a new test that failed there can't stop a pass if its retry is lost too.
+Each proof is about one merge, and none covers a retry loop.
 
 Reading a report:
 - Each `<testcase>` is one entry, with the name, class and suites that the rules give it. It counts
@@ -262,11 +267,13 @@ The run:
 
 The plan, before it's written as JSON:
 - Every test that's called failed or never ran is retried, singly or with its class, or is stuck.
-- So is every test that's due because a report is discarded, though which attempts came from that
-  report is only tested.
+- So is every test that's due because a report is discardable.
 - A test is stuck exactly when it's a due setup failure that isn't clearable.
 - Every retry reruns a due test.
-- It discards just the reports that aren't whole, and none if the baseline has no test.
+- It discards just the reports that aren't whole and that no due test's failure keeps, and none if the
+  baseline has no test.
+- If a test failed and never passed, a report in which it failed isn't discarded.
+- All of that goes by the report that each attempt names. That it names the right one is only tested.
 
 The merged report and the command:
 - Each test is written once, with the elements that show its status.
@@ -296,7 +303,8 @@ Go can't return a suite for a file that it says has no suite or test.
   right one of a test's two places.
 - Whether a class is retried whole or test by test, how the workers share the retries, the order of
   the plan's lists, and its JSON. That no test is left failed or due once a plan with nothing stuck
-  has been followed, and every retry has passed. NOTES.md has the one case that takes a second plan.
+  has been followed, and every retry has passed. NOTES.md has the one case that takes a second retry.
+  That an ordinary test's failure fails every round of a retry loop until it passes.
 - A test's own time, its messages, and whether it's written as a failure or an error. That each
   failure's details and output are written just once. The class and suites under which a suite's own
   failure is listed.

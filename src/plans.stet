@@ -7,7 +7,7 @@ import ./attempts { Attempt, ever_failed, ever_passed, ms_of, status_of }
 import ./identity { Class, TestId }
 import ./meaning
 import ./reports { Report }
-import ./runs { Run, Test, Verdict }
+import ./runs { Run, Test, Tests, Verdict }
 import ./setups { is_setup_failure }
 import ./workers { Worker, share_out }
 
@@ -38,10 +38,12 @@ data Batch { class: Class, names: List<Text?>, weight: i128 }
 
 // `reports` are those that the run was merged from.
 pub fn plan(run: Run, reports: [Report], worker_count: Worker) -> Plan {
+  spec discardable = discardable_names(run, reports)
+
   // **Every test that's called failed or never ran is retried or stuck,** and so is any that would
-  // be without the discarded reports.
+  // be without the discardable reports.
   claim every id, attempts in run.tests {
-    if is_due(attempts, result.discard) {
+    if is_due(attempts, discardable) {
       result.stuck.has(id) or any retry in result.retry { retry.reruns(id) }
     }
   }
@@ -60,63 +62,97 @@ pub fn plan(run: Run, reports: [Report], worker_count: Worker) -> Plan {
   claim every id: TestId {
     result.stuck.has(id)
       == (run.tests.get(id) is some(attempts)
-        and is_due(attempts, result.discard)
+        and is_due(attempts, discardable)
         and is_setup_failure(id, attempts, run.last_good)
         and not run.clearable.has(id))
   }
 
   // **Nothing is retried without cause.**
   claim every retry in result.retry {
-    any id, attempts in run.tests { retry.reruns(id) and is_due(attempts, result.discard) }
+    any id, attempts in run.tests { retry.reruns(id) and is_due(attempts, discardable) }
   }
 
   claim every name: Text {
     result.discard.has(name)
-      == (not run.last_good.is_empty()
-        and any report in reports { report.name == name and not meaning.is_whole(report) })
+      == (discardable.has(name)
+        and not any _, attempts in run.tests { needs_report(attempts, name, discardable) })
   }
 
-  discard = discarded_names(run, reports)
-  candidates = candidates_of(run, discard)
+  names = discardable_names(run, reports)
+  needed = needed_names(run.tests, names)
+  prove every _, attempts in run.tests {
+    if ever_failed(attempts) and not ever_passed(attempts) {
+      any each in attempts {
+        each.outcome is :failed(_)
+          and (not names.has(each.report) or needs_report(attempts, each.report, names))
+      }
+    }
+  }
+
+  candidates = candidates_of(run, names)
   Plan {
     verdict: run.verdict,
     retry: retries_of(candidates, worker_count),
     stuck: candidates
       .filter(each => each.is_due and each.role == :unclearable_setup)
       .map(each => each.id),
-    discard,
+    discard: names.keys().filter(name => not needed.has(name)),
   }
 }
 
 // With no tests in the baseline, nothing would show what a discarded report had lost.
-fn discarded_names(run: Run, reports: [Report]) -> List<Text> {
+fn discardable_names(run: Run, reports: [Report]) -> Set<Text> {
   claim every name: Text {
     result.has(name)
       == (not run.last_good.is_empty()
         and any report in reports { report.name == name and not meaning.is_whole(report) })
   }
 
-  if run.last_good.is_empty() { return [] }
+  if run.last_good.is_empty() { return Set() }
   names: List<Text> =
     reports.filter_map(report => if report.is_whole() { none } else { report.name })
-  Set.of(names).keys()
+  Set.of(names)
+}
+
+// Returns the reports without which the next merge wouldn't know that a due test had failed.
+fn needed_names(tests: Tests, discardable: Set<Text>) -> Set<Text> {
+  claim every name: Text {
+    result.has(name) == any _, attempts in tests { needs_report(attempts, name, discardable) }
+  }
+
+  var needed = Set<Text>()
+  for _, attempts in tests { needed.extend(needed_by(attempts, discardable)) }
+  needed
+}
+
+fn needed_by(attempts: [Attempt], discardable: Set<Text>) -> List<Text> {
+  claim every name: Text {
+    result.has(name) == needs_report(attempts, name, discardable)
+  }
+
+  failed = attempts.filter(each => each.outcome is :failed(_))
+  if failed.any(each => not discardable.has(each.report))
+      or not needs_retry(attempts, discardable) {
+    return []
+  }
+
+  failed.map(each => each.report)
 }
 
 // They're in the merged report's order.
-fn candidates_of(run: Run, discard: [Text]) -> List<Candidate> {
+fn candidates_of(run: Run, discardable: Set<Text>) -> List<Candidate> {
   claim every id, _ in run.tests {
     any each in result { each.id == id }
   }
 
   claim every each in result {
-    run.tests.get(each.id) is some(attempts) and each.describes(attempts, run, discard)
+    run.tests.get(each.id) is some(attempts) and each.describes(attempts, run, discardable)
   }
 
-  discarded = Set.of(discard)
-  run.sorted_tests().map(test => candidate_of(test, run, discarded))
+  run.sorted_tests().map(test => candidate_of(test, run, discardable))
 }
 
-fn candidate_of(test: Test, run: Run, discarded: Set<Text>) -> Candidate {
+fn candidate_of(test: Test, run: Run, discardable: Set<Text>) -> Candidate {
   role: Role = if not is_setup_failure(test.id, test.attempts, run.last_good) {
     :ordinary
   } else if run.clearable.has(test.id) {
@@ -126,15 +162,13 @@ fn candidate_of(test: Test, run: Run, discarded: Set<Text>) -> Candidate {
   }
 
   weight = max(ms_of(run.last_good.get(test.id) else test.attempts), 1)
-  Candidate { id: test.id, role, is_due: needs_retry(test.attempts, discarded), weight }
+  Candidate { id: test.id, role, is_due: needs_retry(test.attempts, discardable), weight }
 }
 
-fn needs_retry(attempts: [Attempt], discarded: Set<Text>) -> Bool {
-  claim result
-    == (is_unsettled(attempts)
-      or is_unsettled(attempts.filter(each => not discarded.has(each.report))))
+fn needs_retry(attempts: [Attempt], discardable: Set<Text>) -> Bool {
+  claim result == is_due(attempts, discardable)
 
-  kept = attempts.filter(attempt => not discarded.has(attempt.report))
+  kept = attempts.filter(attempt => not discardable.has(attempt.report))
   status_of(attempts) is :failed | :never_ran or status_of(kept) is :failed | :never_ran
 }
 

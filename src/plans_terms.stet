@@ -5,12 +5,21 @@ spec fn is_unsettled(attempts: [Attempt]) -> Bool {
   attempts.is_empty() or (ever_failed(attempts) and not ever_passed(attempts))
 }
 
-spec fn is_due(attempts: [Attempt], discard: [Text]) -> Bool {
-  is_unsettled(attempts) or is_unsettled(attempts.filter(each => not discard.has(each.report)))
+spec fn is_due(attempts: [Attempt], discardable: Set<Text>) -> Bool {
+  is_unsettled(attempts) or is_unsettled(attempts.filter(each => not discardable.has(each.report)))
 }
 
-spec fn Candidate.describes(self, attempts: [Attempt], run: Run, discard: [Text]) -> Bool {
-  @is_due == is_due(attempts, discard)
+// Whether a due test failed in the report `name`, and in no whole report.
+spec fn needs_report(attempts: [Attempt], name: Text, discardable: Set<Text>) -> Bool {
+  is_due(attempts, discardable)
+    and (any each in attempts { each.outcome is :failed(_) and each.report == name })
+    and not any each in attempts {
+      each.outcome is :failed(_) and not discardable.has(each.report)
+    }
+}
+
+spec fn Candidate.describes(self, attempts: [Attempt], run: Run, discardable: Set<Text>) -> Bool {
+  @is_due == is_due(attempts, discardable)
     and (@role == :unclearable_setup)
       == (is_setup_failure(@id, attempts, run.last_good) and not run.clearable.has(@id))
 }

@@ -120,11 +120,18 @@ fn World.status(self, key: Key, files: [File]) -> Status {
   }
 }
 
-fn World.discards(self, file: File) -> Bool { file.is_cut and not @good.tries.is_empty() }
+fn World.may_discard(self, file: File) -> Bool { file.is_cut and not @good.tries.is_empty() }
 
 fn World.is_due(self, key: Key) -> Bool {
-  kept = @files.filter(file => not @discards(file))
+  kept = @files.filter(file => not @may_discard(file))
   [@status(key, @files), @status(key, kept)].any(status => status is :failed | :never_ran)
+}
+
+fn World.discards(self, file: File) -> Bool {
+  whole = @files.filter(each => not each.is_cut)
+  @may_discard(file) and not file.tries.any(each => {
+    each.result.has_failure and @is_due(each.key) and not fails_in(each.key, whole)
+  })
 }
 
 fn World.weight(self, key: Key) -> Int {
@@ -226,11 +233,24 @@ fn expect_plan_to_work(world: World) {
   (_, plan) = world.merge()
   if not plan.stuck.is_empty() { return }
 
-  // A setup failure becomes an ordinary test if its failures are discarded and a pass or a skip is
-  // left. Its class's other setup failures then need its result, which only the next plan can know.
-  var later = world.after(plan)
-  if Group.all.any(group => world.setups(group).any(key => later.ordinary(group).has(key))) {
-    later = later.after(later.merge().1)
+  var earlier = copy world, later = world.after(plan)
+  loop {
+    (_, further) = later.merge()
+
+    // A setup failure becomes an ordinary test if its failures are discarded and a pass or a skip
+    // is left. Its class's other setup failures then need its result, which only the next plan can
+    // know.
+    if not Group.all.any(
+      group => earlier.setups(group).any(key => later.ordinary(group).has(key))
+    ) {
+      // All that's left is to discard the reports that were kept for their failures.
+      kept = later.files.count(file => later.may_discard(file))
+      expect further.retry.is_empty() and further.discard.size == kept
+      if kept == 0 { break }
+    }
+
+    earlier = later
+    later = later.after(further)
   }
 
   (run, next) = later.merge()
