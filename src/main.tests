@@ -88,6 +88,29 @@ test "the baseline can be neither a report nor the output" with scenarios {
   })
 }
 
+fn slipped_baseline(name: Str) -> CommandResult {
+  refusal(
+    "{name} comes straight after a baseline in its folder, and would be read as part of this run."
+      + " For several baselines, repeat --baseline or name their folder."
+      + " If it is a report of this run, write --baseline=FILE."
+  )
+}
+
+test "the second file that a pattern gives --baseline is refused" with scenarios {
+  with_tool(() => {
+    write_file("old/a.xml", suite("A", passing("t")))
+    write_file("old/b.xml", suite("B", passing("t") + passing("u")))
+    write_report("reports/all.xml", [suite("A", passing("t")), suite("B", failing("t"))])
+    expect run_command("reports --baseline old/a.xml old/b.xml -o out.xml --retry plan.json")
+      == slipped_baseline("old/b.xml")
+    expect read_file("out.xml") is none and read_file("plan.json") is none
+
+    baselines = each("--baseline old", "--baseline old/a.xml --baseline old/b.xml")
+    expect run_command("reports {baselines} -o out.xml").stdout
+      .ends_with("FAILED: 3 tests, 1 passed, 1 failed, 1 never ran\n")
+  })
+}
+
 test "a folder stands for the .xml files below it" with scenarios {
   with_tool(() => {
     result = run_command("shards/ -o out.xml")
