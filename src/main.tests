@@ -111,6 +111,57 @@ test "the second file that a pattern gives --baseline is refused" with scenarios
   })
 }
 
+// `file_in` is the folder that holds it, if it's a file.
+table Operand | path: Str              | file_in: Str {
+  at_top      | "first.xml"            | "."
+  dotted      | "./retry.xml"          | "."
+  old         | "old/a.xml"            | "old"
+  beside      | "old/b.xml"            | "old"
+  roundabout  | "shards/../old//c.xml" | "old"
+  below       | "old/more/d.xml"       | "old/more"
+  folder      | "old/empty"            | ""
+  missing     | "old/lost.xml"         | ""
+}
+
+test "a report is refused exactly when it's straight after --baseline and a file in its folder"
+    with scenarios {
+  with_tool(() => {
+    for name in ["a.xml", "b.xml", "c.xml", "more/d.xml", "empty/log.txt"] {
+      write_file("old/{name}", suite("Cart", passing("adds")))
+    }
+
+    good = each(Operand.all)
+    for report in Operand.all.filter(other => other != good) {
+      slip =
+        run_command("-o out.xml shards --baseline cut.xml --baseline {good.path} {report.path}")
+      if good.file_in == report.file_in and not good.file_in.is_empty() {
+        expect slip == slipped_baseline(report.path)
+      } else {
+        expect slip.exit_code != 2
+      }
+    }
+  })
+}
+
+test "any other way to give a baseline and a report in one folder is accepted" with scenarios {
+  with_tool(() => {
+    for name in ["--baseline", "--fail-on-flaky"] {
+      write_file(name, suite("Cart", passing("adds")))
+    }
+
+    for arguments in [
+      "--baseline=retry.xml first.xml",
+      "first.xml --baseline retry.xml",
+      "--baseline retry.xml --fail-on-flaky first.xml",
+      "--baseline retry.xml -- first.xml",
+      "-- --baseline first.xml cut.xml",
+      "--removed=--baseline first.xml cut.xml",
+    ] {
+      expect run_command("-o out.xml {arguments}").exit_code == 1
+    }
+  })
+}
+
 test "a folder stands for the .xml files below it" with scenarios {
   with_tool(() => {
     result = run_command("shards/ -o out.xml")
