@@ -75,6 +75,8 @@ None.
 - Ignored files are told apart by name, as damaged reports are. So a folder that's given as both
   `reports` and `./reports` has its ignored files listed under both.
 - `--out`, `--baseline` and the reports mustn't overlap, or old results would count as attempts.
+- A baseline and the report after it are in one folder if their paths spell the same one, or lead to
+  it. A pipe or a missing file isn't refused for that, and nor is a report after `--`.
 - If a damaged report's name has white space at an end, or a character that XML can't hold, its
   `<error>` in the merged report also holds that name, percent-encoded.
 - A merged report that's damaged itself comes before the damaged reports that it lists. One that an

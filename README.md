@@ -41,6 +41,12 @@ Each operand is a report, or a folder with .xml files below it.
 
 `--baseline`, `--removed` and `--separate` can be repeated.
 
+**Don't give `--baseline` a pattern,** such as `old/*.xml`, since the shell makes all but its first
+match reports of this run. Name the folder, or repeat the option. To catch that slip, a report is
+refused if it's the very next argument after `--baseline FILE`, and both are files in one folder.
+`--baseline=FILE` is never refused. A pattern that matches folders, or files in different folders,
+isn't caught.
+
 | Exit code | Verdict |
 |-|-|
 | 0 | Passed, perhaps with flaky tests. |
@@ -315,7 +321,8 @@ Go can't return a suite for a file that it says has no suite or test.
   and counts, and the same names and reasons for its damaged reports.
 - Which terminal codes are dropped, and which reason a damaged report is given.
 - That `--out`, `--retry`, `--baseline` and the reports are refused if they overlap, that a wrong
-  `--workers` is, and that a good `--separate` isn't. That each file is saved where it's asked for.
+  `--workers` is, and that a good `--separate` isn't. When a report straight after `--baseline FILE`
+  is refused. That each file is saved where it's asked for.
 - Masking, grouping and the rest of the summary, and which exit code a run gets if it didn't pass.
 
 Four slow models check whole merges, from XML on, in generated runs. src/model.tests has the

@@ -33,6 +33,23 @@ pub fn read_all(files: [cli.File]) -> Inputs {
   inputs
 }
 
+// A link is in the folder that its path spells, and in the one that it leads to.
+pub fn are_files_in_one_folder(a: Path, b: Path) -> Bool {
+  if not is_file(a) or not is_file(b) { return false }
+  folder_in(a.display()) == folder_in(b.display())
+    or (real_folder(a) is some(folder) and real_folder(b) == folder)
+}
+
+fn is_file(path: Path) -> Bool { io.stat(path) is some(stat) and stat.kind == :file }
+
+// /dev/stdin may lead to a file that's been deleted, which is in no folder.
+fn real_folder(file: Path) -> Text? {
+  path = io.real_path(file) catch io.Error { reason: :missing, .. } { return none }
+  folder_in(path)
+}
+
+fn folder_in(path: Str) -> Text { path[..(path.find_last('/') else -1) + 1] }
+
 // A device and an inode, which are the same however a file's path is spelled.
 type FileId = (Int, Int)
 

@@ -4,6 +4,7 @@
 // verdict.
 import cli
 import io
+import system { Setting }
 import ./identity { Naming }
 import ./inputs { Inputs }
 import ./meaning
@@ -74,6 +75,27 @@ fn conflict(options: Options) -> LogLine? {
   none
 }
 
+const pattern_warning =
+  "comes straight after a baseline in its folder, and would be read as part of this run."
+    + " For several baselines, repeat --baseline or name their folder."
+    + " If it is a report of this run, write --baseline=FILE."
+
+// The shell turns `--baseline old/*.xml` into a baseline and then some reports. Returns the first
+// of those. Options don't show their order, so this reads the arguments, which cli has found valid.
+fn report_after_baseline(arguments: [Setting]) -> Setting? {
+  for at, argument in arguments {
+    if argument == "--" { break }
+    if argument == "--baseline"
+        and arguments[at + 1..] is [good, next, ..]
+        and not next.starts_with("-")
+        and inputs.are_files_in_one_folder("{good}", "{next}") {
+      return next
+    }
+  }
+
+  none
+}
+
 // Returns the first name that no test is in. It would tell nothing apart, so one browser's pass
 // could hide another's failure. There's none if anything is damaged, since that suite may have been
 // lost.
@@ -133,6 +155,10 @@ fn merge_files(options: Options) -> u8 {
   // Any plan is for that run, and for the reports that it was merged from.
   claim before plans.plan(planned, listed, _) {
     any runs.merge(reports, _, _, _) returned run { identical(run, planned) and reports == listed }
+  }
+
+  if report_after_baseline(Env.args()) is some(name) {
+    return io.report(no_verdict, "merge-reports: {name} {system.unquoted_line(pattern_warning)}")
   }
 
   if conflict(options) is some(reason) { return io.report(no_verdict, "merge-reports: {reason}") }

@@ -54,5 +54,13 @@ expect_exit 3 "$PROGRAM" linked --baseline retry.xml -o merged.xml --retry plan.
 expect_text out 'Ignored files (1):'
 cmp without.json plan.json
 
+# A pattern for --baseline is refused, even if it matches links to other folders.
+mkdir old
+ln -s ../elsewhere/first.xml old/a.xml
+ln -s ../shards/retry.xml old/b.xml
+expect_exit 2 "$PROGRAM" first.xml --baseline old/*.xml -o refused.xml
+expect_text err 'old/b.xml comes straight after a baseline'
+test ! -e refused.xml
+
 expect_exit 0 "$PROGRAM" --help
 expect_text out usage
