@@ -333,6 +333,37 @@ test "a status that isn't known to mean a pass is a failed attempt" with scenari
   })
 }
 
+test "a result can fail a test, and a pass with no name damages its report" with scenarios {
+  with_tool(() => {
+    cases = "{failing("m.A.t", "boom")}<testcase />"
+    write_file("a.xml", "<testsuite tests='2' errors='0' failures='2'>{cases}</testsuite>")
+    write_file("retry.xml", suite("", passing("m.A.t")))
+    write_report("c.xml", [
+      with_status("t", "", "failed"),
+      with_status("u", "run", "completed"),
+      with_status("v", "run", "Timeout"),
+      with_status("w", "notrun", "suppressed"),
+    ])
+    expect_summary("a.xml retry.xml c.xml -o merged.xml", 1, [
+      "Damaged reports (1):",
+      "  a.xml: it lists a test with no name",
+      "",
+      "Failed (2):",
+      "  (no message) (1)",
+      "    A > t (failed in c.xml)",
+      "  result: Timeout (1)",
+      "    A > v (failed in c.xml)",
+      "",
+      "Flaky (1):",
+      "  boom (1)",
+      "    m.A.t (failed in a.xml; passed in retry.xml)",
+      "",
+      "FAILED: 5 tests, 1 passed, 1 flaky, 2 failed, 1 skipped, 1 damaged report",
+    ])
+    expect exit_code("a.xml retry.xml") == 3
+  })
+}
+
 // A Node report, with the comments that close it.
 fn closed_with(body: Str, comments: [Text]) -> Text {
   "<testsuites>{body}{comments.map(comment => "\n\t<!-- {comment} -->").join("")}\n</testsuites>"
