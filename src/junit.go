@@ -8,6 +8,7 @@ import (
 	"fmt"
 	"io"
 	"regexp"
+	"slices"
 	"strings"
 )
 
@@ -165,6 +166,7 @@ func readCase(decoder *xml.Decoder, start xml.StartElement, suite Int, document 
 		Suite:     suite,
 		ClassName: attribute(start, "classname"),
 		Name:      attribute(start, "name"),
+		HasName:   hasAttribute(start, "name"),
 		Status:    attribute(start, "status"),
 		Result:    attribute(start, "result"),
 		Time:      attribute(start, "time"),
@@ -258,6 +260,12 @@ func appendText(texts []string, text string) []string {
 		return append(texts, text)
 	}
 	return texts
+}
+
+func hasAttribute(element xml.StartElement, name string) bool {
+	return slices.ContainsFunc(element.Attr, func(each xml.Attr) bool {
+		return each.Name == xml.Name{Local: name}
+	})
 }
 
 func attribute(element xml.StartElement, name string) string {

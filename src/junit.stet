@@ -33,6 +33,7 @@ pub data Case {
   suite: Size,
   class_name: Text,
   name: Text,
+  has_name: Bool,  // Whether it has that attribute, even an empty one.
   status: Text,
   result: Text,
   time: Text,

@@ -39,6 +39,12 @@ test "suites, cases and their children are read" {
   ]
 }
 
+test "an empty name is still a name, but one in a namespace isn't" {
+  cases = ["", "j:name='t'", "name=''", "name=' '"].map(attribute => "<testcase {attribute}/>")
+  expect Junit.parse("<testsuite>{cases.join("")}</testsuite>").cases.map(case => case.has_name)
+    == [false, false, true, true]
+}
+
 test "a report that's cut at any byte has a syntax error" {
   for size in 0..sample.size { expect syntax_error(sample.bytes[..size]) is not none }
 }

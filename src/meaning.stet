@@ -50,9 +50,11 @@ pub spec fn has_ending(children: [Child]) -> Bool {
   any child in children { is_final_failure(child.tag) or child.tag == "skipped" }
 }
 
-pub spec fn has_passing_status(case: Case) -> Bool {
-  ["", "run", "pass", "passed", "ok", "success", "completed"].has(case.status.lower_ascii())
+pub spec fn means_pass(word: Text) -> Bool {
+  ["", "run", "pass", "passed", "ok", "success", "completed"].has(word.lower_ascii())
 }
+
+pub spec fn has_passing_status(case: Case) -> Bool { means_pass(case.status) }
 
 spec fn has_skipping_status(case: Case) -> Bool {
   ["notrun", "disabled", "ignored", "skip", "skipped"].has(case.status.lower_ascii())

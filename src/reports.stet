@@ -107,6 +107,12 @@ pub fn Report.read(name: Str, xml: [u8]) -> Report {
       or every index in 0..document.suites.size { not meaning.lacks_cases(document, index) }
   }
 
+  // And so is one with a pass that doesn't say whose it is.
+  claim any Junit.parse(_) returned document {
+    result.damage is not none
+      or every case in document.cases { case.has_name or not records_pass(case) }
+  }
+
   // No entry is lost, misplaced or given another outcome.
   claim any Junit.parse(parsed) returned document {
     parsed == xml and meaning.are_entries_of(result.entries, meaning.only_tests(document))
@@ -437,8 +443,11 @@ fn attempts_of(case: Case, report: Str) -> List<Attempt> {
       and (ever_failed(result) or case.children.any(child => child.kind == "todo"))
   }
 
-  // **Nor is a status that isn't known to mean a pass,** whatever elements are beside it.
-  claim if ever_passed(result) { meaning.has_passing_status(case) }
+  // **Nor is a status or a result that isn't known to mean a pass,** whatever elements are beside
+  // it.
+  claim if ever_passed(result) {
+    meaning.means_pass(case.status) and meaning.means_pass(case.result)
+  }
 
   if never_ran(case) { return [] }
 
