@@ -15,7 +15,7 @@ None.
    among reports.
 8. A merged report, used as the baseline for the same reports, shows no test as new and none as
    never run. Rule 6 outranks this: a test that it already marks as never run is still missing.
-9. An entry whose status isn't known to mean a pass never counts as one.
+9. An entry whose status or result isn't known to mean a pass never counts as one.
 10. A merged report, merged again by itself, gives the same verdict and counts, under the same
     choice of `--fail-on-flaky`. README.md gives the one limit, for very deep nesting.
 11. Only its own pass cancels an ordinary test's failure.

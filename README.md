@@ -73,15 +73,15 @@ These are still damaged reports:
 
 ## Which entries passed
 An element such as `<failure>`, `<error>` or `<skipped>` gives an entry's outcome. If none does, its
-`status` attribute does, in any letter case:
+`status` attribute does, in any letter case. If that means a pass, `result` is read the same way:
 
-| `status` | Outcome |
+| `status` or `result` | Outcome |
 |-|-|
-| missing, empty, `run`, `pass`, `passed`, `ok`, `success`, `completed` | Passed, or skipped if it has `result="skipped"`. |
+| missing, empty, `run`, `pass`, `passed`, `ok`, `success`, `completed` | Passed. |
 | `notrun`, `disabled`, `ignored`, `skip`, `skipped` | Skipped. |
 | `fail`, `failed`, `failure` | Failed. |
 | `error` | Failed, and written as an error. |
-| any other word, such as `timedout` | Failed, and written as an error with the message `status: timedout`. |
+| any other word, such as `timedout` | Failed, and written as an error with the message `status: timedout` or `result: timedout`. |
 
 ## Which entries are the same test
 Entries with the same `classname` and `name` are attempts at one test, whatever suites they're in.
@@ -242,8 +242,8 @@ Reading a report:
   as a failure or a pass exactly when they say so. That includes Surefire's reruns, the `status` and
   `result` attributes, to-do tests and the passes of Node namesakes.
 - The exception is a `<testcase>` by which a merged report lists a damaged one. That stays damage.
-- An entry with a `<failure>` directly inside it is never a pass, and nor is one whose status isn't
-  listed above as a pass. A `<failure>` that's wrapped in another element doesn't count.
+- An entry with a `<failure>` directly inside it is never a pass, and nor is one whose status or
+  result isn't listed above as a pass. A `<failure>` that's wrapped in another element doesn't count.
 - A failure that's in a suite, but in none of its tests, adds a failed entry.
 - A report that Go couldn't parse to its end is damaged. So is one in which a suite declares more
   tests than it lists, though that proof leaves out any report in which a suite has its own failure.

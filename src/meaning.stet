@@ -45,7 +45,7 @@ pub spec fn has_failure(children: [Child]) -> Bool {
   }
 }
 
-// If no element says how the last try ended, the `status` attribute does.
+// If no element says how the last try ended, the `status` and `result` attributes do.
 pub spec fn has_ending(children: [Child]) -> Bool {
   any child in children { is_final_failure(child.tag) or child.tag == "skipped" }
 }
@@ -54,26 +54,24 @@ pub spec fn means_pass(word: Text) -> Bool {
   ["", "run", "pass", "passed", "ok", "success", "completed"].has(word.lower_ascii())
 }
 
-pub spec fn has_passing_status(case: Case) -> Bool { means_pass(case.status) }
-
-spec fn has_skipping_status(case: Case) -> Bool {
-  ["notrun", "disabled", "ignored", "skip", "skipped"].has(case.status.lower_ascii())
+spec fn means_failure(word: Text) -> Bool {
+  not means_pass(word)
+    and not ["notrun", "disabled", "ignored", "skip", "skipped"].has(word.lower_ascii())
 }
 
-spec fn has_failing_status(case: Case) -> Bool {
-  not has_passing_status(case) and not has_skipping_status(case)
+spec fn has_failing_attribute(case: Case) -> Bool {
+  means_failure(case.status) or (means_pass(case.status) and means_failure(case.result))
 }
 
 pub spec fn records_failure(case: Case) -> Bool {
   not is_todo(case)
     and not is_placeholder(case)
-    and (has_failure(case.children) or (not has_ending(case.children) and has_failing_status(case)))
+    and (has_failure(case.children)
+      or (not has_ending(case.children) and has_failing_attribute(case)))
 }
 
 pub spec fn records_pass(case: Case) -> Bool {
-  not has_ending(case.children)
-    and has_passing_status(case)
-    and case.result.lower_ascii() != "skipped"
+  not has_ending(case.children) and means_pass(case.status) and means_pass(case.result)
 }
 
 // The names of a suite and of those around it, from the outermost in, if they have one of `tags`.

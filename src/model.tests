@@ -23,6 +23,8 @@ table Result     | attributes: Str     | children: Str                  | failur
   succeeded      | "status='Success'"  | ""                             | ""              | true
   timed_out      | "status='timedout'" | ""                             | "Error"         | false
   hung_on_retry  | "status='hung'"     | "<flakyFailure/>"              | "Failure Error" | false
+  failed_result  | "result='Failed'"   | ""                             | "Failure"       | false
+  odd_result     | "result='crashed'"  | ""                             | "Error"         | false
   not_run        | "result='Skipped'"  | ""                             | ""              | false
 }
 

@@ -482,7 +482,7 @@ fn attempts_of(case: Case, report: Str) -> List<Attempt> {
   }
 
   if not is_settled {
-    attempts.push(Attempt { outcome: outcome_of_status(case), report })
+    attempts.push(Attempt { outcome: outcome_of_attributes(case), report })
   }
 
   attempts[0].time = time
@@ -490,17 +490,19 @@ fn attempts_of(case: Case, report: Str) -> List<Attempt> {
 }
 
 // Some runners, such as GoogleTest, give an outcome only in the `status` and `result` attributes.
-// They have many words for going wrong, so only a word that's listed here is a pass.
-fn outcome_of_status(case: Case) -> Outcome {
-  match case.status.lower_ascii() {
-    "" | "run" | "pass" | "passed" | "ok" | "success" | "completed" => {
-      is_skipped = case.result.lower_ascii() == "skipped"
-      if is_skipped { :skipped("") } else { :passed }
-    }
+fn outcome_of_attributes(case: Case) -> Outcome {
+  outcome = outcome_of_word("status", case.status, case)
+  if outcome is :passed { outcome_of_word("result", case.result, case) } else { outcome }
+}
+
+// Runners have many words for going wrong, so only a word that's listed here is a pass.
+fn outcome_of_word(attribute: Str, word: Str, case: Case) -> Outcome {
+  match word.lower_ascii() {
+    "" | "run" | "pass" | "passed" | "ok" | "success" | "completed" => :passed
     "notrun" | "disabled" | "ignored" | "skip" | "skipped" => :skipped("")
     "fail" | "failed" | "failure" => :failed(with_output(Failure {}, case))
     "error" => :failed(with_output(Failure { is_error: true }, case))
-    else => :failed(with_output(Failure { is_error: true, message: "status: {case.status}" }, case))
+    else => :failed(with_output(Failure { is_error: true, message: "{attribute}: {word}" }, case))
   }
 }
 

@@ -73,6 +73,18 @@ test "a result of skipped turns only a pass into a skip" {
     == :failed
 }
 
+test "a result is read as a status is, if the status means a pass and no child gives the outcome" {
+  word = each("", "OK", "completed", "Ignored", "notrun", "FAILED", "failure", "error")
+  children = each("", "<flakyFailure/>", "<skipped/>", "<failure/>")
+  expect attempts_in("<testcase name='t' status='run' result='{word}'>{children}</testcase>")
+    == attempts_in("<testcase name='t' status='{word}'>{children}</testcase>")
+}
+
+test "a result that isn't known is an error that gives the word" {
+  expect attempts_in("<testcase result='Timeout'/>").map(attempt => attempt.outcome)
+    == [:failed(Failure { is_error: true, message: "result: Timeout" })]
+}
+
 test "each failure keeps its own details and output" {
   outcomes = attempts_in("""
     <testcase>
