@@ -53,6 +53,8 @@ None.
   passing, so the run fails until it's cleared as a setup failure, or that report is left out.
 - Only an element that's directly in a `<testcase>` gives its outcome, so a `<failure>` that's
   wrapped in another doesn't count. Beside a `<skipped>`, even `status="failed"` is a skip.
+- `name=""` is a name. A `<testcase>` with no `name` is no test even if it passed after failed
+  tries, or is beside a failed Node namesake. Those tries are dropped with it.
 - A baseline may have no tests, and then expects nothing.
 - Several `<failure>` elements in one `<testcase>` are written as that many tries. The test's output
   goes with the first.

@@ -83,6 +83,11 @@ An element such as `<failure>`, `<error>` or `<skipped>` gives an entry's outcom
 | `error` | Failed, and written as an error. |
 | any other word, such as `timedout` | Failed, and written as an error with the message `status: timedout` or `result: timedout`. |
 
+A `<testcase>` that has no `name` attribute, and would count as a pass, is no test. That's how
+CPython's runner lists a test whose subtest failed, so the report is damaged. The reason is
+`it lists a test with no name`, unless there's another. That entry still counts toward its suite's
+declared total, and the report's other tests still count.
+
 ## Which entries are the same test
 Entries with the same `classname` and `name` are attempts at one test, whatever suites they're in.
 With no `classname`, the innermost suite is the class. `Cart` inside the suite `shop` is the class
@@ -241,7 +246,8 @@ Reading a report:
 - Each `<testcase>` is one entry, with the name, class and suites that the rules give it. It counts
   as a failure or a pass exactly when they say so. That includes Surefire's reruns, the `status` and
   `result` attributes, to-do tests and the passes of Node namesakes.
-- The exception is a `<testcase>` by which a merged report lists a damaged one. That stays damage.
+- There are two exceptions. A `<testcase>` by which a merged report lists a damaged one stays damage.
+  A pass with no `name` attribute is no entry, and its report is damaged.
 - An entry with a `<failure>` directly inside it is never a pass, and nor is one whose status or
   result isn't listed above as a pass. A `<failure>` that's wrapped in another element doesn't count.
 - A failure that's in a suite, but in none of its tests, adds a failed entry.

@@ -26,8 +26,13 @@ pub spec fn is_damage_mark(case: Case) -> Bool {
     })
 }
 
+pub spec fn is_nameless_pass(case: Case) -> Bool { not case.has_name and records_pass(case) }
+
 pub spec fn only_tests(document: Document) -> Document {
-  Document { ..document, cases: document.cases.filter(case => not is_damage_mark(case)) }
+  Document {
+    ..document,
+    cases: document.cases.filter(case => not is_damage_mark(case) and not is_nameless_pass(case)),
+  }
 }
 
 // Whether a report isn't damaged, and lists none that was.

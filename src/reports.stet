@@ -1,7 +1,9 @@
 // Turns a parsed file into the tests that it lists, and decides whether the file is whole.
 part reports_terms
 
-import ./attempts { Attempt, Failure, Outcome, ever_failed, ever_passed, has_failed, status_of }
+import ./attempts {
+  Attempt, Failure, Outcome, ever_failed, ever_passed, has_failed, has_passed, status_of,
+}
 import ./counts { counted }
 import ./junit { Case, Child, Document, Junit }
 import ./meaning { host_around, is_node_entry, names_around, records_failure, records_pass }
@@ -94,6 +96,17 @@ fn marked_damage(case: Case) -> Damage {
   Damage { report, reason: error.message }
 }
 
+// CPython's runner lists a test whose subtest failed as a bare <testcase />.
+fn is_nameless_pass(case: Case) -> Bool {
+  claim result == meaning.is_nameless_pass(case)
+
+  not case.has_name and has_passed(attempts_of(case, ""))
+}
+
+fn nameless_damage(document: Document) -> Text? {
+  if document.cases.any(is_nameless_pass) { "it lists a test with no name" } else { none }
+}
+
 pub fn Report.read(name: Str, xml: [u8]) -> Report {
   // Whenever Go couldn't read a file to its end, the report is damaged.
   claim any Junit.parse(_) returned document {
@@ -136,16 +149,30 @@ pub fn Report.read(name: Str, xml: [u8]) -> Report {
   }
 
   var document = Junit.parse(xml)
-  listed_damage = document.cases.filter(marks_damage).map(marked_damage)
+  listed_damage = damage_listed_in(document)
 
-  // A merged report's totals count its marks of damage, but nothing else takes them for tests.
+  // Marks of damage and nameless passes count toward what a report declares, but aren't tests.
   shortage = document.syntax_error else shortfall(document)
-  document.cases.retain(case => not marks_damage(case))
+  says_failed = closes_with_failure(document)
+  nameless = nameless_damage(document)
+  keep_only_tests(edit document)
 
   entries = entries_of(document, name)
-  damage = shortage else unlisted_failure(document, entries)
+  damage = shortage else unlisted_failure(says_failed, entries) else nameless
   surroundings = surroundings_of(document)
   Report { name, entries, damage, listed_damage, surroundings, is_other_xml: document.is_other_xml }
+}
+
+fn damage_listed_in(document: Document) -> List<Damage> {
+  claim result.size == document.cases.count(case => meaning.is_damage_mark(case))
+
+  document.cases.filter(marks_damage).map(marked_damage)
+}
+
+fn keep_only_tests(edit document: Document) {
+  claim document == meaning.only_tests(old document)
+
+  document.cases.retain(case => not marks_damage(case) and not is_nameless_pass(case))
 }
 
 // An entry's own `suites` won't do, since they leave out any that became its class.
@@ -169,8 +196,11 @@ fn surroundings_of(document: Document) -> List<Text> {
 }
 
 // Node's runner gives the totals of a whole run only in the comments that close its report.
-fn unlisted_failure(document: Document, entries: [Entry]) -> Text? {
-  is_declared = document.comments.any(declares_failure) and document.cases.any(is_node)
+fn closes_with_failure(document: Document) -> Bool {
+  document.comments.any(declares_failure) and document.cases.any(is_node)
+}
+
+fn unlisted_failure(is_declared: Bool, entries: [Entry]) -> Text? {
   if not is_declared or entries.any(entry => has_failed(entry.attempts)) { return none }
   "it declares failures, but lists none"
 }

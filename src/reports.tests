@@ -12,7 +12,7 @@ fn attempts_in(case: Str) -> List<Attempt> {
 }
 
 fn status_with(children: Str) -> Status {
-  status_of(attempts_in("<testcase>{children}</testcase>"))
+  status_of(attempts_in("<testcase name='t'>{children}</testcase>"))
 }
 
 test "a test's class is its classname, or else its innermost named suite" {
@@ -56,11 +56,11 @@ test "Surefire's reruns are attempts" {
   expect status_with("<failure/><rerunFailure/>") == :failed
   expect status_with("<rerunError/>") == :failed
   expect status_with("<flakyFailure/><skipped/>") == :failed
-  expect attempts_in("<testcase><flakyFailure/><flakyError/></testcase>").size == 3
+  expect attempts_in("<testcase name='t'><flakyFailure/><flakyError/></testcase>").size == 3
 }
 
 test "a status attribute counts if no child gives the outcome" {
-  expect status_of(attempts_in(`<testcase status="run"/>`)) == :passed
+  expect status_of(attempts_in(`<testcase name="t" status="run"/>`)) == :passed
   expect status_of(attempts_in(`<testcase status="notrun"/>`)) == :skipped
   expect status_of(attempts_in(`<testcase status="FAILED"/>`)) == :failed
   expect status_of(attempts_in(`<testcase status="error"/>`)) == :failed
@@ -132,7 +132,7 @@ test "totals count the tests in inner suites, and may be too low" {
   expect read("""
     <testsuites tests="2" failures="1" errors="1">
       <testsuite tests="1"><testsuite><testcase><error/></testcase></testsuite></testsuite>
-      <testsuite tests="0"><testcase/></testsuite>
+      <testsuite tests="0"><testcase name="t"/></testsuite>
     </testsuites>
     """).damage
     is none
@@ -165,10 +165,11 @@ fn damage_if_closed_failed(body: Str) -> Text? {
 }
 
 test "a closing comment only counts beside a Node entry, and any failed attempt explains it" {
-  node = "<testcase classname='test'/>"
-  failure = each("<testcase><flakyError/></testcase>", "<testcase status='hung'/>", "<error/>")
+  node = "<testcase classname='test' name='t'/>"
+  failure =
+    each("<testcase name='t'><flakyError/></testcase>", "<testcase status='hung'/>", "<error/>")
   expect damage_if_closed_failed(node + failure) is none
-  expect damage_if_closed_failed("<testcase classname='Cart'/>") is none
+  expect damage_if_closed_failed("<testcase classname='Cart' name='t'/>") is none
   expect damage_if_closed_failed("{node}<testcase><error type='{never_ran_kind}'/></testcase>")
     == "it declares failures, but lists none"
 }
@@ -179,4 +180,37 @@ test "any other damage gives the reason" {
     == "a suite declares 2 tests, but lists 1"
   expect read("<testsuites>{node}<!-- fail 1 -->").damage
     == "XML syntax error on line 1: unexpected EOF"
+}
+
+test "a pass with no name is no test, but counts toward the total, and damages its report" {
+  nameless = each(
+    "<testcase/>",
+    "<testcase classname='test' status='run' result='completed'><system-out/></testcase>",
+    "<testcase><flakyFailure/></testcase>",
+  )
+
+  report =
+    read("<testsuite tests='3'><testcase name='a'/>{nameless}<testcase name='b'/></testsuite>")
+  expect report.damage == "it lists a test with no name"
+  expect report.entries.map(entry => entry.name) == ["a", "b"]
+}
+
+test "an empty name is a name, and a failure or a skip needs none" {
+  case = each(
+    "<testcase name=''/>",
+    "<testcase><failure/></testcase>",
+    "<testcase result='failed'/>",
+    "<testcase><skipped/></testcase>",
+    "<testcase status='notrun'/>",
+  )
+
+  report = read("<testsuite>{case}</testsuite>")
+  expect report.damage is none and report.entries.map(entry => entry.name) == [""]
+}
+
+test "a pass with no name gives the reason only if nothing else does" {
+  expect damage_with("failures='1'", "<testcase/>") == "a suite declares failures, but lists none"
+  expect damage_if_closed_failed("<testcase classname='test'/>")
+    == "it declares failures, but lists none"
+  expect read("<testsuite><testcase/>").damage == "XML syntax error on line 1: unexpected EOF"
 }
