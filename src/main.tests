@@ -506,6 +506,28 @@ test "a compiler's terminal codes don't damage a report" with scenarios {
   })
 }
 
+test "names that are spelled with pairs of surrogates stay apart" with scenarios {
+  with_tool(() => {
+    failed = ["shows &#55357;&#56832;", "hides &#xD83D;&#xde00;"]
+    write_report("a.xml", failed.map(name => shop("Cart", name, boom)))
+    write_report("b.xml", [
+      shop("Cart", "shows &#55357;&#56877;"),
+      shop("Cart", "hides 😀", "<system-out><![CDATA[only text: &#xD800;]]></system-out>"),
+    ])
+    expect_summary("a.xml b.xml -o merged.xml", 1, [
+      "Failed (1):",
+      "  boom (1)",
+      "    shop.Cart > shows 😀 (failed in a.xml)",
+      "",
+      "Flaky (1):",
+      "  boom (1)",
+      "    shop.Cart > hides 😀 (failed in a.xml; passed in b.xml)",
+      "",
+      "FAILED: 3 tests, 1 passed, 1 flaky, 1 failed",
+    ])
+  })
+}
+
 test "a damaged report is still one when it's merged again, and is listed once" with scenarios {
   with_tool(() => {
     write_browsers()
