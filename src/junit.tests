@@ -155,6 +155,101 @@ test "a terminal code is dropped if it ends in a letter, and any other escape is
   }
 }
 
+// These are the ends of each range of code points that XML treats differently.
+table Code      | number: Int {
+  control       | 0x1
+  letter        | 0x41
+  before_high   | 0xd7ff
+  first_high    | 0xd800
+  last_high     | 0xdbff
+  first_low     | 0xdc00
+  last_low      | 0xdfff
+  after_low     | 0xe000
+  replacement   | 0xfffd
+  non_character | 0xfffe
+  emoji         | 0x1f600
+  too_large     | 0x11_0000
+}
+
+type Radix = decimal | padded | hex | upper_hex
+
+data Reference { code: Code, radix: Radix }
+
+fn Reference.xml(self) -> Text {
+  match @radix {
+    :decimal => "&#{@code.number};"
+    :padded => "&#{@code.number.zero_pad(30)};"
+    :hex => "&#x{@code.number.hex(1)};"
+    :upper_hex => "&#x{@code.number.hex(30).upper_ascii()};"
+  }
+}
+
+// Reads the numbers as UTF-16 does, and returns none if XML forbids what they spell.
+fn spelled_by(numbers: [Int]) -> Text? {
+  (number, size) = match numbers {
+    [] => return ""
+    [high, low, ..] if high is 0xd800..=0xdbff and low is 0xdc00..=0xdfff =>
+      (0x1_0000 + (high - 0xd800) * 0x400 + (low - 0xdc00), 2)
+    [first, ..] => (first, 1)
+  }
+
+  if number < 0x20 or number == 0xfffe { return none }
+  "{try Char.of(u32(number))}{try spelled_by(numbers[size..])}"
+}
+
+// Each of these holds references as mere text, or looks as if it began something that does.
+table Preamble | xml: Str {
+  nothing      | ""
+  latin1       | "<?xml version='1.0' encoding='ISO-8859-1'?>"
+  comment      | "<!-- &#xD800; <![CDATA[ -->"
+  instruction  | "<?note &#xD800; <!-- ?>"
+  doctype      | "<!DOCTYPE a [<!ENTITY b '> &#xD800; <![CDATA['>]>"
+}
+
+fn expect_read_as_spelled(references: [Reference], preamble: Preamble) {
+  xml = references.map(each => each.xml()).join("")
+  spelled = spelled_by(references.map(each => each.code.number))
+  before = "<testcase name='a'><error><![CDATA[{xml}]]></error></testcase>"
+  for (name, text) in [(xml, ""), ("", xml)] {
+    case = "<testcase name='{name}'><error>{text}</error></testcase>"
+    document = Junit.parse("{preamble.xml}<testsuite>{before}{case}</testsuite>")
+    expect (document.syntax_error is none) == (spelled is not none)
+    expect document.cases[0].children[0].text == xml
+    expect document.cases.get(1).map(each => each.name + each.children[0].text) == spelled
+  }
+}
+
+test "references are read as just what they spell, or else are refused" (
+  references: List<Reference>,
+  preamble: Preamble,
+) {
+  expect_read_as_spelled(references, preamble)
+}
+
+// A drawn list seldom has a pair, and nothing that's forbidden.
+test "so is every pair of them" {
+  (preamble, radix) = (each(Preamble.all), each(Radix.all))
+  for first in Code.all {
+    for second in Code.all {
+      pair = [Reference { code: first, radix }, Reference { code: second, radix: :hex }]
+      expect_read_as_spelled(pair, preamble)
+    }
+  }
+}
+
+test "surrogates with anything between them are no pair" {
+  between = each(" ", "<!---->", "<![CDATA[]]>", "\x1b[0m", "&#27;[0m")
+  expect syntax_error("<testsuite>\n&#55357;{between}&#56832;</testsuite>")
+    == "XML syntax error on line 2: illegal character code U+D83D"
+}
+
+test "a lone surrogate is refused wherever another forbidden character is" {
+  lone = each("&#xDC00;", "&#xDC\x1b[0m00;")
+  expect syntax_error("<testsuite unused='{lone}'/>") is not none
+  expect syntax_error("<testsuite/>{lone}") is not none
+  expect not is_other_xml("<coverage>{lone}</coverage>") and not is_other_xml("<coverage/>{lone}")
+}
+
 fn is_other_xml(xml: [u8]) -> Bool { Junit.parse(xml).is_other_xml }
 
 test "a file is other XML if none of its elements is a suite or a test" {
