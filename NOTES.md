@@ -40,6 +40,9 @@ None.
 - Reports may be in UTF-8, ASCII or ISO-8859-1. A terminal code is dropped if it's the escape
   character, `[`, any digits, `;` or `?`, and one ASCII letter. The escape may be raw, `&#27;`,
   `&#x1b;` or `&#x1B;`. Any other character that XML forbids makes the report damaged.
+- A reference to a high surrogate, followed at once by one to a low surrogate, is the character that
+  they spell, in decimal or hex. Any other is forbidden, even if only a terminal code splits a pair.
+  In CDATA or a comment, a reference is only text.
 - A report that's nested deeper than Go's encoding/xml allows, 10,000 levels, is damaged.
 - A file with several root elements is damaged, since a cut between two of them wouldn't show.
 - A report with a test or a suite inside a `<testcase>`, or inside a suite's own failure, is

@@ -325,7 +325,8 @@ Go can't return a suite for a file that it says has no suite or test.
 - That a merged report, as the baseline for the same reports, shows no test as new or never run.
   That's tried on generated reports. So is that, merged again by itself, it gives the same verdict
   and counts, and the same names and reasons for its damaged reports.
-- Which terminal codes are dropped, and which reason a damaged report is given.
+- Which terminal codes are dropped, and which reason a damaged report is given. That references such
+  as `&#55357;&#56832;` are read as the character that they spell, and that a lone surrogate is damage.
 - That `--out`, `--retry`, `--baseline` and the reports are refused if they overlap, that a wrong
   `--workers` is, and that a good `--separate` isn't. When a report straight after `--baseline FILE`
   is refused. That each file is saved where it's asked for.
