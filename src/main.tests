@@ -489,6 +489,32 @@ test "a --separate is refused exactly when no test is in such a suite or on such
   })
 }
 
+fn write_browser_passes(name: Str, host: Str, browsers: [Str]) {
+  write_report(name, browsers.map(browser => {
+    "<testsuite name='{browser}' hostname='{host}'>{shop("Cart", "t")}</testsuite>"
+  }))
+}
+
+test "a merged baseline expects a test in its browser, once there's another" with scenarios {
+  with_tool(() => {
+    write_browser_passes("old.xml", "ci-1", ["chromium"])
+    write_browser_passes("new.xml", "ci-2", ["chromium", "firefox"])
+    write_browser_passes("lost.xml", "", ["firefox", "webkit"])
+    expect_summary("old.xml -o good.xml", 0, ["PASSED: 1 test, 1 passed"])
+    expect_summary("new.xml --baseline good.xml -o merged.xml", 0, [
+      "Since the last good run: 1 new test",
+      "PASSED: 2 tests, 2 passed",
+    ])
+    expect_summary("lost.xml --baseline good.xml -o merged.xml", 3, [
+      "Never ran (1):",
+      "  shop.Cart > t",
+      "",
+      "Since the last good run: 2 new tests",
+      "INCOMPLETE: 3 tests, 2 passed, 1 never ran",
+    ])
+  })
+}
+
 test "a compiler's terminal codes don't damage a report" with scenarios {
   with_tool(() => {
     message = "&#27;[01m&#27;[Kcart.c:7:&#x1b;[m&#x1B;[K error: no total"
