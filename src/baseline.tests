@@ -1,8 +1,10 @@
 // A merged report, used as the baseline for the same reports, shows no test as new and none as
-// never run.
+// never run. For other reports, it expects each test where its own reports would.
 import ./merged
+import ./reports { Report }
 import ./runs { Rules }
 import ./samples { Word, node_case, passing, run_of, suite }
+import ./summary
 
 fn expect_no_change(files: [Text], separate: [Text] = []) {
   first = run_of(files, separate: separate)
@@ -80,4 +82,66 @@ test "every test matches itself, and is still its own test when it's merged agai
 
   first = run_of(files, separate: names)
   expect run_of([merged.xml(first)]).tests.size == first.tests.size
+}
+
+// Drops each listing that would put one test in a second place, which a merged report forgets.
+fn in_one_place_each(reports: [FewListings], separate: [Text]) -> List<Text> {
+  var files = List<Text>()
+  for listings in reports {
+    var kept = List<Listing>()
+    for listing in listings {
+      tried = files + [xml_of(kept + [listing])]
+      entries = tried.flat_map(xml => Report.read("", xml).entries)
+      places = Set.of(entries.map(entry => (entry.suites, entry.class_name)))
+      if places.size == run_of(tried, separate: separate).tests.size { kept.push(listing) }
+    }
+
+    files.push(xml_of(kept))
+  }
+
+  files
+}
+
+type FewListings = List<Listing> where it.size <= 4
+type FewReports = List<FewListings> where it.size <= 3
+
+// With no dot in any name, each class has only one spelling.
+fn undotted(reports: [FewListings]) -> List<FewListings> {
+  reports.map(listings => listings.filter(listing => {
+    listing.class != :dotted and listing.wrappers.all(each => each.name != :dotted)
+  }))
+}
+
+test "a merged baseline expects just what its reports would, whatever tells tests apart now" (
+  earlier: FewReports,
+  added: FewReports,
+  separate: List<Word>,
+  separated_before: u8,
+  is_staged: Bool,
+) {
+  names = separate.map(word => "{word.spelling}")
+  old_names = names.first_items(separated_before % 3)
+  good = in_one_place_each(undotted(earlier), old_names)
+  var baseline = merged.xml(run_of(good, separate: old_names))
+  if is_staged {
+    baseline = merged.xml(run_of([baseline], separate: old_names))
+  }
+
+  others = undotted(added).map(listings => xml_of(listings))
+  together = xml_of(undotted(earlier + added).flat_map(listings => listings))
+  for files in [others, good + others, [together]] {
+    expect summary.text(run_of(files, Rules {}, [baseline], names))
+      == summary.text(run_of(files, Rules {}, good, names))
+  }
+}
+
+// The harm, whatever the rule is: a run that only adds tests is stopped.
+test "a test that gains namesakes still matches, even if they spell its class in full" (
+  listing: Listing,
+  others: FewListings,
+  separate: List<Word>,
+) {
+  baseline = merged.xml(run_of([xml_of([listing])]))
+  names = separate.map(word => "{word.spelling}")
+  expect run_of([xml_of(others + [listing])], Rules {}, [baseline], names).verdict == :passed
 }
