@@ -10,7 +10,7 @@ None.
    failure gains from its class counts, here and in rule 5.
 4. A truncated report can never produce an overall pass.
 5. A run never passes while one of its tests failed and never passed. A to-do test hasn't failed.
-6. A test from the last good run can't go missing unnoticed, unless it's a setup failure there.
+6. An ordinary test from the last good run can't go missing unnoticed.
 7. Node tests whose classes or names differ are never taken for one test, however they are divided
    among reports.
 8. A merged report, used as the baseline for the same reports, shows no test as new and none as
@@ -90,6 +90,12 @@ None.
   adds a package in front, as `shop.Cart` does to `Cart`. That never applies to a Node test. A new
   test stands for only one of the baseline's, which is the one with the longest class. Any package
   will do, so a new `web.Utils > t` stands for `Utils > t`, even from the suite `api`.
+- A test's origin is its first listing in the order of the arguments, or the baseline's if no report
+  lists it. One that came from a merged report is dropped if it would now be another test's, and
+  isn't used if it lacks a suite that's around the test.
+- `--separate` may name a suite or host that's only in a merged baseline's origins.
+- A merged baseline's `Cart` from the suite `shop` only becomes `shop.Cart` by its origin if more of
+  that origin now tells it apart. Otherwise it's missed as `Cart`, if no new test stands for it.
 - A setup failure's gained passes take no time, and are listed among its own in the order of the
   reports. A report may clear it though some of the class's tests failed or were skipped there.
 - A baseline that has only setup failures, or only tests that `--removed` names, still has tests, so

@@ -102,6 +102,14 @@ Each `--separate` must be the name of a suite around some test, at any depth, or
 in a report or a baseline. Otherwise there's no verdict, and `--out` is left as it was. If any
 report or baseline is damaged, nothing is refused, since that suite may be what was lost.
 
+A merged baseline knows where each test was listed. When a test gains a namesake, as when a browser
+is added, or `--separate` first names its suite or host, it's expected where the unmerged baseline
+would expect it. Shards and hosts don't tell tests apart just because their reports were merged.
+**If its reports listed that one test in several places, only the first is kept.** So if two browsers'
+reports were merged without `--separate`, a later run that tells them apart expects only the first.
+A baseline that an earlier version merged doesn't have those places, so merge it again from its
+reports. A merged report that's among this run's reports always goes by its own suites.
+
 ## Reports from `node --test`
 A *Node entry* is one whose `classname` is `test`. Its class is the names of all the `<testsuite>`
 elements around it, as in `Cart > when empty`, or empty if there are none. That's its class in the
@@ -230,6 +238,10 @@ once, with the first reason, taking the reports in order and then the baselines.
 A Node test has the attribute `exact="true"`, and so does any other whose class might be misread. It
 says that the `classname` is the whole class, for when the report is merged again or is a baseline.
 
+If a test was first listed under a host or suites that aren't around it here, it has an attribute such
+as `listed-in="ci-1/chromium"`, for when the report is a baseline. That *origin* has the host and all
+the suites around its class, each percent-encoded. It's kept when the report is merged again.
+
 A report can be nested 10,000 levels deep, which is all that Go reads. If it's within a few levels of
 that, and nearly all of its suites tell its tests apart, the merged report is deeper still. That one
 is damaged when it's merged again or is a baseline, so it can't cause a pass.
@@ -256,7 +268,11 @@ Reading a report:
 - Each file that's read is merged, unless Go says that it has no suite or test. A file with an entry
   is always merged.
 
-Matching entries to tests, once `Cart` in the suite `shop` has become `shop.Cart`, as above:
+Nesting a merged baseline's tests anew, by their origins:
+- It loses no entry and no damage. Each entry keeps its name and attempts, a Node test keeps its class,
+  and an entry with no origin isn't changed. Where the others go is only tested.
+
+Matching entries to tests, after that, and once `Cart` in the suite `shop` has become `shop.Cart`:
 - Two of this run's entries are one test only if they have the same name and class. A Node test
   keeps exactly its own class, in the baseline too.
 - Entries with the same name and class are one test however they're nested, unless `--separate`
@@ -325,6 +341,9 @@ Go can't return a suite for a file that it says has no suite or test.
 - That a merged report, as the baseline for the same reports, shows no test as new or never run.
   That's tried on generated reports. So is that, merged again by itself, it gives the same verdict
   and counts, and the same names and reasons for its damaged reports.
+- That a merged baseline expects just the tests that its reports would, whatever tells them apart
+  later, and so that nesting it anew never makes two tests one. That's tried on generated reports
+  that list each test in one place, and spell each class one way.
 - Which terminal codes are dropped, and which reason a damaged report is given. That references such
   as `&#55357;&#56832;` are read as the character that they spell, and that a lone surrogate is damage.
 - That `--out`, `--retry`, `--baseline` and the reports are refused if they overlap, that a wrong

@@ -1,7 +1,7 @@
 // A merged report, merged again by itself, gives the same verdict and counts. The runs here are
 // full of names that a merged report uses for marks of its own, or that XML can't give back.
-import ./identity { Naming }
 import ./merged
+import ./origins
 import ./reports { Report }
 import ./runs { Rules, Run }
 import ./summary
@@ -56,7 +56,9 @@ fn File.read(self) -> Report {
 }
 
 fn merge(reports: [Report], baseline: [Report], separate: [Text], rules: Rules) -> Run {
-  runs.merge(reports, baseline, Naming.learn(reports, baseline, separate), rules)
+  var last_good = copy baseline
+  naming = origins.learn_naming(reports, edit last_good, separate)
+  runs.merge(reports, last_good, naming, rules)
 }
 
 fn verdict_line(run: Run) -> Text {

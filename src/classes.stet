@@ -160,7 +160,7 @@ fn Classes.titles_in(self, reports: [Report]) -> Set<Title> {
 }
 
 // Joins on as many of the innermost suites as make the name of a class that some report has.
-fn Classes.joined(self, entry: Entry) -> Place {
+pub fn Classes.joined(self, entry: Entry) -> Place {
   claim result.class_name == full_class(entry, @reports)
   claim result.suites == outer_suites(entry, @reports)
 

@@ -7,7 +7,7 @@
 part identity_terms
 
 import json { Json }
-import ./classes { Classes, Title }
+import ./classes { Classes, Place, Title }
 import ./reports { Entry, Report }
 import ./spelling { full_class, may_stand_for, outer_suites }
 
@@ -175,6 +175,15 @@ pub fn Naming.identify(self, entry: Entry) -> TestId {
   prove suites == place.suites.filter(suite => @keeps(suite, title))
   TestId { suites, class_name: place.class_name, name: entry.name }
 }
+
+// The suites that tell at least one test apart.
+pub fn Naming.telling_suites(self) -> Set<Text> {
+  var suites = copy @separate
+  for _, names in @distinguishing { suites.add_all(names) }
+  suites
+}
+
+pub fn Naming.joined(self, entry: Entry) -> Place { @classes.joined(entry) }
 
 pub fn Naming.is_class_exact(self, id: TestId) -> Bool {
   @classes.is_exact(id.suites, id.class_name, id.name)

@@ -260,6 +260,7 @@ func readCase(decoder *xml.Decoder, start xml.StartElement, suite Int, document 
 		Result:    attribute(start, "result"),
 		Time:      attribute(start, "time"),
 		Exact:     attribute(start, "exact"),
+		ListedIn:  attribute(start, "listed-in"),
 	}
 	for _, child := range element.Children {
 		testCase.Children = append(testCase.Children, child.toChild())

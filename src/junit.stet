@@ -37,7 +37,8 @@ pub data Case {
   status: Text,
   result: Text,
   time: Text,
-  exact: Text,  // Only a merged report has this attribute.
+  exact: Text,  // Only a merged report has this attribute, or the next.
+  listed_in: Text,
   children: List<Child>,
 }
 

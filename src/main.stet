@@ -5,10 +5,10 @@
 import cli
 import io
 import system { Setting }
-import ./identity { Naming }
 import ./inputs { Inputs }
 import ./meaning
 import ./merged
+import ./origins
 import ./plans
 import ./reports { Report }
 import ./runs { Rules }
@@ -131,7 +131,7 @@ fn merge_files(options: Options) -> u8 {
       identical(files, options.reports) and read.reports == reports
     })
       and (any inputs.read_all(files) returned read {
-        identical(files, options.baseline) and read.reports == baseline
+        identical(files, options.baseline) and origins.are_renested(baseline, read.reports)
       })
       and rules.fails_on_flaky == options.fail_on_flaky
       and every name: Text {
@@ -164,7 +164,9 @@ fn merge_files(options: Options) -> u8 {
   if conflict(options) is some(reason) { return io.report(no_verdict, "merge-reports: {reason}") }
 
   Inputs { reports, ignored } = inputs.read_all(options.reports)
-  Inputs { reports: baseline, ignored: ignored_in_baseline } = inputs.read_all(options.baseline)
+  Inputs { reports: last_good, ignored: ignored_in_baseline } = inputs.read_all(options.baseline)
+  var baseline = last_good
+  naming = origins.learn_naming(reports, edit baseline, options.separate)
   if unknown_suite(options.separate, reports, baseline) is some(name) {
     return io.report(
       no_verdict,
@@ -172,7 +174,6 @@ fn merge_files(options: Options) -> u8 {
     )
   }
 
-  naming = Naming.learn(reports, baseline, options.separate)
   rules = Rules { fails_on_flaky: options.fail_on_flaky, removed: Set.of(options.removed) }
   run = runs.merge(reports, baseline, naming, rules)
 

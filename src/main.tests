@@ -515,6 +515,22 @@ test "a merged baseline expects a test in its browser, once there's another" wit
   })
 }
 
+test "--separate may name a suite or host that only a merged baseline's origins have"
+    with scenarios {
+  with_tool(() => {
+    write_browser_passes("old.xml", "ci-1", ["chromium"])
+    write_browser_passes("new.xml", "ci-2", ["firefox"])
+    expect run_command("old.xml -o good.xml").exit_code == 0
+    name = each("chromium", "ci-1")
+    result = run_command("new.xml --baseline good.xml --separate {name} -o out.xml")
+    expect result.stdout.starts_with("Never ran (1):\n  {name} > shop.Cart > t\n")
+    expect result == run_command("new.xml --baseline old.xml --separate {name} -o out.xml")
+
+    // Among the reports, it would tell nothing apart.
+    expect run_command("new.xml good.xml --separate {name} -o out.xml") == unknown_separate(name)
+  })
+}
+
 test "a compiler's terminal codes don't damage a report" with scenarios {
   with_tool(() => {
     message = "&#27;[01m&#27;[Kcart.c:7:&#x1b;[m&#x1B;[K error: no total"

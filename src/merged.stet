@@ -3,6 +3,7 @@
 import unicode
 import ./attempts { Attempt, Failure, Status, failures_in, ms_of, status_of }
 import ./identity { TestId }
+import ./origins
 import ./reports { Damage, damage_class, damage_kind, never_ran_kind, node_classname }
 import ./runs { Run, Test }
 import ./writer { Case, Child, Tag, Totals, Writer, attribute, escaped, holds }
@@ -97,6 +98,7 @@ fn damage_case(damage: Damage) -> Case {
     id: TestId { suites: [], class_name: damage_class, name: damage.report },
     ms: 0,
     is_class_exact: false,
+    listed_in: "",
     children: [failure_element(:error, failure, encoded_name(damage.report))],
   }
 }
@@ -124,6 +126,7 @@ fn case_of(test: Test) -> Case {
     id: test.id,
     ms: ms_of(test.attempts),
     is_class_exact: needs_exact_class(test),
+    listed_in: if test.origin == test.id.suites { "" } else { origins.path_of(test.origin) },
     children: children_of(test),
   }
 }

@@ -242,7 +242,12 @@ test "the merged report and the summary agree with the model" (
     if is_merged {
       earlier = World { reports: [world.last_good], last_good: [], separate }
       baseline = [merged.xml(run_of(baseline, separate: separate_names))]
-      world.last_good = world.last_good.map(listing => earlier.test_of(listing))
+
+      // A test whose platform has begun to tell it apart is where the unmerged report has it.
+      world.last_good = world.last_good.map(listing => {
+        written = earlier.test_of(listing)
+        if world.test_of(listing).platform == written.platform { written } else { listing }
+      })
     }
   }
 

@@ -7,6 +7,7 @@ import ./attempts {
 import ./counts { counted }
 import ./junit { Case, Child, Document, Junit }
 import ./meaning { host_around, is_node_entry, names_around, records_failure, records_pass }
+import ./origins
 
 // A report with `damage` may be missing results, though the entries that it has are good.
 pub data Report {
@@ -35,6 +36,7 @@ pub data Entry {
   name: Text,
   attempts: List<Attempt>,
   is_class_exact: Bool = false,  // If so, it's never taken for another spelling of some class.
+  origin: List<Text> = [],       // What a merged report says was around its class, if that's more.
 }
 
 // Node's runner gives every test this classname, which tells none of them apart.
@@ -325,6 +327,7 @@ fn entries_of(document: Document, report: Str) -> List<Entry> {
       name: case.name,
       attempts: attempts_of(case, report),
       is_class_exact: form != :ordinary,
+      origin: origins.parse(case.listed_in, suites),
     })
   }
 

@@ -3,6 +3,7 @@
 import ./attempts { Status }
 import ./identity { Naming }
 import ./merged
+import ./origins
 import ./plans { Plan }
 import ./reports { Report }
 import ./runs { Rules, Run }
@@ -284,12 +285,13 @@ test "an ordinary test that failed fails every round of retries until it passes"
 // Rules 8 and 10 of NOTES.md.
 fn expect_to_read_back(world: World) {
   (run, _) = world.merge()
-  written = [Report.read("merged.xml", merged.xml(run))]
+  var written = [Report.read("merged.xml", merged.xml(run))]
   again = runs.merge(written, [], Naming.learn(written, [], []), Rules {})
   expect summary.text(again).lines().last() == summary.text(run).lines().last()
 
   reports = world.files.map(file => file.read("a.xml"))
-  later = runs.merge(reports, written, Naming.learn(reports, written, ["firefox"]), Rules {})
+  naming = origins.learn_naming(reports, edit written, ["firefox"])
+  later = runs.merge(reports, written, naming, Rules {})
   expect later.tests.size == run.tests.size and later.tests.all((id, _) => later.last_good.has(id))
 }
 

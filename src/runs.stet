@@ -5,6 +5,7 @@ import json { Json }
 import ./attempts { Attempt, Status, ever_failed, ever_passed, status_of }
 import ./identity { Naming, TestId }
 import ./meaning { is_whole }
+import ./origins { Origins }
 import ./reports { Damage, Entry, Report }
 import ./results {
   attempts_at, entries_in, fails_setup, has_failure, has_pass, is_expected, lists, share_class,
@@ -28,11 +29,18 @@ pub data Run {
   last_good: Tests,
   exact: Set<TestId>,      // The classes of these tests must never be spelled another way.
   clearable: Set<TestId>,  // These are setup failures that a run of their whole class can clear.
+  origins: Origins,
   damage: List<Damage>,
   verdict: Verdict,
 }
 
-pub data Test { id: TestId, status: Status, attempts: List<Attempt>, is_class_exact: Bool = false }
+pub data Test {
+  id: TestId,
+  status: Status,
+  attempts: List<Attempt>,
+  is_class_exact: Bool = false,
+  origin: List<Text> = [],
+}
 
 pub fn Run.sorted_tests(self) -> List<Test> {
   claim result.size == @tests.size
@@ -50,6 +58,7 @@ pub fn Run.sorted_tests(self) -> List<Test> {
     status: status_of(attempts),
     attempts,
     is_class_exact: @exact.has(id),
+    origin: @origins[id],
   })
 
   tests.sort_with((a, b) => a.id < b.id)
@@ -181,7 +190,15 @@ pub fn merge(reports: [Report], baseline: [Report], naming: Naming, rules: Rules
 
   prove every entry in entries_in(reports) { tests.has(naming.identify(entry)) }
 
-  Run { tests, last_good, exact, clearable, damage, verdict }
+  Run {
+    tests,
+    last_good,
+    exact,
+    clearable,
+    origins: origins.gather(tests, reports, baseline, naming),
+    damage,
+    verdict,
+  }
 }
 
 pub fn gather(entries: [Entry], naming: Naming) -> Tests {

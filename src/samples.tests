@@ -1,5 +1,5 @@
 // Builds reports for the other tests.
-import ./identity { Naming }
+import ./origins
 import ./reports { Report }
 import ./runs { Rules, Run }
 
@@ -22,8 +22,9 @@ pub fn run_of(
 ) -> Run {
   var reports = List<Report>()
   for index, xml in files { reports.push(Report.read("{index + 1}.xml", xml)) }
-  last_good = baseline.map(xml => Report.read("good.xml", xml))
-  runs.merge(reports, last_good, Naming.learn(reports, last_good, separate), rules)
+  var last_good = baseline.map(xml => Report.read("good.xml", xml))
+  naming = origins.learn_naming(reports, edit last_good, separate)
+  runs.merge(reports, last_good, naming, rules)
 }
 
 // These two are as `node --test` writes them.

@@ -22,7 +22,7 @@ pub fn Child.xml(self) -> Text {
   "<{@tag.spelling}{@attributes}>{content}</{@tag.spelling}>"
 }
 
-pub data Case { id: TestId, ms: Int, is_class_exact: Bool, children: List<Child> }
+pub data Case { id: TestId, ms: Int, is_class_exact: Bool, listed_in: Text, children: List<Child> }
 
 pub spec fn holds(case: Case, tag: Tag) -> Bool {
   any child in case.children { child.tag == tag }
@@ -110,7 +110,8 @@ pub fn Writer.add_case(edit self, case: Case) {
 
   names = "classname={quoted(case.id.class_name)} name={quoted(case.id.name)}"
   exact = if case.is_class_exact { ` exact="true"` } else { "" }
-  start = "<testcase {names} time=\"{seconds(case.ms)}\"{exact}"
+  start =
+    "<testcase {names} time=\"{seconds(case.ms)}\"{exact}{attribute("listed-in", case.listed_in)}"
   @written = proof_only(@written + [case])
   if case.children.is_empty() { return @add_line("{start}/>") }
 

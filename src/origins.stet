@@ -1,0 +1,158 @@
+// A merged report nests a test in only the suites that told it apart then. Others may do so in a
+// later run, so it also gives the test's *origin*: the host and all the suites around its class,
+// where it was first listed.
+import ./classes { Title }
+import ./identity { Naming, TestId }
+import ./reports { Entry, Report }
+import ./runs { Tests }
+
+pub type Origins = Map<TestId, List<Text>>
+
+// An origin is written as a path, such as ci-1/chromium.
+pub fn path_of(origin: [Text]) -> Text { origin.map(suite => suite.percent_encode()).join("/") }
+
+// Returns no origin unless it has the `suites` that are around the test. Someone may have put more
+// around it since, and those may be all that tells it apart.
+pub fn parse(path: Str, suites: [Text]) -> List<Text> {
+  if path.is_empty() { return [] }
+  origin = path.split('/').filter_map(part => part.percent_decode())
+  nesting = Set.of(suites)
+  if origin.filter(suite => nesting.has(suite)) == suites { origin } else { [] }
+}
+
+// Returns each test's origin, from the first of the reports' entries for it, or else the
+// baseline's.
+pub fn gather(tests: Tests, reports: [Report], baseline: [Report], naming: Naming) -> Origins {
+  var origins: Origins = Map()
+  for listing in [reports, baseline] {
+    for report in listing {
+      for entry in report.entries {
+        if origins.size == tests.size { return origins }
+        id = naming.identify(entry)
+        if tests.has(id) and not origins.has(id) { origins[id] = origin_of(entry, id, naming) }
+      }
+    }
+  }
+
+  origins
+}
+
+// An origin is handed on from one merge to the next, unless it would now be another test's.
+fn origin_of(entry: Entry, id: TestId, naming: Naming) -> List<Text> {
+  if not entry.origin.is_empty() {
+    original = at_origin(entry)
+    if naming.identify(original) == id { return naming.joined(original).suites }
+  }
+
+  naming.joined(entry).suites
+}
+
+fn at_origin(entry: Entry) -> Entry {
+  Entry {
+    suites: entry.origin,
+    class_name: entry.class_name,
+    name: entry.name,
+    attempts: [],
+    is_class_exact: entry.is_class_exact,
+  }
+}
+
+// Learns how the tests are named. If more of a baseline's origin now tells a test apart, that test
+// is first nested as a merge would nest it today.
+pub fn learn_naming(reports: [Report], edit baseline: [Report], separate: [Text]) -> Naming {
+  claim result.is_learned_from(reports, baseline)
+  claim every suite: Text { result.separates(suite) == separate.has(suite) }
+
+  // **Nothing of the baseline is lost,** and an entry with no origin is left as it was.
+  claim are_renested(baseline, old baseline)
+
+  naming = Naming.learn(reports, baseline, separate)
+  telling = naming.telling_suites()
+  var moved = Set<Title>()
+  for report in baseline {
+    for entry in report.entries {
+      if has_moved(entry, naming, telling) { moved.add((entry.class_name, entry.name)) }
+    }
+  }
+
+  if moved.is_empty() { return naming }
+  for edit report in baseline { renest_report(edit report, moved, naming) }
+  Naming.learn(reports, baseline, separate)
+}
+
+// `telling` has the suites that tell any test apart. It rules out most entries quickly.
+fn has_moved(entry: Entry, naming: Naming, telling: Set<Text>) -> Bool {
+  if entry.origin.count(suite => telling.has(suite))
+      <= entry.suites.count(suite => telling.has(suite)) {
+    return false
+  }
+
+  // It may have namesakes in its class as that's written, or as its origin spells it in full.
+  nesting = Set.of(entry.suites)
+  [true, entry.is_class_exact].any(is_class_exact => {
+    naming.identify(Entry { ..at_origin(entry), is_class_exact }).suites
+      .any(suite => not nesting.has(suite))
+  })
+}
+
+// Namesakes move together, so that their class keeps one spelling. `--separate` may now name any
+// suite of their origins.
+fn renest_report(edit report: Report, moved: Set<Title>, naming: Naming) {
+  claim is_renested(report, old report)
+
+  var surroundings = Set.of(report.surroundings)
+  for at, edit entry in report.entries {
+    invariant every done in 0..at {
+      is_same_listing(report.entries[done], (old report).entries[done])
+    }
+
+    invariant every next in at..report.entries.size {
+      report.entries[next] == (old report).entries[next]
+    }
+
+    if entry.origin.is_empty() or not moved.has((entry.class_name, entry.name)) { continue }
+    surroundings.extend(entry.origin)
+    renest(edit entry, naming)
+  }
+
+  report.surroundings = surroundings.keys()
+}
+
+// The rest of its origin is left out, or two namesakes' shards and hosts would tell them apart.
+fn renest(edit entry: Entry, naming: Naming) {
+  claim entry.name == old entry.name and entry.attempts == old entry.attempts
+  claim if old entry.is_class_exact {
+    entry.is_class_exact and entry.class_name == old entry.class_name
+  }
+
+  original = at_origin(entry)
+  place = naming.joined(original)
+  telling = Set.of(entry.suites + naming.identify(original).suites)
+  entry.suites = place.suites.filter(suite => telling.has(suite))
+  entry.class_name = place.class_name
+  entry.origin = place.suites
+
+  id = TestId { suites: entry.suites, class_name: entry.class_name, name: entry.name }
+  if naming.is_class_exact(id) { entry.is_class_exact = true }
+}
+
+// Whether `baseline` has all the damage and entries of `given`, though some may be nested anew.
+pub spec fn are_renested(baseline: [Report], given: [Report]) -> Bool {
+  baseline.size == given.size and every at, report in baseline { is_renested(report, given[at]) }
+}
+
+spec fn is_renested(report: Report, given: Report) -> Bool {
+  report.name == given.name
+    and report.damage == given.damage
+    and report.listed_damage == given.listed_damage
+    and report.entries.size == given.entries.size
+    and every at, entry in report.entries { is_same_listing(entry, given.entries[at]) }
+}
+
+spec fn is_same_listing(entry: Entry, given: Entry) -> Bool {
+  if given.origin.is_empty() { return entry == given }
+  entry.name == given.name
+    and entry.attempts == given.attempts
+    and (not given.is_class_exact
+      or (entry.is_class_exact and entry.class_name == given.class_name))
+}
