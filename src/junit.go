@@ -48,12 +48,22 @@ func isOtherXML(decoder *xml.Decoder) bool {
 // XML forbids the escape character, but runners copy terminal output into their reports anyway.
 var terminalCode = regexp.MustCompile(`(?:\x1b|&#27;|&#x1[bB];)\[[0-9;?]*[A-Za-z]`)
 
+// dropTerminalCodes looks for an escape first, since the pattern is slow and few reports have one.
+func dropTerminalCodes(source []byte) []byte {
+	for _, escape := range []string{"\x1b", "&#27;", "&#x1b;", "&#x1B;"} {
+		if bytes.Contains(source, []byte(escape)) {
+			return terminalCode.ReplaceAll(source, nil)
+		}
+	}
+	return source
+}
+
 func newDecoder(source []byte) *xml.Decoder {
 	source = bytes.TrimPrefix(source, []byte("\uFEFF"))
 
 	// Dropping a terminal code mustn't make a pair of two surrogates, or spell one that goes unseen.
 	source, before := joinSurrogates(source)
-	source, after := joinSurrogates(terminalCode.ReplaceAll(source, nil))
+	source, after := joinSurrogates(dropTerminalCodes(source))
 
 	decoder := xml.NewDecoder(readerOf(source, cmp.Or(after, before)))
 	decoder.CharsetReader = toUTF8
