@@ -93,6 +93,24 @@ assert merge(0, "setups.xml", "workers", *planning)[-2:] == [
     f"PASSED: {TEST_COUNT + len(classes)} tests, {TEST_COUNT} passed, {len(classes)} flaky",
 ]
 
+# Every test gains a namesake in a second browser.
+cases = "".join(case(number, False) for number in range(TEST_COUNT // 2))
+write("chromium.xml", "chromium", cases)
+write("both.xml", "", "".join(f'<testsuite name="{name}">{cases}</testsuite>' for name in ["chromium", "firefox"]))
+merge(0, "chromium.xml", "-o", "one.xml")
+assert merge(0, "both.xml", "--baseline", "one.xml", "-o", "two.xml")[0].endswith(f": {TEST_COUNT // 2} new tests")
+
+# Many reports are cut, and every other one is kept for its failure. The names are in surrogates.
+os.mkdir("cut")
+for number in range(2_000):
+    failure = "<failure><![CDATA[&#xD800;]]></failure>" * (number % 2)
+    with open(f"cut/{number:04}.xml", "w") as file:
+        file.write(f'<testsuite><testcase name="&#{55357 + number // 1000};&#{56320 + number % 1000};">{failure}</testcase>')
+summary = merge(1, "cut", "--baseline", "retry.xml", "-o", "planned.xml", "--retry", "plan.json")
+assert "1000 passed, 1000 failed" in summary[-1], summary[-1]
+with open("plan.json") as file:
+    assert json.load(file)["discard"] == [f"cut/{number:04}.xml" for number in range(0, 2_000, 2)]
+
 # Many reports are lost, and each is named twice. Merging the result again changes nothing.
 missing = [f"lost-{number}.xml" for number in range(5_000)]
 summary = merge(3, "good.xml", *missing, *missing, "-o", "cut.xml")
