@@ -44,7 +44,7 @@ Each operand is a report, or a folder with .xml files below it.
 **Don't give `--baseline` a pattern,** such as `old/*.xml`, since the shell makes all but its first
 match reports of this run. Name the folder, or repeat the option. To catch that slip, a report is
 refused if it's the very next argument after `--baseline FILE`, and both are files in one folder.
-`--baseline=FILE` is never refused. A pattern that matches folders, or files in different folders,
+One after `--baseline=FILE` isn't. A pattern that matches folders, or files in different folders,
 isn't caught.
 
 | Exit code | Verdict |
@@ -199,9 +199,9 @@ done
 exit $code
 ```
 
-A report that was kept for a failure is discarded by a later plan, once that test has passed or failed
-in a whole report. That takes a round of its own, with nothing to rerun, so a run whose pass only comes
-in the last round is still incomplete. **A later discard can make a flaky test a plain pass,** even
+A report that was kept for a failure is discarded by a later plan, once that test has passed or
+failed in a whole report. That can take a round with nothing to rerun, so the run is still incomplete
+if the pass only comes in the last round. **A later discard can make a flaky test a plain pass,** even
 under `--fail-on-flaky`, since the next merge knows nothing of the discarded report's failure.
 
 **A lost test that the baseline lacks can't be planned.** If a new test was in the part of a report
@@ -269,8 +269,9 @@ Reading a report:
   is always merged.
 
 Nesting a merged baseline's tests anew, by their origins:
-- It loses no entry and no damage. Each entry keeps its name and attempts, a Node test keeps its class,
-  and an entry with no origin isn't changed. Where the others go is only tested.
+- It loses no entry and no damage. Each entry keeps its name and attempts, a Node test keeps its
+  class, and an entry with no origin isn't changed. Writing and reading the origins is only tested,
+  and so is where the other entries go.
 
 Matching entries to tests, after that, and once `Cart` in the suite `shop` has become `shop.Cart`:
 - Two of this run's entries are one test only if they have the same name and class. A Node test
@@ -310,9 +311,11 @@ The merged report and the command:
 - Every suite, at any depth, is given the totals of the cases that are written beneath it: tests,
   failures, errors, skips, flakes and time.
 - The command merges what was read for its operands and `--baseline`, under its options, and saves
-  that run's report. A merge exits with 0 only if the run passed and the report was saved.
+  that run's report. The baseline may be nested anew first. A merge exits with 0 only if the run
+  passed and the report was saved.
 - Any plan is made from that run, and changes neither its merged report nor its verdict.
-- Nothing is merged or saved if a `--separate` is no test's suite or host, unless there's damage.
+- Nothing is merged or saved if a `--separate` is no test's suite or host, even in a baseline's
+  origins, unless there's damage.
 
 ## What's checked at run time
 Each case that Go returns has to be in one of its suites, and each suite has to follow its parent.
@@ -344,8 +347,8 @@ Go can't return a suite for a file that it says has no suite or test.
 - That a merged baseline expects just the tests that its reports would, whatever tells them apart
   later, and so that nesting it anew never makes two tests one. That's tried on generated reports
   that list each test in one place, and spell each class one way.
-- Which terminal codes are dropped, and which reason a damaged report is given. That references such
-  as `&#55357;&#56832;` are read as the character that they spell, and that a lone surrogate is damage.
+- Which terminal codes are dropped, and which reason a damaged report is given. That a pair such as
+  `&#55357;&#56832;` is read as the character that it spells, and that a lone surrogate is damage.
 - That `--out`, `--retry`, `--baseline` and the reports are refused if they overlap, that a wrong
   `--workers` is, and that a good `--separate` isn't. When a report straight after `--baseline FILE`
   is refused. That each file is saved where it's asked for.
@@ -356,6 +359,6 @@ options, nestings, hosts, reruns and cuts, and compares every total. src/node.te
 rules, and src/matching.tests mixes Node entries with others, in classes that are easily confused.
 src/retrying.tests has setup failures, the plan and its workers.
 
-Everything is held in memory. A million tests, with a baseline, took 23 seconds and 1.7 GB. A
-million Node tests, each in a class of its own, took 43 seconds and 2 GB. Clearing a setup failure
+Everything is held in memory. A million tests, with a baseline, took 26 seconds and 2 GB. A
+million Node tests, each in a class of its own, took 43 seconds and 2.3 GB. Clearing a setup failure
 and planning the retry added about an eighth to that time.

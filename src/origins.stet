@@ -110,6 +110,13 @@ fn renest_report(edit report: Report, moved: Set<Title>, naming: Naming) {
       report.entries[next] == (old report).entries[next]
     }
 
+    invariant every name: Text {
+      if surroundings.has(name) {
+        (old report).surroundings.has(name)
+          or any each in (old report).entries { each.origin.has(name) }
+      }
+    }
+
     if entry.origin.is_empty() or not moved.has((entry.class_name, entry.name)) { continue }
     surroundings.extend(entry.origin)
     renest(edit entry, naming)
@@ -145,6 +152,9 @@ spec fn is_renested(report: Report, given: Report) -> Bool {
   report.name == given.name
     and report.damage == given.damage
     and report.listed_damage == given.listed_damage
+    and (every name in report.surroundings {
+      given.surroundings.has(name) or any entry in given.entries { entry.origin.has(name) }
+    })
     and report.entries.size == given.entries.size
     and every at, entry in report.entries { is_same_listing(entry, given.entries[at]) }
 }
