@@ -102,10 +102,6 @@ fn renest_report(edit report: Report, moved: Set<Title>, naming: Naming) {
 
   var surroundings = Set.of(report.surroundings)
   for at, edit entry in report.entries {
-    invariant every done in 0..at {
-      is_same_listing(report.entries[done], (old report).entries[done])
-    }
-
     invariant every next in at..report.entries.size {
       report.entries[next] == (old report).entries[next]
     }

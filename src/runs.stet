@@ -381,6 +381,8 @@ pub proof fn losses_show(
     ) else return
     prove any each in reports { each.entries.has(entry) }
     other = reports.first_where(each => each.entries.has(entry)) else return
+
+    // The two entries are one test, and each keeps its own name and class.
     identity.keeps_its_title(naming, reports, baseline, report, expected)
     identity.keeps_its_title(naming, reports, baseline, other, entry)
   }
