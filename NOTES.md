@@ -94,8 +94,8 @@ None.
   lists it. One that came from a merged report is dropped if it would now be another test's, and
   isn't used if it lacks a suite that's around the test.
 - `--separate` may name a suite or host that's only in a merged baseline's origins.
-- A merged baseline's `Cart` from the suite `shop` only becomes `shop.Cart` by its origin if more of
-  that origin now tells it apart. Otherwise it's missed as `Cart`, if no new test stands for it.
+- A merged baseline's `Cart` from the suite `shop` only becomes `shop.Cart` by its origin if this
+  run lists it there, or more of that origin now tells it apart. Otherwise it's missed as `Cart`.
 - A setup failure's gained passes take no time, and are listed among its own in the order of the
   reports. A report may clear it though some of the class's tests failed or were skipped there.
 - A baseline that has only setup failures, or only tests that `--removed` names, still has tests, so

@@ -57,8 +57,8 @@ fn at_origin(entry: Entry) -> Entry {
   }
 }
 
-// Learns how the tests are named. If more of a baseline's origin now tells a test apart, that test
-// is first nested as a merge would nest it today.
+// Learns how the tests are named. Any of a merged baseline's tests that has moved is first nested
+// as a merge would nest it today.
 pub fn learn_naming(reports: [Report], edit baseline: [Report], separate: [Text]) -> Naming {
   claim result.is_learned_from(reports, baseline)
   claim every suite: Text { result.separates(suite) == separate.has(suite) }
@@ -67,32 +67,51 @@ pub fn learn_naming(reports: [Report], edit baseline: [Report], separate: [Text]
   claim are_renested(baseline, old baseline)
 
   naming = Naming.learn(reports, baseline, separate)
-  telling = naming.telling_suites()
-  var moved = Set<Title>()
-  for report in baseline {
-    for entry in report.entries {
-      if has_moved(entry, naming, telling) { moved.add((entry.class_name, entry.name)) }
-    }
-  }
-
+  moved = moved_titles(reports, baseline, naming)
   if moved.is_empty() { return naming }
   for edit report in baseline { renest_report(edit report, moved, naming) }
   Naming.learn(reports, baseline, separate)
 }
 
+// A test has moved if more of its origin now tells it apart. So has one that this run lists in the
+// class that its origin spells, such as shop.Cart, since a namesake could be taken for that.
+fn moved_titles(reports: [Report], baseline: [Report], naming: Naming) -> Set<Title> {
+  telling = naming.telling_suites()
+  var moved = Set<Title>(), by_full_title = Map<Title, List<Title>>()
+  for report in baseline {
+    for entry in report.entries {
+      if entry.origin.is_empty() { continue }
+      if is_told_apart_anew(entry, naming, telling) { moved.add((entry.class_name, entry.name)) }
+
+      full = naming.joined(at_origin(entry)).class_name
+      if full != entry.class_name {
+        by_full_title.get_or_insert((full, entry.name), []).push((entry.class_name, entry.name))
+      }
+    }
+  }
+
+  if by_full_title.is_empty() { return moved }
+  for report in reports {
+    for entry in report.entries {
+      titles =
+        by_full_title.swap_remove((naming.joined(entry).class_name, entry.name)) else continue
+      moved.extend(titles)
+    }
+  }
+
+  moved
+}
+
 // `telling` has the suites that tell any test apart. It rules out most entries quickly.
-fn has_moved(entry: Entry, naming: Naming, telling: Set<Text>) -> Bool {
+fn is_told_apart_anew(entry: Entry, naming: Naming, telling: Set<Text>) -> Bool {
   if entry.origin.count(suite => telling.has(suite))
-      <= entry.suites.count(suite => telling.has(suite)) {
+      == entry.suites.count(suite => telling.has(suite)) {
     return false
   }
 
-  // It may have namesakes in its class as that's written, or as its origin spells it in full.
   nesting = Set.of(entry.suites)
-  [true, entry.is_class_exact].any(is_class_exact => {
-    naming.identify(Entry { ..at_origin(entry), is_class_exact }).suites
-      .any(suite => not nesting.has(suite))
-  })
+  in_own_class = Entry { ..at_origin(entry), is_class_exact: true }
+  naming.identify(in_own_class).suites.any(suite => not nesting.has(suite))
 }
 
 // Namesakes move together, so that their class keeps one spelling. `--separate` may now name any

@@ -1,6 +1,6 @@
 import ./merged
 import ./runs { Rules, Run }
-import ./samples { failing, passing, run_of, suite }
+import ./samples { failing, node_case, passing, run_of, suite }
 
 test "any origin can be written and read back" (origin: List<Text>) {
   named = origin.filter(name => not name.is_empty())
@@ -77,4 +77,15 @@ test "a class may be spelled in full just as its test gains a namesake" {
   run = run_of([report("shop web"), dotted], baseline: [merge_of([report("shop")])])
   expect statuses(run)
     == ["shop.Cart > t: passed", "shop.Cart > u: passed", "web > Cart > t: passed"]
+}
+
+test "a test goes to the class that its origin spells, whatever namesakes it has gained" {
+  web_cart = suite("web.Cart", passing("t"))
+  namesakes = each(
+    suite("shop.Cart", node_case("t")),
+    nested("linux", web_cart) + nested("mac", web_cart) + suite("shop.Cart", passing("u")),
+  )
+
+  run = run_of([suite("", namesakes + nested("shop"))], baseline: [merge_of([report("shop")])])
+  expect run.verdict == :passed
 }
