@@ -103,6 +103,8 @@ None.
 - A plan goes by which tests are setup failures now, and by the passes that they've gained. If a
   discard takes all of one's failures and leaves a pass or a skip, it's ordinary in the next merge.
   Another setup failure of its class then needs its result too, which may take one more plan.
+- A flaky test isn't due if the whole reports only skip it. If its pass is then discarded, while its
+  failure is in a report that's kept for another's, it's failed and due in the next merge.
 - A test that only a discardable report lists is due, even if it passed there and the baseline lacks
   it. If it's a setup failure that isn't clearable, it's stuck.
 - A merged report that lists damage is discarded under its own name.

@@ -334,7 +334,7 @@ Go can't return a suite for a file that it says has no suite or test.
   right one of a test's two places.
 - Whether a class is retried whole or test by test, how the workers share the retries, the order of
   the plan's lists, and its JSON. That no test is left failed or due once a plan with nothing stuck
-  has been followed, and every retry has passed. NOTES.md has the one case that takes a second retry.
+  has been followed, and every retry has passed. NOTES.md has the two cases that take a second retry.
   That an ordinary test's failure fails every round of a retry loop until it passes.
 - A test's own time, its messages, and whether it's written as a failure or an error. That each
   failure's details and output are written just once. The class and suites under which a suite's own

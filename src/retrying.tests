@@ -229,6 +229,24 @@ fn World.after(self, plan: Plan) -> World {
   World { ..self, files }
 }
 
+// A setup failure becomes an ordinary test if its failures are discarded and a pass or a skip is
+// left. Its class's other setup failures then need its result, which only the next plan can know.
+fn has_new_ordinary_test(earlier: World, later: World) -> Bool {
+  Group.all.any(group => earlier.setups(group).any(key => later.ordinary(group).has(key)))
+}
+
+// A flaky test isn't due if the whole reports only skip it. It has failed in the next merge if its
+// pass was discarded, and its failure was kept with another test's.
+fn has_lost_pass(earlier: World, later: World) -> Bool {
+  Group.all.flat_map(group => earlier.tests(group)).any(key => {
+    not earlier.is_due(key)
+      and passes_in(key, earlier.files)
+      and not passes_in(key, later.files)
+      and fails_in(key, later.files)
+      and later.status(key, later.files) == :failed
+  })
+}
+
 // The harm, whatever the rules are: a team does all that the plan says, and is no better off.
 fn expect_plan_to_work(world: World) {
   (_, plan) = world.merge()
@@ -237,13 +255,9 @@ fn expect_plan_to_work(world: World) {
   var earlier = copy world, later = world.after(plan)
   loop {
     (_, further) = later.merge()
-
-    // A setup failure becomes an ordinary test if its failures are discarded and a pass or a skip
-    // is left. Its class's other setup failures then need its result, which only the next plan can
-    // know.
-    if not Group.all.any(
-      group => earlier.setups(group).any(key => later.ordinary(group).has(key))
-    ) {
+    if has_lost_pass(earlier, later) {
+      if not further.stuck.is_empty() { return }
+    } else if not has_new_ordinary_test(earlier, later) {
       // All that's left is to discard the reports that were kept for their failures.
       kept = later.files.count(file => later.may_discard(file))
       expect further.retry.is_empty() and further.discard.size == kept
@@ -338,5 +352,20 @@ test "a second plan works, if a discard makes one of a class's setup failures an
   expect_as_modeled(world, 1)
   expect world.after(world.merge().1).merge().1.retry.map(each => each.label())
     == ["Cart (whole class)"]
+  expect_plan_to_work(world)
+}
+
+test "and if a discard takes a flaky test's pass, while its failure is kept with another's" {
+  name = each(Name.adds, Name.method)
+  other = Try { key: Key { group: :classless, name: :adds }, result: :flaky }
+  files: List<File> = [
+    File { tries: in_cart(:saves, :skip) + in_cart(name, :skip) },
+    File { tries: in_cart(name, :pass), is_cut: true },
+    File { tries: in_cart(name, :failure) + [other], is_cut: true },
+  ]
+
+  world = World { files, good: File { tries: in_cart(:saves, :pass) }, removed: [] }
+  expect_as_modeled(world, 1)
+  expect world.after(world.merge().1).merge().1.retry.map(each => each.class) == ["Cart"]
   expect_plan_to_work(world)
 }
