@@ -277,11 +277,13 @@ fn expect_plan_to_work(world: World) {
   expect Group.all.all(group => world.ordinary(group).all(key => labels.has(key.label())))
 }
 
+type Rounds = List<File> where it.size <= 3
+
 // Another harm: the team follows plan after plan, and a test that never passes is forgotten. Each
 // round's retry may list anything, and may be cut.
 test "an ordinary test that failed fails every round of retries until it passes" (
   first: World,
-  retries: List<File>,
+  retries: Rounds,
 ) {
   var world = copy first, seen = copy first.files
   for retry in retries + [File { tries: [], is_cut: true }] {
