@@ -4,27 +4,26 @@
 None.
 
 ## Rules that must always hold
-1. Every distinct test appears once, however often it was tried and however it was nested.
+1. Every distinct test appears once, however often it was tried and however it was nested. Node
+   tests whose classes or names differ are distinct, however they are divided among reports.
 2. A suite's totals equal the tests listed beneath it.
 3. A test that both failed and passed is called flaky, and no other test is. A pass that a setup
-   failure gains from its class counts, here and in rule 5.
+   failure gains from its class counts.
 4. A truncated report can never produce an overall pass.
-5. A run never passes while one of its tests failed and never passed. A to-do test hasn't failed.
-6. An ordinary test from the last good run can't go missing unnoticed.
-7. Node tests whose classes or names differ are never taken for one test, however they are divided
-   among reports.
-8. A merged report, used as the baseline for the same reports, shows no test as new and none as
-   never run. Rule 6 outranks this: a test that it already marks as never run is still missing.
-9. An entry whose status or result isn't known to mean a pass never counts as one.
-10. A merged report, merged again by itself, gives the same verdict and counts, under the same
-    choice of `--fail-on-flaky`. README.md gives the one limit, for very deep nesting.
-11. Only its own pass cancels an ordinary test's failure.
-12. Every test that's called failed or never ran is retried by the plan, singly or with its class,
-    or is stuck.
-13. A plan never changes the verdict or the merged report.
-14. The verdict and the plan are what they would be if the ignored files weren't there.
-15. A file that lists a test is never ignored.
-16. If a test failed and never passed, no plan discards every report in which it failed.
+5. A run never passes while one of its tests failed and never passed. Only its own pass cancels an
+   ordinary test's failure, though a setup failure may gain one. A to-do test hasn't failed.
+6. An entry whose status or result isn't known to mean a pass never counts as one.
+7. An ordinary test from the last good run can't go missing unnoticed.
+8. A merged report reads back as its run. Merged again by itself, it gives the same verdict and
+   counts, under the same choice of `--fail-on-flaky`. As the baseline for the same reports, it shows
+   no test as new, and none as never run unless it already marks it so. README.md gives the one
+   limit, for very deep nesting.
+9. A plan loses no failure. Every test that's called failed or never ran is retried, singly or with
+   its class, or is stuck. If a test failed and never passed, no plan discards every report in which
+   it failed.
+10. A plan never changes the verdict or the merged report.
+11. Ignoring a file changes neither the verdict nor the plan, and a file that lists a test is never
+    ignored.
 
 ## Other rules
 - Two entries with one name, in the same suite of one report, are one test, since many runners

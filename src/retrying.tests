@@ -298,7 +298,7 @@ test "an ordinary test that failed fails every round of retries until it passes"
   }
 }
 
-// Rules 8 and 10 of NOTES.md.
+// Rule 8 of NOTES.md.
 fn expect_to_read_back(world: World) {
   (run, _) = world.merge()
   var written = [Report.read("merged.xml", merged.xml(run))]
