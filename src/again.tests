@@ -1,9 +1,9 @@
 // A merged report, merged again by itself, gives the same verdict and counts. The runs here are
 // full of names that a merged report uses for marks of its own, or that XML can't give back.
 import ./merged
-import ./origins
 import ./reports { Report }
 import ./runs { Rules, Run }
+import ./samples { run_from }
 import ./summary
 
 table FileName | spelling: Str {
@@ -55,12 +55,6 @@ fn File.read(self) -> Report {
   Report.read(@name.spelling, "<testsuites>{suites.join("")}{@ending.xml}")
 }
 
-fn merge(reports: [Report], baseline: [Report], separate: [Text], rules: Rules) -> Run {
-  var last_good = copy baseline
-  naming = origins.learn_naming(reports, edit last_good, separate)
-  runs.merge(reports, last_good, naming, rules)
-}
-
 fn verdict_line(run: Run) -> Text {
   summary.text(run).lines().last() else panic("there's a verdict")
 }
@@ -68,15 +62,15 @@ fn verdict_line(run: Run) -> Text {
 fn expect_same_again(files: [File], baseline: [File], separate: [Word], rules: Rules) {
   reports = files.map(file => file.read())
   last_good = baseline.map(file => file.read())
-  first = merge(reports, last_good, separate.map(word => "{word.spelling}"), rules)
+  first = run_from(reports, rules, last_good, separate.map(word => "{word.spelling}"))
   written = Report.read("merged.xml", merged.xml(first))
-  again = merge([written], [], [], rules)
+  again = run_from([written], rules)
   expect verdict_line(again) == verdict_line(first)
   expect again.damage == first.damage
   expect Set.of(first.damage.map(each => each.report)).size == first.damage.size
 
   // As a baseline, it has the same damage, and no more tests.
-  later = merge([], [written], [], rules)
+  later = run_from([], rules, [written])
   expect later.damage == first.damage and later.tests.size == first.tests.size
 }
 
@@ -103,5 +97,5 @@ test "so does that of any one entry, as a report or as a baseline" {
 test "and that of damaged reports with any names" {
   files = FileName.all.map(name => File { name, listings: [], ending: :cut })
   expect_same_again(files, [], [], Rules {})
-  expect merge(files.map(file => file.read()), [], [], Rules {}).damage.size == files.size
+  expect run_from(files.map(file => file.read())).damage.size == files.size
 }

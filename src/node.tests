@@ -2,8 +2,8 @@
 // written from the rules for Node entries.
 import ./attempts { Status }
 import ./merged
-import ./runs { Rules, Run }
-import ./samples { Word, failing, node_case, node_failure, passing, run_of, suite }
+import ./runs { Rules }
+import ./samples { Word, failing, node_case, node_failure, passing, run_of, statuses, suite }
 
 type Groups = List<Word> where it.size <= 3
 type Name = works | saves
@@ -82,7 +82,7 @@ test "a Node test has passed only if some report has its pass and no failure" (
   shards: List<Shard>,
 ) {
   run = run_of(shards.map(shard => xml_of(shard)))
-  var statuses = List<Status>()
+  var modeled = List<Status>()
   for test in run.sorted_tests() {
     title = (test.id.class_name, test.id.name)
     status = modeled_status(
@@ -91,12 +91,12 @@ test "a Node test has passed only if some report has its pass and no failure" (
       )
     )
     expect test.status == status
-    statuses.push(status)
+    modeled.push(status)
   }
 
-  has_pass = statuses.has(:passed) or statuses.has(:flaky)
-  expect (run.verdict == :failed) == statuses.has(:failed)
-  expect (run.verdict == :passed) == (has_pass and not statuses.has(:failed))
+  has_pass = modeled.has(:passed) or modeled.has(:flaky)
+  expect (run.verdict == :failed) == modeled.has(:failed)
+  expect (run.verdict == :passed) == (has_pass and not modeled.has(:failed))
 }
 
 table Ending       | xml: Str                                   | says_failed: Bool {
@@ -130,33 +130,29 @@ test "a report is damaged exactly when it closes with a failure that it doesn't 
   expect not (says_failed and run.verdict == :passed)
 }
 
-fn labels(run: Run) -> List<Text> {
-  run.sorted_tests().map(test => "{test.id.label()}: {test.status.name}")
-}
-
 test "two hosts or two <testsuites> in one report are two Node tests" {
   wrapper = each("testsuite hostname", "testsuites name")
   (tag, _) = wrapper.cut(' ')
   first = "<{wrapper}='a'>{suite("Cart", node_case("works", node_failure))}</{tag}>"
   second = "<{wrapper}='b'>{suite("Cart", node_case("works"))}</{tag}>"
-  expect labels(run_of(["<testsuites>{first}{second}</testsuites>"]))
+  expect statuses(run_of(["<testsuites>{first}{second}</testsuites>"]))
     == ["a > Cart > works: failed", "b > Cart > works: passed"]
 }
 
 test "a dot in a Node test's class doesn't make a package of what's before it" {
   short = "<testsuites name='shop'>{suite("Cart", node_case("works", node_failure))}</testsuites>"
   dotted = suite("shop.Cart", node_case("works"))
-  expect labels(run_of([short, dotted])) == ["Cart > works: failed", "shop.Cart > works: passed"]
-  expect labels(run_of([dotted], baseline: [each("{short}", merged.xml(run_of([short])))]))
+  expect statuses(run_of([short, dotted])) == ["Cart > works: failed", "shop.Cart > works: passed"]
+  expect statuses(run_of([dotted], baseline: [each("{short}", merged.xml(run_of([short])))]))
     == ["Cart > works: never_ran", "shop.Cart > works: passed"]
 }
 
 test "a Node entry's failure discounts only the passes of other Node entries" {
   failure = node_case("works", node_failure)
-  expect labels(run_of([suite("Cart", failure + passing("works"))])) == ["Cart > works: flaky"]
-  expect labels(run_of([suite("Cart", failing("works") + node_case("works"))]))
+  expect statuses(run_of([suite("Cart", failure + passing("works"))])) == ["Cart > works: flaky"]
+  expect statuses(run_of([suite("Cart", failing("works") + node_case("works"))]))
     == ["Cart > works: flaky"]
-  expect labels(run_of([suite("Cart", node_case("works", "<flakyFailure/>"))]))
+  expect statuses(run_of([suite("Cart", node_case("works", "<flakyFailure/>"))]))
     == ["Cart > works: flaky"]
 }
 
@@ -170,7 +166,7 @@ test "Node tests stay apart when they're merged in stages" {
   short = "<testsuites name='shop'>{suite("Cart", node_case("works", node_failure))}</testsuites>"
   first = merged.xml(run_of([short], separate: ["shop"]))
   second = merged.xml(run_of([suite("shop.Cart", node_case("works"))]))
-  expect labels(run_of([first, second])) == ["Cart > works: failed", "shop.Cart > works: passed"]
-  expect labels(run_of([second], baseline: [first]))
+  expect statuses(run_of([first, second])) == ["Cart > works: failed", "shop.Cart > works: passed"]
+  expect statuses(run_of([second], baseline: [first]))
     == ["Cart > works: never_ran", "shop.Cart > works: passed"]
 }

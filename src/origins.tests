@@ -1,6 +1,6 @@
 import ./merged
-import ./runs { Rules, Run }
-import ./samples { failing, node_case, passing, run_of, suite }
+import ./runs { Rules }
+import ./samples { failing, node_case, passing, run_of, statuses, suite }
 
 test "any origin can be written and read back" (origin: List<Text>) {
   named = origin.filter(name => not name.is_empty())
@@ -20,10 +20,6 @@ fn report(paths: Str) -> Text { suite("", paths.words().map(path => nested(path)
 
 fn merge_of(files: [Text], separate: [Text] = []) -> Text {
   merged.xml(run_of(files, separate: separate))
-}
-
-fn statuses(run: Run) -> List<Text> {
-  run.sorted_tests().map(test => "{test.id.label()}: {test.status.name}")
 }
 
 test "a test that was listed in several places is expected in the first" {

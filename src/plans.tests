@@ -1,7 +1,6 @@
-import ./identity { Naming }
 import ./merged
 import ./runs { Rules }
-import ./samples { failing, passing, run_of, skipping, suite }
+import ./samples { failing, passing, reports_of, run_of, skipping, suite }
 
 // Plans for files named 1.xml, 2.xml and so on.
 fn plan_of(
@@ -10,9 +9,7 @@ fn plan_of(
   rules: Rules = Rules {},
   count: Worker = 1,
 ) -> Plan {
-  reports = List.filled_by(files.size, index => Report.read("{index + 1}.xml", files[index]))
-  last_good = baseline.map(xml => Report.read("good.xml", xml))
-  plan(runs.merge(reports, last_good, Naming.learn(reports, last_good, []), rules), reports, count)
+  plan(run_of(files, rules, baseline), reports_of(files), count)
 }
 
 fn Plan.labels(self) -> List<Text> { @retry.map(each => each.label()) }

@@ -1,12 +1,11 @@
 // Makes up runs with setup failures and damaged reports, and compares their merge and their plan
 // with a slow model that's written from README.md. Then it follows the plan, as a team would.
 import ./attempts { Status }
-import ./identity { Naming }
 import ./merged
-import ./origins
 import ./plans { Plan }
 import ./reports { Report }
 import ./runs { Rules, Run }
+import ./samples { run_from }
 import ./summary
 
 // These two tables are in the merged report's order.
@@ -185,7 +184,7 @@ fn World.merge(self, worker_count: FewWorkers = 1) -> (Run, Plan) {
   reports = List.filled_by(@files.size, at => @files[at].read("{at}.xml"))
   baseline = [@good.read("good.xml")]
   rules = Rules { removed: Set.of(@removed.map(key => key.label())) }
-  run = runs.merge(reports, baseline, Naming.learn(reports, baseline, ["firefox"]), rules)
+  run = run_from(reports, rules, baseline, ["firefox"])
   (run, plans.plan(run, reports, worker_count))
 }
 
@@ -301,13 +300,12 @@ test "an ordinary test that failed fails every round of retries until it passes"
 // Rule 8 of NOTES.md.
 fn expect_to_read_back(world: World) {
   (run, _) = world.merge()
-  var written = [Report.read("merged.xml", merged.xml(run))]
-  again = runs.merge(written, [], Naming.learn(written, [], []), Rules {})
+  written = [Report.read("merged.xml", merged.xml(run))]
+  again = run_from(written)
   expect summary.text(again).lines().last() == summary.text(run).lines().last()
 
   reports = world.files.map(file => file.read("a.xml"))
-  naming = origins.learn_naming(reports, edit written, ["firefox"])
-  later = runs.merge(reports, written, naming, Rules {})
+  later = run_from(reports, Rules {}, written, ["firefox"])
   expect later.tests.size == run.tests.size and later.tests.all((id, _) => later.last_good.has(id))
 }
 

@@ -1,8 +1,4 @@
-import ./samples { failing, passing, run_of, skipping, suite }
-
-fn statuses(run: Run) -> List<Text> {
-  run.tests.map((id, attempts) => "{id.label()}: {status_of(attempts).name}")
-}
+import ./samples { failing, passing, run_of, skipping, statuses, suite }
 
 fn first_try() -> Text {
   suite("shard-1", suite("Cart", passing("adds") + failing("totals")))

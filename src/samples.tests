@@ -13,18 +13,36 @@ pub fn failing(name: Str, message: Str = "wrong") -> Text {
   "<testcase name='{name}'><failure message='{message}'/></testcase>"
 }
 
-// Merges files named 1.xml, 2.xml and so on.
+// Reads files named 1.xml, 2.xml and so on.
+pub fn reports_of(files: [Text]) -> List<Report> {
+  List.filled_by(files.size, at => Report.read("{at + 1}.xml", files[at]))
+}
+
+// Merges as the command does, which includes nesting a merged baseline anew.
+pub fn run_from(
+  reports: [Report],
+  rules: Rules = Rules {},
+  baseline: [Report] = [],
+  separate: [Text] = [],
+) -> Run {
+  var nested = copy baseline
+  naming = origins.learn_naming(reports, edit nested, separate)
+  runs.merge(reports, nested, naming, rules)
+}
+
+// The same, from each file's XML.
 pub fn run_of(
   files: [Text],
   rules: Rules = Rules {},
   baseline: [Text] = [],
   separate: [Text] = [],
 ) -> Run {
-  var reports = List<Report>()
-  for index, xml in files { reports.push(Report.read("{index + 1}.xml", xml)) }
-  var last_good = baseline.map(xml => Report.read("good.xml", xml))
-  naming = origins.learn_naming(reports, edit last_good, separate)
-  runs.merge(reports, last_good, naming, rules)
+  run_from(reports_of(files), rules, baseline.map(xml => Report.read("good.xml", xml)), separate)
+}
+
+// Each test's label and status, in the merged report's order.
+pub fn statuses(run: Run) -> List<Text> {
+  run.sorted_tests().map(test => "{test.id.label()}: {test.status.name}")
 }
 
 // These two are as `node --test` writes them.
