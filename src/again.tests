@@ -16,7 +16,8 @@ table FileName | spelling: Str {
   encoded      | "%20a.xml"
 }
 
-table Word | spelling: Str {
+// A merged report has to mark some of these as exact, when they're classes.
+table Name | spelling: Str {
   unnamed  | ""
   cart     | "Cart"
   generic  | "test"
@@ -36,7 +37,7 @@ table Result        | xml: Str {
   like_never_ran    | "><error type='merge-reports.NeverRan'/><system-out/></testcase>"
 }
 
-data Listing { host: Word, suite: Word, class: Word, result: Result }
+data Listing { host: Name, suite: Name, class: Name, result: Result }
 
 table Ending  | xml: Str {
   whole       | "</testsuites>"
@@ -59,7 +60,7 @@ fn verdict_line(run: Run) -> Text {
   summary.text(run).lines().last() else panic("there's a verdict")
 }
 
-fn expect_same_again(files: [File], baseline: [File], separate: [Word], rules: Rules) {
+fn expect_same_again(files: [File], baseline: [File], separate: [Name], rules: Rules) {
   reports = files.map(file => file.read())
   last_good = baseline.map(file => file.read())
   first = run_from(reports, rules, last_good, separate.map(word => "{word.spelling}"))
@@ -77,7 +78,7 @@ fn expect_same_again(files: [File], baseline: [File], separate: [Word], rules: R
 test "any run's merged report gives the same verdict, counts and damage" (
   files: List<File>,
   baseline: List<File>,
-  separate: List<Word>,
+  separate: List<Name>,
   fails_on_flaky: Bool,
 ) {
   expect_same_again(files, baseline, separate, Rules { fails_on_flaky })
@@ -85,7 +86,7 @@ test "any run's merged report gives the same verdict, counts and damage" (
 
 // In a drawn run, a second entry of the same test often hides what became of the first.
 test "so does that of any one entry, as a report or as a baseline" {
-  (suite, class) = (each(Word.all), each(Word.all))
+  (suite, class) = (each(Name.all), each(Name.all))
   for result in Result.all {
     listing = Listing { host: :unnamed, suite, class, result }
     file = File { name: :plain, listings: [listing], ending: :whole }

@@ -3,7 +3,7 @@
 import ./merged
 import ./reports { Report }
 import ./runs { Rules }
-import ./samples { Word, node_case, passing, run_of, suite }
+import ./samples { Word, Wrappers, node_case, passing, run_of, suite, wrapped }
 import ./summary
 
 fn expect_no_change(files: [Text], separate: [Text] = []) {
@@ -44,28 +44,14 @@ test "but a baseline that lost results still stops a pass" {
   expect run_of([works], baseline: [merged.xml(each(damaged, missing))]).verdict == :incomplete
 }
 
-type Tag = testsuite | testsuites
-
-data Wrapper { tag: Tag, name: Word, host: Word }
-
-type Wrappers = List<Wrapper> where it.size <= 3
-
 // All of them have one name, so that they often clash.
 data Listing { wrappers: Wrappers, class: Word }
 
 fn xml_of(listings: [Listing]) -> Text {
-  var body = ""
-  for listing in listings {
-    var nested = "<testcase classname='{listing.class.spelling}' name='works'/>"
-    for each in listing.wrappers {
-      names = "name='{each.name.spelling}' hostname='{each.host.spelling}'"
-      nested = "<{each.tag.name} {names}>{nested}</{each.tag.name}>"
-    }
-
-    body += nested
-  }
-
-  "<testsuites>{body}</testsuites>"
+  cases = listings.map(
+    each => wrapped("<testcase classname='{each.class.spelling}' name='works'/>", each.wrappers)
+  )
+  "<testsuites>{cases.join("")}</testsuites>"
 }
 
 test "every test matches itself, and is still its own test when it's merged again" (

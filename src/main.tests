@@ -1,7 +1,7 @@
 // These tests run the real main on a simulated machine.
 import json
 import server/scenarios { CommandResult, check_all_or_nothing, read_file, run_command, write_file }
-import ./samples { Word, failing, node_case, node_failure, passing, suite }
+import ./samples { Word, Wrappers, failing, node_case, node_failure, passing, suite, wrapped }
 
 fn with_tool(scene: fn()) {
   scenarios.run(main, autostart: false, () => {
@@ -436,10 +436,6 @@ test "a --separate may be in the baseline, or in what a damaged report lost" wit
   })
 }
 
-data Wrapper { is_plural: Bool, name: Word, host: Word }
-
-type Wrappers = List<Wrapper> where it.size <= 3
-
 table Content | xml: Str                                | is_test: Bool {
   nothing     | ""                                      | false
   classless   | "<testcase name='t'/>"                  | true
@@ -448,22 +444,11 @@ table Content | xml: Str                                | is_test: Bool {
   own_failure | "<error/>"                              | true
 }
 
-// The wrappers are from the innermost out.
 data Branch { wrappers: Wrappers, content: Content }
 
 fn xml_of(branches: [Branch]) -> Text {
-  var body = ""
-  for branch in branches {
-    var nested = "{branch.content.xml}"
-    for each in branch.wrappers {
-      tag = if each.is_plural { "testsuites" } else { "testsuite" }
-      nested = "<{tag} name='{each.name.spelling}' hostname='{each.host.spelling}'>{nested}</{tag}>"
-    }
-
-    body += nested
-  }
-
-  "<testsuites>{body}</testsuites>"
+  contents = branches.map(each => wrapped(each.content.xml, each.wrappers))
+  "<testsuites>{contents.join("")}</testsuites>"
 }
 
 fn Branch.has_test_in(self, word: Word) -> Bool {

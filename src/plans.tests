@@ -1,6 +1,6 @@
 import ./merged
 import ./runs { Rules }
-import ./samples { failing, passing, reports_of, run_of, skipping, suite }
+import ./samples { cart, failing, passing, reports_of, run_of, skipping, suite }
 
 // Plans for files named 1.xml, 2.xml and so on.
 fn plan_of(
@@ -13,8 +13,6 @@ fn plan_of(
 }
 
 fn Plan.labels(self) -> List<Text> { @retry.map(each => each.label()) }
-
-fn cart(body: Str) -> Text { suite("Cart", body) }
 
 fn cut(xml: Str) -> Text { xml.trim_suffix("</testsuite>") }
 

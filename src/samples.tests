@@ -5,6 +5,8 @@ import ./runs { Rules, Run }
 
 pub fn suite(name: Str, body: Str) -> Text { "<testsuite name='{name}'>{body}</testsuite>" }
 
+pub fn cart(body: Str) -> Text { suite("Cart", body) }
+
 pub fn passing(name: Str) -> Text { "<testcase name='{name}'/>" }
 
 pub fn skipping(name: Str) -> Text { "<testcase name='{name}'><skipped/></testcase>" }
@@ -59,4 +61,21 @@ pub table Word | spelling: Str {
   shop         | "shop"
   dotted       | "shop.Cart"
   generic      | "test"
+}
+
+pub type SuiteTag = testsuite | testsuites
+
+// A suite to generate around a test. A list of them is from the innermost out.
+pub data Wrapper { tag: SuiteTag, name: Word, host: Word }
+
+pub type Wrappers = List<Wrapper> where it.size <= 3
+
+pub fn wrapped(body: Str, wrappers: [Wrapper]) -> Text {
+  var xml = "{body}"
+  for each in wrappers {
+    names = "name='{each.name.spelling}' hostname='{each.host.spelling}'"
+    xml = "<{each.tag.name} {names}>{xml}</{each.tag.name}>"
+  }
+
+  xml
 }

@@ -1,10 +1,8 @@
 import ./attempts { Status }
 import ./merged
 import ./runs { Rules, Run }
-import ./samples { failing, passing, run_of, skipping, suite }
+import ./samples { cart, failing, passing, run_of, skipping, suite }
 import ./summary
-
-fn cart(body: Str) -> Text { suite("Cart", body) }
 
 fn any_setup_name() -> Text {
   each("", "(the suite itself)", "initializationError", "executionError", "classMethod")
