@@ -1,9 +1,10 @@
 // These tests run the real main on a simulated machine.
 import json
 import server/scenarios { CommandResult, check_all_or_nothing, read_file, run_command, write_file }
-import ./samples { Word, Wrappers, failing, node_case, node_failure, passing, suite, wrapped }
+import ./samples { boom, failing, node_case, node_failure, passing, shop, suite }
 
-fn with_tool(scene: fn()) {
+// Runs a scene on a machine that has a few reports already.
+pub fn with_tool(scene: fn()) {
   scenarios.run(main, autostart: false, () => {
     write_file("first.xml", suite("linux", suite("Cart", passing("adds") + failing("totals"))))
     write_file("retry.xml", suite("retry", suite("Cart", passing("totals"))))
@@ -15,10 +16,44 @@ fn with_tool(scene: fn()) {
   })
 }
 
-fn exit_code(arguments: Str) -> Int { run_command("{arguments} -o out.xml").exit_code }
+pub fn write_report(name: Str, parts: [Text], declared: Str = "") {
+  write_file(name, "<testsuites tests='{declared}'>{parts.join("\n")}</testsuites>")
+}
 
-fn refusal(reason: Str) -> CommandResult {
+pub fn write_browsers() {
+  write_file("firefox.xml", suite("firefox", suite("A", failing("t", "boom"))))
+  write_file("chromium.xml", suite("chromium", suite("A", passing("t"))))
+}
+
+pub fn write_browser_passes(name: Str, host: Str, browsers: [Str]) {
+  write_report(name, browsers.map(browser => {
+    "<testsuite name='{browser}' hostname='{host}'>{shop("Cart", "t")}</testsuite>"
+  }))
+}
+
+pub fn exit_code(arguments: Str) -> Int { run_command("{arguments} -o out.xml").exit_code }
+
+// Checks a command's exit code, and the lines that it prints.
+pub fn expect_summary(arguments: Str, exit_code: Int, lines: [Text]) {
+  expect run_command(arguments) == CommandResult { exit_code, stdout: lines.join("\n") + "\n" }
+}
+
+// Checks plan.json, whatever its spacing.
+pub fn expect_plan(verdict: Str, retry: [Text] = [], stuck: [Text] = [], discard: [Text] = []) {
+  lists = [("retry", retry), ("stuck", stuck), ("discard", discard)].map(
+    ((key, items)) => "\"{key}\":[{items.join(",")}]"
+  )
+  expect read_file("plan.json") is some(text)
+    and json.encode(json.decode<json.Tree>(text))
+      == "\{\"verdict\":\"{verdict}\",{lists.join(",")}}"
+}
+
+pub fn refusal(reason: Str) -> CommandResult {
   CommandResult { exit_code: 2, stderr: "merge-reports: {reason}\n" }
+}
+
+pub fn unknown_separate(name: Str) -> CommandResult {
+  refusal("--separate {name} isn't the suite or host of any test")
 }
 
 test "it saves the merged report and prints the summary" with scenarios {
@@ -69,99 +104,6 @@ test "whatever fails, the merged report is never half written" with scenarios {
   })
 }
 
-test "a merged report is the next run's baseline" with scenarios {
-  with_tool(() => {
-    expect run_command("first.xml retry.xml -o good.xml").exit_code == 0
-    result = run_command("retry.xml --baseline good.xml -o out.xml")
-    expect result.exit_code == 3 and result.stdout.starts_with("Never ran (1):\n  Cart > adds\n")
-    expect exit_code("retry.xml --baseline good.xml --removed 'Cart > adds'") == 0
-    expect exit_code("retry.xml --baseline lost.xml") == 3
-  })
-}
-
-test "the baseline can be neither a report nor the output" with scenarios {
-  with_tool(() => {
-    expect run_command("first.xml retry.xml --baseline retry.xml -o out.xml")
-      == refusal("--baseline is among the reports")
-    expect run_command("first.xml --baseline retry.xml -o retry.xml")
-      == refusal("--out is in the baseline")
-  })
-}
-
-fn slipped_baseline(name: Str) -> CommandResult {
-  refusal(
-    "{name} comes straight after a baseline in its folder, and would be read as part of this run."
-      + " For several baselines, repeat --baseline or name their folder."
-      + " If it is a report of this run, write --baseline=FILE."
-  )
-}
-
-test "the second file that a pattern gives --baseline is refused" with scenarios {
-  with_tool(() => {
-    write_file("old/a.xml", suite("A", passing("t")))
-    write_file("old/b.xml", suite("B", passing("t") + passing("u")))
-    write_report("reports/all.xml", [suite("A", passing("t")), suite("B", failing("t"))])
-    expect run_command("reports --baseline old/a.xml old/b.xml -o out.xml --retry plan.json")
-      == slipped_baseline("old/b.xml")
-    expect read_file("out.xml") is none and read_file("plan.json") is none
-
-    baselines = each("--baseline old", "--baseline old/a.xml --baseline old/b.xml")
-    expect run_command("reports {baselines} -o out.xml").stdout
-      .ends_with("FAILED: 3 tests, 1 passed, 1 failed, 1 never ran\n")
-  })
-}
-
-// `file_in` is the folder that holds it, if it's a file.
-table Operand | path: Str              | file_in: Str {
-  at_top      | "first.xml"            | "."
-  dotted      | "./retry.xml"          | "."
-  old         | "old/a.xml"            | "old"
-  beside      | "old/b.xml"            | "old"
-  roundabout  | "shards/../old//c.xml" | "old"
-  below       | "old/more/d.xml"       | "old/more"
-  folder      | "old/empty"            | ""
-  missing     | "old/lost.xml"         | ""
-}
-
-test "a report is refused exactly when it's straight after --baseline and a file in its folder"
-    with scenarios {
-  with_tool(() => {
-    for name in ["a.xml", "b.xml", "c.xml", "more/d.xml", "empty/log.txt"] {
-      write_file("old/{name}", suite("Cart", passing("adds")))
-    }
-
-    good = each(Operand.all)
-    for report in Operand.all.filter(other => other != good) {
-      slip =
-        run_command("-o out.xml shards --baseline cut.xml --baseline {good.path} {report.path}")
-      if good.file_in == report.file_in and not good.file_in.is_empty() {
-        expect slip == slipped_baseline(report.path)
-      } else {
-        expect slip.exit_code != 2
-      }
-    }
-  })
-}
-
-test "any other way to give a baseline and a report in one folder is accepted" with scenarios {
-  with_tool(() => {
-    for name in ["--baseline", "--fail-on-flaky"] {
-      write_file(name, suite("Cart", passing("adds")))
-    }
-
-    for arguments in [
-      "--baseline=retry.xml first.xml",
-      "first.xml --baseline retry.xml",
-      "--baseline retry.xml --fail-on-flaky first.xml",
-      "--baseline retry.xml -- first.xml",
-      "-- --baseline first.xml cut.xml",
-      "--removed=--baseline first.xml cut.xml",
-    ] {
-      expect run_command("-o out.xml {arguments}").exit_code == 1
-    }
-  })
-}
-
 test "a folder stands for the .xml files below it" with scenarios {
   with_tool(() => {
     result = run_command("shards/ -o out.xml")
@@ -186,11 +128,6 @@ test "a folder of reports can't hold the output or the baseline" with scenarios 
     expect run_command("shards/b.XML --baseline shards -o out.xml")
       == refusal("--baseline is among the reports")
   })
-}
-
-// Checks a command's exit code, and the lines that it prints.
-fn expect_summary(arguments: Str, exit_code: Int, lines: [Text]) {
-  expect run_command(arguments) == CommandResult { exit_code, stdout: lines.join("\n") + "\n" }
 }
 
 // A Node report with the one test `group > when empty > is valid`.
@@ -395,127 +332,6 @@ test "a Node report that says a test failed, but lists no failure, is damaged" w
   })
 }
 
-fn unknown_separate(name: Str) -> CommandResult {
-  refusal("--separate {name} isn't the suite or host of any test")
-}
-
-fn write_browsers() {
-  write_file("firefox.xml", suite("firefox", suite("A", failing("t", "boom"))))
-  write_file("chromium.xml", suite("chromium", suite("A", passing("t"))))
-}
-
-test "a mistyped --separate is refused, and --out is left as it was" with scenarios {
-  with_tool(() => {
-    write_browsers()
-    write_file("merged.xml", "an earlier run")
-    names = each("--separate firfox", "--separate chromium --separate firfox --separate edge")
-    expect run_command("firefox.xml chromium.xml {names} -o merged.xml")
-      == unknown_separate("firfox")
-    expect read_file("merged.xml") == "an earlier run"
-  })
-}
-
-test "a --separate may be in the baseline, or in what a damaged report lost" with scenarios {
-  with_tool(() => {
-    write_browsers()
-    names = "--separate chromium --separate webkit"
-    expect_summary("chromium.xml webkit.xml {names} -o merged.xml", 3, [
-      "Damaged reports (1):",
-      "  webkit.xml: no such file or folder",
-      "",
-      "INCOMPLETE: 1 test, 1 passed, 1 damaged report",
-    ])
-    expect exit_code("chromium.xml --baseline webkit.xml {names}") == 3
-    expect_summary("chromium.xml --baseline firefox.xml --separate firefox -o other.xml", 3, [
-      "Never ran (1):",
-      "  firefox > A > t",
-      "",
-      "Since the last good run: 1 new test",
-      "INCOMPLETE: 2 tests, 1 passed, 1 never ran",
-    ])
-  })
-}
-
-table Content | xml: Str                                | is_test: Bool {
-  nothing     | ""                                      | false
-  classless   | "<testcase name='t'/>"                  | true
-  in_cart     | "<testcase classname='Cart' name='t'/>" | true
-  of_node     | "<testcase classname='test' name='t'/>" | true
-  own_failure | "<error/>"                              | true
-}
-
-data Branch { wrappers: Wrappers, content: Content }
-
-fn xml_of(branches: [Branch]) -> Text {
-  contents = branches.map(each => wrapped(each.content.xml, each.wrappers))
-  "<testsuites>{contents.join("")}</testsuites>"
-}
-
-fn Branch.has_test_in(self, word: Word) -> Bool {
-  host = @wrappers.map(each => each.host).filter(each => each != :unnamed).first()
-  @content.is_test
-    and word != :unnamed
-    and (host == word or @wrappers.any(each => each.name == word))
-}
-
-test "a --separate is refused exactly when no test is in such a suite or on such a host" (
-  report: List<Branch>,
-  last_good: List<Branch>,
-) with scenarios {
-  with_tool(() => {
-    write_file("report.xml", xml_of(report))
-    write_file("good.xml", xml_of(last_good))
-    for word in Word.all {
-      arguments = "report.xml --baseline good.xml --separate '{word.spelling}'"
-      is_known = (report + last_good).any(branch => branch.has_test_in(word))
-      expect (exit_code(arguments) == 2) == not is_known
-      expect exit_code("cut.xml {arguments}") != 2
-    }
-  })
-}
-
-fn write_browser_passes(name: Str, host: Str, browsers: [Str]) {
-  write_report(name, browsers.map(browser => {
-    "<testsuite name='{browser}' hostname='{host}'>{shop("Cart", "t")}</testsuite>"
-  }))
-}
-
-test "a merged baseline expects a test in its browser, once there's another" with scenarios {
-  with_tool(() => {
-    write_browser_passes("old.xml", "ci-1", ["chromium"])
-    write_browser_passes("new.xml", "ci-2", ["chromium", "firefox"])
-    write_browser_passes("lost.xml", "", ["firefox", "webkit"])
-    expect_summary("old.xml -o good.xml", 0, ["PASSED: 1 test, 1 passed"])
-    expect_summary("new.xml --baseline good.xml -o merged.xml", 0, [
-      "Since the last good run: 1 new test",
-      "PASSED: 2 tests, 2 passed",
-    ])
-    expect_summary("lost.xml --baseline good.xml -o merged.xml", 3, [
-      "Never ran (1):",
-      "  shop.Cart > t",
-      "",
-      "Since the last good run: 2 new tests",
-      "INCOMPLETE: 3 tests, 2 passed, 1 never ran",
-    ])
-  })
-}
-
-test "--separate may name a suite or host that only a merged baseline's origins have"
-    with scenarios {
-  with_tool(() => {
-    write_browser_passes("old.xml", "ci-1", ["chromium"])
-    write_browser_passes("new.xml", "ci-2", ["firefox"])
-    expect run_command("old.xml -o good.xml").exit_code == 0
-    name = each("chromium", "ci-1")
-    result = run_command("new.xml --baseline good.xml --separate {name} -o out.xml")
-    expect result.stdout.starts_with("Never ran (1):\n  {name} > shop.Cart > t\n")
-    expect result == run_command("new.xml --baseline old.xml --separate {name} -o out.xml")
-
-    // Among the reports, it would tell nothing apart.
-    expect run_command("new.xml good.xml --separate {name} -o out.xml") == unknown_separate(name)
-  })
-}
-
 test "a compiler's terminal codes don't damage a report" with scenarios {
   with_tool(() => {
     message = "&#27;[01m&#27;[Kcart.c:7:&#x1b;[m&#x1B;[K error: no total"
@@ -577,16 +393,6 @@ test "a damaged report is still one when it's merged again, and is listed once" 
   })
 }
 
-// Checks plan.json, whatever its spacing.
-fn expect_plan(verdict: Str, retry: [Text] = [], stuck: [Text] = [], discard: [Text] = []) {
-  lists = [("retry", retry), ("stuck", stuck), ("discard", discard)].map(
-    ((key, items)) => "\"{key}\":[{items.join(",")}]"
-  )
-  expect read_file("plan.json") is some(text)
-    and json.encode(json.decode<json.Tree>(text))
-      == "\{\"verdict\":\"{verdict}\",{lists.join(",")}}"
-}
-
 test "--retry saves a plan with every key and every verdict, and changes nothing else"
     with scenarios {
   with_tool(() => {
@@ -646,16 +452,6 @@ test "if the plan can't be saved, there's no verdict, and --out is left as it wa
   })
 }
 
-// A test in the package shop.
-fn shop(class: Str, name: Str, children: Str = "", time: Str = "") -> Text {
-  "<testcase classname='shop.{class}' name='{name}' time='{time}'>{children}</testcase>"
-}
-
-fn write_report(name: Str, parts: [Text], declared: Str = "") {
-  write_file(name, "<testsuites tests='{declared}'>{parts.join("\n")}</testsuites>")
-}
-
-const boom = "<failure message='boom'/>"
 const setup_error = "<error message='database not ready'/>"
 const setup_failure = "<failure message='database not ready'/>"
 

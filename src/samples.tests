@@ -15,6 +15,13 @@ pub fn failing(name: Str, message: Str = "wrong") -> Text {
   "<testcase name='{name}'><failure message='{message}'/></testcase>"
 }
 
+// A test in the package shop.
+pub fn shop(class: Str, name: Str, children: Str = "", time: Str = "") -> Text {
+  "<testcase classname='shop.{class}' name='{name}' time='{time}'>{children}</testcase>"
+}
+
+pub const boom = "<failure message='boom'/>"
+
 // Reads files named 1.xml, 2.xml and so on.
 pub fn reports_of(files: [Text]) -> List<Report> {
   List.filled_by(files.size, at => Report.read("{at + 1}.xml", files[at]))
