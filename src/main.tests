@@ -2,7 +2,7 @@
 // and the tests of the verdict and the output. Each other subject has a file in command/.
 import json
 import server/scenarios { CommandResult, check_all_or_nothing, read_file, run_command, write_file }
-import ./samples { failing, passing, shop, suite }
+import ./samples { cart, failing, passing, shop, skipping, suite }
 
 // Runs a scene on a machine that has a few reports already.
 pub fn with_tool(scene: fn()) {
@@ -79,6 +79,45 @@ test "the exit code is the verdict" with scenarios {
     expect exit_code("first.xml retry.xml --fail-on-flaky") == 1
     expect exit_code("first.xml retry.xml --separate linux") == 1
     expect exit_code("first.xml retry.xml cut.xml") == 3
+  })
+}
+
+test "a run that only skips tests is incomplete" with scenarios {
+  with_tool(() => {
+    ignored = "<testcase name='saves' status='run' result='Ignored'/>"
+    write_file("skips.xml", cart(skipping("adds") + ignored))
+    expect_summary("skips.xml -o merged.xml", 3, ["INCOMPLETE: 2 tests, 2 skipped"])
+  })
+}
+
+test "failures are grouped by their messages, however they're nested or recorded" with scenarios {
+  with_tool(() => {
+    adds = failing("adds", "no /tmp/run-17/db after 30ms")
+    saves = "<failure message='no /var/lib/x.db after 1,200ms'/><rerunFailure message='again'/>"
+    write_file("a.xml", suite("shop", cart("{adds}<testcase name='saves'>{saves}</testcase>")))
+
+    log = "=== RUN   TestShips\n    orders_test.go:9: lost 0x7f3a\n--- FAIL: TestShips (0.00s)"
+    of_go = "<failure message='Failed'>{log}</failure>"
+    retries = [
+      shop("Cart", "adds"),
+      shop("Pay", "charges", "<flakyFailure message='no /tmp/run-18/db after 4.5ms'/>"),
+      "<testcase classname='shop/orders' name='TestShips'>{of_go}</testcase>",
+    ]
+    write_file("b.xml", suite("retry", retries.join("")))
+    expect_summary("a.xml b.xml -o merged.xml", 1, [
+      "Failed (2):",
+      "  no <path> after <n>ms (1)",
+      "    shop.Cart > saves (failed in a.xml)",
+      "  orders_test.go:<n>: lost <n> (1)",
+      "    shop/orders > TestShips (failed in b.xml)",
+      "",
+      "Flaky (2):",
+      "  no <path> after <n>ms (2)",
+      "    shop.Cart > adds (failed in a.xml; passed in b.xml)",
+      "    shop.Pay > charges (failed in b.xml; passed in b.xml)",
+      "",
+      "FAILED: 4 tests, 2 flaky, 2 failed",
+    ])
   })
 }
 

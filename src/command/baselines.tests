@@ -1,7 +1,7 @@
 // --baseline and --removed: what a run is compared with, and the slips that are refused.
 import server/scenarios { CommandResult, read_file, run_command, write_file }
 import ../main { exit_code, expect_summary, refusal, with_tool, write_browser_passes, write_report }
-import ../samples { failing, passing, suite }
+import ../samples { failing, passing, shop, suite }
 
 test "a merged report is the next run's baseline" with scenarios {
   with_tool(() => {
@@ -10,6 +10,24 @@ test "a merged report is the next run's baseline" with scenarios {
     expect result.exit_code == 3 and result.stdout.starts_with("Never ran (1):\n  Cart > adds\n")
     expect exit_code("retry.xml --baseline good.xml --removed 'Cart > adds'") == 0
     expect exit_code("retry.xml --baseline lost.xml") == 3
+  })
+}
+
+test "a run still passes if a class gains a package, or a test is newly skipped" with scenarios {
+  with_tool(() => {
+    write_report("good.xml", ["<testcase classname='Cart' name='adds'/>", shop("Pay", "charges")])
+    write_report("now.xml", [
+      shop("Cart", "adds"),
+      shop("Pay", "charges", "<skipped/>"),
+      shop("Pay", "refunds"),
+    ])
+    expect_summary("--baseline=good.xml now.xml -o merged.xml", 0, [
+      "Newly skipped (1):",
+      "  shop.Pay > charges",
+      "",
+      "Since the last good run: 1 new test",
+      "PASSED: 3 tests, 2 passed, 1 skipped",
+    ])
   })
 }
 

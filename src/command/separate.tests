@@ -1,9 +1,10 @@
 // --separate: which suites and hosts it may name.
 import server/scenarios { read_file, run_command, write_file }
 import ../main {
-  exit_code, expect_summary, unknown_separate, with_tool, write_browser_passes, write_browsers,
+  exit_code, expect_summary, refusal, unknown_separate, with_tool, write_browser_passes,
+  write_browsers,
 }
-import ../samples { Word, Wrappers, wrapped }
+import ../samples { Word, Wrappers, shop, wrapped }
 
 test "a mistyped --separate is refused, and --out is left as it was" with scenarios {
   with_tool(() => {
@@ -13,6 +14,13 @@ test "a mistyped --separate is refused, and --out is left as it was" with scenar
     expect run_command("firefox.xml chromium.xml {names} -o merged.xml")
       == unknown_separate("firfox")
     expect read_file("merged.xml") == "an earlier run"
+  })
+}
+
+test "files that overlap are refused before a mistyped --separate is" with scenarios {
+  with_tool(() => {
+    expect run_command("first.xml --separate firfox -o first.xml")
+      == refusal("--out is among the reports")
   })
 }
 
@@ -50,6 +58,37 @@ test "--separate may name a suite or host that only a merged baseline's origins 
 
     // Among the reports, it would tell nothing apart.
     expect run_command("new.xml good.xml --separate {name} -o out.xml") == unknown_separate(name)
+  })
+}
+
+fn write_cart_on(name: Str, browser: Str, host: Str) {
+  cases = shop("Cart", "adds") + shop("Cart", "saves")
+  write_file(name, "<testsuite name='{browser}' hostname='{host}'>{cases}</testsuite>")
+}
+
+test "a browser that --separate first names is missed, until its late report comes" with scenarios {
+  with_tool(() => {
+    write_cart_on("old.xml", "chromium", "ci-1")
+    write_cart_on("new.xml", "firefox", "ci-2")
+    write_cart_on("late.xml", "chromium", "ci-3")
+    expect_summary("old.xml -o good.xml", 0, ["PASSED: 2 tests, 2 passed"])
+
+    options = "--baseline good.xml --separate chromium --separate firefox"
+    expect_summary("new.xml {options} -o first.xml --retry plan.json", 3, [
+      "Never ran (2):",
+      "  chromium > shop.Cart > adds",
+      "  chromium > shop.Cart > saves",
+      "",
+      "To retry (1):",
+      "  worker 1: chromium > shop.Cart (whole class)",
+      "",
+      "Since the last good run: 2 new tests",
+      "INCOMPLETE: 4 tests, 2 passed, 2 never ran",
+    ])
+    expect_summary("first.xml late.xml {options} -o merged.xml", 0, [
+      "Since the last good run: 2 new tests",
+      "PASSED: 4 tests, 4 passed",
+    ])
   })
 }
 
