@@ -3,8 +3,8 @@
 import unicode
 import ./attempts { Attempt, Failure, Status, failures_in, ms_of, status_of }
 import ./identity { TestId }
-import ./origins
-import ./reports { Damage, damage_class, damage_kind, never_ran_kind, node_classname }
+import ./marks { damage_class, damage_kind, never_ran_kind, origin_path }
+import ./reports { Damage, node_classname }
 import ./runs { Run, Test }
 import ./writer { Case, Child, Tag, Totals, Writer, attribute, escaped, holds }
 
@@ -126,7 +126,7 @@ fn case_of(test: Test) -> Case {
     id: test.id,
     ms: ms_of(test.attempts),
     is_class_exact: needs_exact_class(test),
-    listed_in: if test.origin == test.id.suites { "" } else { origins.path_of(test.origin) },
+    listed_in: if test.origin == test.id.suites { "" } else { origin_path(test.origin) },
     children: children_of(test),
   }
 }

@@ -8,18 +8,6 @@ import ./runs { Tests }
 
 pub type Origins = Map<TestId, List<Text>>
 
-// An origin is written as a path, such as ci-1/chromium.
-pub fn path_of(origin: [Text]) -> Text { origin.map(suite => suite.percent_encode()).join("/") }
-
-// Returns no origin unless it has the `suites` that are around the test. Someone may have put more
-// around it since, and those may be all that tells it apart.
-pub fn parse(path: Str, suites: [Text]) -> List<Text> {
-  if path.is_empty() { return [] }
-  origin = path.split('/').filter_map(part => part.percent_decode())
-  nesting = Set.of(suites)
-  if origin.filter(suite => nesting.has(suite)) == suites { origin } else { [] }
-}
-
 // Returns each test's origin, from the first of the reports' entries for it, or else the
 // baseline's.
 pub fn gather(tests: Tests, reports: [Report], baseline: [Report], naming: Naming) -> Origins {

@@ -2,11 +2,6 @@ import ./merged
 import ./runs { Rules }
 import ./samples { failing, node_case, passing, run_of, statuses, suite }
 
-test "any origin can be written and read back" (origin: List<Text>) {
-  named = origin.filter(name => not name.is_empty())
-  expect parse(path_of(named), []) == named
-}
-
 const works = "<testcase classname='Cart' name='t'/>"
 
 // The names are from the outermost in.

@@ -6,8 +6,8 @@ import ./attempts {
 }
 import ./counts { counted }
 import ./junit { Case, Child, Document, Junit }
+import ./marks
 import ./meaning { host_around, is_node_entry, names_around, records_failure, records_pass }
-import ./origins
 
 // A report with `damage` may be missing results, though the entries that it has are good.
 pub data Report {
@@ -46,7 +46,7 @@ pub const node_classname = "test"
 type ClassForm = ordinary | node | exact
 
 fn form_of(case: Case) -> ClassForm {
-  if case.exact == "true" { return :exact }
+  if marks.says_exact(case) { return :exact }
   if case.class_name == node_classname { :node } else { :ordinary }
 }
 
@@ -56,46 +56,6 @@ fn is_node(case: Case) -> Bool { form_of(case) == :node }
 fn todo_of(case: Case) -> read Child? {
   if not is_node(case) { return none }
   case.children.first_where(child => child.tag == "skipped" and child.kind == "todo")
-}
-
-// The type of the <error> that marks a test that never ran, in a merged report. It's read back as a
-// test with no attempts, so that a late report's pass doesn't make it look flaky.
-pub const never_ran_kind = "merge-reports.NeverRan"
-
-fn never_ran(case: Case) -> Bool {
-  case.children is [only] and only.tag == "error" and only.kind == never_ran_kind
-}
-
-// A merged report lists each damaged report as a <testcase> of this class, with an <error> of this
-// type. A real test of this class is marked as exact.
-pub const damage_class = "(damaged reports)"
-pub const damage_kind = "DamagedReport"
-
-// Earlier versions took such a case for a test, and so may have written it again with reruns, or as
-// one that never ran.
-fn marks_damage(case: Case) -> Bool {
-  if case.class_name != damage_class or form_of(case) == :exact { return false }
-  never_ran(case)
-    or (not case.children.is_empty()
-      and case.children.all(
-        child => child.tag is "error" | "rerunError" and child.kind == damage_kind
-      ))
-}
-
-fn marked_damage(case: Case) -> Damage {
-  if never_ran(case) {
-    return Damage { report: case.name, reason: "it was damaged in an earlier run" }
-  }
-
-  // The text is the percent-encoded name, if the attribute couldn't hold it.
-  error = case.children[0]
-  report = if not error.text.is_empty() and error.text.percent_decode() is some(name) {
-    name
-  } else {
-    case.name
-  }
-
-  Damage { report, reason: error.message }
 }
 
 // CPython's runner lists a test whose subtest failed as a bare <testcase />.
@@ -151,7 +111,7 @@ pub fn Report.read(name: Str, xml: [u8]) -> Report {
   }
 
   var document = Junit.parse(xml)
-  listed_damage = damage_listed_in(document)
+  listed_damage = marks.listed_damage(document)
 
   // Marks of damage and nameless passes count toward what a report declares, but aren't tests.
   shortage = document.syntax_error else shortfall(document)
@@ -165,16 +125,10 @@ pub fn Report.read(name: Str, xml: [u8]) -> Report {
   Report { name, entries, damage, listed_damage, surroundings, is_other_xml: document.is_other_xml }
 }
 
-fn damage_listed_in(document: Document) -> List<Damage> {
-  claim result.size == document.cases.count(case => meaning.is_damage_mark(case))
-
-  document.cases.filter(marks_damage).map(marked_damage)
-}
-
 fn keep_only_tests(edit document: Document) {
   claim document == meaning.only_tests(old document)
 
-  document.cases.retain(case => not marks_damage(case) and not is_nameless_pass(case))
+  document.cases.retain(case => not marks.says_damaged(case) and not is_nameless_pass(case))
 }
 
 // An entry's own `suites` won't do, since they leave out any that became its class.
@@ -270,7 +224,7 @@ fn listed_by_suite(document: Document) -> List<Listed> {
 
     edit holder = listed[case.suite]
     holder.tests += 1
-    if never_ran(case) or has_failed(attempts_of(case, "")) {
+    if marks.says_never_ran(case) or has_failed(attempts_of(case, "")) {
       holder.has_failure = true
     } else if todo_of(case) is not none {
       holder.todos += 1
@@ -327,7 +281,7 @@ fn entries_of(document: Document, report: Str) -> List<Entry> {
       name: case.name,
       attempts: attempts_of(case, report),
       is_class_exact: form != :ordinary,
-      origin: origins.parse(case.listed_in, suites),
+      origin: marks.parse_origin(case.listed_in, suites),
     })
   }
 
@@ -482,7 +436,7 @@ fn attempts_of(case: Case, report: Str) -> List<Attempt> {
     meaning.means_pass(case.status) and meaning.means_pass(case.result)
   }
 
-  if never_ran(case) { return [] }
+  if marks.says_never_ran(case) { return [] }
 
   time = parse_time(case.time) else 0s
   if todo_of(case) is some(skip) { return [Attempt { outcome: skip_of(skip), report, time }] }

@@ -1,4 +1,5 @@
 import ./attempts { Status, status_of }
+import ./marks { never_ran_kind }
 
 fn read(xml: Str) -> Report { Report.read("a.xml", xml) }
 
