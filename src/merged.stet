@@ -1,10 +1,11 @@
 // Writes a run as one JUnit report, with a suite for each class. Reruns are written as Maven
 // Surefire writes them, so a viewer that knows no better shows a flaky test as a pass.
 import unicode
-import ./attempts { Attempt, Failure, Status, failures_in, ms_of, status_of }
+import ./attempts { Failure, Status, failures_in, ms_of, status_of }
 import ./identity { TestId }
 import ./marks { damage_class, damage_kind, never_ran_kind, origin_path }
-import ./reports { Damage, node_classname }
+import ./node { node_classname }
+import ./reports { Damage }
 import ./runs { Run, Test }
 import ./writer { Case, Child, Tag, Totals, Writer, attribute, escaped, holds }
 

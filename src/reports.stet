@@ -1,13 +1,13 @@
 // Turns a parsed file into the tests that it lists, and decides whether the file is whole.
 part reports_terms
 
-import ./attempts {
-  Attempt, Failure, Outcome, ever_failed, ever_passed, has_failed, has_passed, status_of,
-}
+import ./attempts { Attempt, ever_failed, ever_passed, has_failed, status_of }
 import ./counts { counted }
-import ./junit { Case, Child, Document, Junit }
+import ./junit { Case, Document, Junit }
 import ./marks
 import ./meaning { host_around, is_node_entry, names_around, records_failure, records_pass }
+import ./node { closes_with_failure, is_node, node_classname, todo_of }
+import ./outcomes { attempts_of, failure_of, is_nameless_pass }
 
 // A report with `damage` may be missing results, though the entries that it has are good.
 pub data Report {
@@ -39,30 +39,12 @@ pub data Entry {
   origin: List<Text> = [],       // What a merged report says was around its class, if that's more.
 }
 
-// Node's runner gives every test this classname, which tells none of them apart.
-pub const node_classname = "test"
-
 // How a <testcase> gives its class. A merged report can mark its classname as exact.
 type ClassForm = ordinary | node | exact
 
 fn form_of(case: Case) -> ClassForm {
   if marks.says_exact(case) { return :exact }
   if case.class_name == node_classname { :node } else { :ordinary }
-}
-
-fn is_node(case: Case) -> Bool { form_of(case) == :node }
-
-// Returns the skip that marks a Node test as to-do. Such a test is run, but is expected to fail.
-fn todo_of(case: Case) -> read Child? {
-  if not is_node(case) { return none }
-  case.children.first_where(child => child.tag == "skipped" and child.kind == "todo")
-}
-
-// CPython's runner lists a test whose subtest failed as a bare <testcase />.
-fn is_nameless_pass(case: Case) -> Bool {
-  claim result == meaning.is_nameless_pass(case)
-
-  not case.has_name and has_passed(attempts_of(case, ""))
 }
 
 fn nameless_damage(document: Document) -> Text? {
@@ -151,21 +133,9 @@ fn surroundings_of(document: Document) -> List<Text> {
   names.keys()
 }
 
-// Node's runner gives the totals of a whole run only in the comments that close its report.
-fn closes_with_failure(document: Document) -> Bool {
-  document.comments.any(declares_failure) and document.cases.any(is_node)
-}
-
 fn unlisted_failure(is_declared: Bool, entries: [Entry]) -> Text? {
   if not is_declared or entries.any(entry => has_failed(entry.attempts)) { return none }
   "it declares failures, but lists none"
-}
-
-// The count isn't parsed, since one that's too large for an Int is still above 0.
-fn declares_failure(comment: Text) -> Bool {
-  comment.words().list() is ["fail" | "cancelled", count]
-    and count.bytes.all(byte => byte.is_digit())
-    and count.bytes.any(byte => byte != '0')
 }
 
 // A runner that's stopped early may still close its tags, and then only its totals give it away.
@@ -224,7 +194,7 @@ fn listed_by_suite(document: Document) -> List<Listed> {
 
     edit holder = listed[case.suite]
     holder.tests += 1
-    if marks.says_never_ran(case) or has_failed(attempts_of(case, "")) {
+    if marks.says_never_ran(case) or outcomes.has_failure(case) {
       holder.has_failure = true
     } else if todo_of(case) is not none {
       holder.todos += 1
@@ -415,116 +385,4 @@ fn place_of(
 
   if not hostname.is_empty() { names.insert(0, hostname) }
   (names, class_name)
-}
-
-// Maven Surefire records all of a test's tries in one <testcase>. A <flakyFailure> is a try before
-// the one that passed, and a <rerunFailure> is a further try at a test that never passed.
-fn attempts_of(case: Case, report: Str) -> List<Attempt> {
-  claim ever_failed(result) == records_failure(case)
-  claim ever_passed(result) == records_pass(case)
-  claim result.is_empty() == meaning.is_placeholder(case)
-
-  // Whatever those rules say, a <failure> is never a pass, and only a to-do can cancel it.
-  claim if case.children.any(child => child.tag == "failure") {
-    not ever_passed(result)
-      and (ever_failed(result) or case.children.any(child => child.kind == "todo"))
-  }
-
-  // **Nor is a status or a result that isn't known to mean a pass,** whatever elements are beside
-  // it.
-  claim if ever_passed(result) {
-    meaning.means_pass(case.status) and meaning.means_pass(case.result)
-  }
-
-  if marks.says_never_ran(case) { return [] }
-
-  time = parse_time(case.time) else 0s
-  if todo_of(case) is some(skip) { return [Attempt { outcome: skip_of(skip), report, time }] }
-
-  // The case's output is kept just once, since a runner may write a <failure> for every check.
-  var attempts = List<Attempt>(), is_settled = false, is_output_kept = false
-  for at, child in case.children {
-    invariant ever_failed(attempts) == meaning.has_failure(case.children[..at])
-    invariant is_settled == meaning.has_ending(case.children[..at])
-    invariant not ever_passed(attempts)
-
-    outcome: Outcome = match child.tag {
-      "failure" | "error" | "rerunFailure" | "rerunError" => {
-        failure = if is_output_kept {
-          failure_of(child)
-        } else {
-          with_output(failure_of(child), case)
-        }
-
-        is_output_kept = true
-        :failed(failure)
-      }
-      "flakyFailure" | "flakyError" => :failed(failure_of(child))
-      "skipped" => skip_of(child)
-      else => continue
-    }
-
-    attempts.push(Attempt { outcome, report })
-    if not child.tag.starts_with("flaky") { is_settled = true }
-  }
-
-  if not is_settled {
-    attempts.push(Attempt { outcome: outcome_of_attributes(case), report })
-  }
-
-  attempts[0].time = time
-  attempts
-}
-
-// Some runners, such as GoogleTest, give an outcome only in the `status` and `result` attributes.
-fn outcome_of_attributes(case: Case) -> Outcome {
-  outcome = outcome_of_word("status", case.status, case)
-  if outcome is :passed { outcome_of_word("result", case.result, case) } else { outcome }
-}
-
-// Runners have many words for going wrong, so only a word that's listed here is a pass.
-fn outcome_of_word(attribute: Str, word: Str, case: Case) -> Outcome {
-  match word.lower_ascii() {
-    "" | "run" | "pass" | "passed" | "ok" | "success" | "completed" => :passed
-    "notrun" | "disabled" | "ignored" | "skip" | "skipped" => :skipped("")
-    "fail" | "failed" | "failure" => :failed(with_output(Failure {}, case))
-    "error" => :failed(with_output(Failure { is_error: true }, case))
-    else => :failed(with_output(Failure { is_error: true, message: "{attribute}: {word}" }, case))
-  }
-}
-
-fn skip_of(child: Child) -> Outcome {
-  :skipped(if child.message.is_empty() { child.text } else { child.message })
-}
-
-fn failure_of(child: Child) -> Failure {
-  Failure {
-    is_error: child.tag is "error" | "rerunError" | "flakyError",
-    kind: child.kind,
-    message: child.message,
-    details: child.text,
-    stdout: child.stdout,
-    stderr: child.stderr,
-  }
-}
-
-// Adds a case's output to any that its failure already has.
-fn with_output(failure: Failure, case: Case) -> Failure {
-  Failure {
-    ..failure,
-    stdout: joined_output(failure.stdout, case, "system-out"),
-    stderr: joined_output(failure.stderr, case, "system-err"),
-  }
-}
-
-fn joined_output(own: Text, case: Case, tag: Str) -> Text {
-  texts = [own] + case.children.filter(child => child.tag == tag).map(child => child.text)
-  texts.filter(text => not text.is_empty()).join("\n")
-}
-
-// Surefire groups thousands, as in 1,234.5. With no point, a comma could mean either thing.
-fn parse_time(text: Str) -> Duration? {
-  digits: Text = if text.has('.') { text.replace(",", "") } else { text }
-  time = try Duration.from_float_seconds(try digits.to_float())
-  if time < 0s { none } else { time }
 }

@@ -1,19 +1,15 @@
-import ./attempts { Status, status_of }
+import ./attempts { status_of }
 import ./marks { never_ran_kind }
 
-fn read(xml: Str) -> Report { Report.read("a.xml", xml) }
+pub fn read(xml: Str) -> Report { Report.read("a.xml", xml) }
+
+pub fn todo_case(class_name: Str, children: Str) -> Text {
+  "<testcase classname='{class_name}' time='2'>{children}<skipped type='todo'>soon</skipped></testcase>"
+}
 
 // Each entry as its suites, class and name.
 fn places(xml: Str) -> List<Text> {
   read(xml).entries.map(entry => "{entry.suites.join("/")}|{entry.class_name}|{entry.name}")
-}
-
-fn attempts_in(case: Str) -> List<Attempt> {
-  read("<testsuite>{case}</testsuite>").entries[0].attempts
-}
-
-fn status_with(children: Str) -> Status {
-  status_of(attempts_in("<testcase name='t'>{children}</testcase>"))
 }
 
 test "a test's class is its classname, or else its innermost named suite" {
@@ -39,68 +35,6 @@ test "a hostname or a <testsuites> is around a Node test's class, and no part of
     == ["all||a", "w1/all/inner|Cart > test|b"]
 }
 
-test "a case's children give its outcome" {
-  expect status_with("<system-out>hello</system-out>") == :passed
-  expect status_with("<failure/>") == :failed
-  expect status_with("<error/>") == :failed
-  expect status_with("<skipped/>") == :skipped
-  expect status_with("<skipped/><error/>") == :failed
-}
-
-test "only an <error> can mark a test that never ran" {
-  expect status_with("<error type='{never_ran_kind}'/>") == :never_ran
-  expect status_with("<{each("failure", "rerunError")} type='{never_ran_kind}'/>") == :failed
-}
-
-test "Surefire's reruns are attempts" {
-  expect status_with("<flakyFailure/><flakyError/>") == :flaky
-  expect status_with("<failure/><rerunFailure/>") == :failed
-  expect status_with("<rerunError/>") == :failed
-  expect status_with("<flakyFailure/><skipped/>") == :failed
-  expect attempts_in("<testcase name='t'><flakyFailure/><flakyError/></testcase>").size == 3
-}
-
-test "a status attribute counts if no child gives the outcome" {
-  expect status_of(attempts_in(`<testcase name="t" status="run"/>`)) == :passed
-  expect status_of(attempts_in(`<testcase status="notrun"/>`)) == :skipped
-  expect status_of(attempts_in(`<testcase status="FAILED"/>`)) == :failed
-  expect status_of(attempts_in(`<testcase status="error"/>`)) == :failed
-  expect status_of(attempts_in(`<testcase status="passed"><failure/></testcase>`)) == :failed
-}
-
-test "a result of skipped turns only a pass into a skip" {
-  expect status_of(attempts_in(`<testcase result="SKIPPED"/>`)) == :skipped
-  expect status_of(attempts_in("<testcase status='{each("failed", "hung")}' result='skipped'/>"))
-    == :failed
-}
-
-test "a result is read as a status is, if the status means a pass and no child gives the outcome" {
-  word = each("", "OK", "completed", "Ignored", "notrun", "FAILED", "failure", "error")
-  children = each("", "<flakyFailure/>", "<skipped/>", "<failure/>")
-  expect attempts_in("<testcase name='t' status='run' result='{word}'>{children}</testcase>")
-    == attempts_in("<testcase name='t' status='{word}'>{children}</testcase>")
-}
-
-test "a result that isn't known is an error that gives the word" {
-  expect attempts_in("<testcase result='Timeout'/>").map(attempt => attempt.outcome)
-    == [:failed(Failure { is_error: true, message: "result: Timeout" })]
-}
-
-test "each failure keeps its own details and output" {
-  outcomes = attempts_in("""
-    <testcase>
-      <error type="Boom" message="first">at 1</error>
-      <rerunFailure message="second"><stackTrace>at 2</stackTrace><system-err>two</system-err></rerunFailure>
-      <system-out>one</system-out>
-    </testcase>
-    """)
-    .map(attempt => attempt.outcome)
-
-  first = Failure { is_error: true, kind: "Boom", message: "first", details: "at 1", stdout: "one" }
-  second = Failure { message: "second", details: "at 2", stderr: "two" }
-  expect outcomes == [:failed(first), :failed(second)]
-}
-
 test "a suite's own error is a failed test" {
   xml = `<testsuite name="Db"><error message="no database"/></testsuite>`
   expect places(xml) == ["|Db|(the suite itself)"]
@@ -110,11 +44,6 @@ test "a suite's own error is a failed test" {
 test "a truncated report is damaged, and keeps the tests before the cut" {
   report = read(`<testsuite><testcase name="a"/><testca`)
   expect report.damage is not none and report.entries.size == 1
-}
-
-test "times" {
-  expect parse_time("0.25") == 250ms and parse_time("1,234.5") == 1234.5s
-  expect parse_time(each("", "0,5", "-1", "NaN", "1e300", "soon")) is none
 }
 
 test "a well-formed report that lists less than it declares is damaged" {
@@ -137,16 +66,6 @@ test "totals count the tests in inner suites, and may be too low" {
     </testsuites>
     """).damage
     is none
-}
-
-fn todo_case(class_name: Str, children: Str) -> Text {
-  "<testcase classname='{class_name}' time='2'>{children}<skipped type='todo'>soon</skipped></testcase>"
-}
-
-test "only a Node entry's to-do cancels a failure" {
-  expect attempts_in(todo_case("test", "<failure/>"))
-    == [Attempt { outcome: :skipped("soon"), report: "a.xml", time: 2s }]
-  expect status_of(attempts_in(todo_case(each("", "Cart"), "<failure/>"))) == :failed
 }
 
 fn damage_with(totals: Str, cases: Str) -> Text? {
