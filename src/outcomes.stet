@@ -31,6 +31,9 @@ pub fn attempts_of(case: Case, report: Str) -> List<Attempt> {
 
 pub fn has_failure(case: Case) -> Bool { outcomes_of(case).any(outcome => outcome is :failed(_)) }
 
+// A case that's no test gets no entry.
+pub fn is_test(case: Case) -> Bool { not marks.says_damaged(case) and not is_nameless_pass(case) }
+
 // CPython's runner lists a test whose subtest failed as a bare <testcase />.
 pub fn is_nameless_pass(case: Case) -> Bool {
   claim result == meaning.is_nameless_pass(case)

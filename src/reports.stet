@@ -1,13 +1,13 @@
 // Turns a parsed file into the tests that it lists, and decides whether the file is whole.
 part reports_terms
 
-import ./attempts { Attempt, ever_failed, ever_passed, has_failed, status_of }
-import ./counts { counted }
+import ./attempts { Attempt, ever_failed, ever_passed, status_of }
+import ./damage { first_reason }
 import ./junit { Case, Document, Junit }
 import ./marks
 import ./meaning { host_around, is_node_entry, names_around, records_failure, records_pass }
-import ./node { closes_with_failure, is_node, node_classname, todo_of }
-import ./outcomes { attempts_of, failure_of, is_nameless_pass }
+import ./node { is_node, node_classname }
+import ./outcomes { attempts_of, failure_of, is_test }
 
 // A report with `damage` may be missing results, though the entries that it has are good.
 pub data Report {
@@ -45,10 +45,6 @@ type ClassForm = ordinary | node | exact
 fn form_of(case: Case) -> ClassForm {
   if marks.says_exact(case) { return :exact }
   if case.class_name == node_classname { :node } else { :ordinary }
-}
-
-fn nameless_damage(document: Document) -> Text? {
-  if document.cases.any(is_nameless_pass) { "it lists a test with no name" } else { none }
 }
 
 pub fn Report.read(name: Str, xml: [u8]) -> Report {
@@ -93,16 +89,11 @@ pub fn Report.read(name: Str, xml: [u8]) -> Report {
   }
 
   var document = Junit.parse(xml)
+  damage = first_reason(document)
   listed_damage = marks.listed_damage(document)
 
-  // Marks of damage and nameless passes count toward what a report declares, but aren't tests.
-  shortage = document.syntax_error else shortfall(document)
-  says_failed = closes_with_failure(document)
-  nameless = nameless_damage(document)
   keep_only_tests(edit document)
-
   entries = entries_of(document, name)
-  damage = shortage else unlisted_failure(says_failed, entries) else nameless
   surroundings = surroundings_of(document)
   Report { name, entries, damage, listed_damage, surroundings, is_other_xml: document.is_other_xml }
 }
@@ -110,7 +101,7 @@ pub fn Report.read(name: Str, xml: [u8]) -> Report {
 fn keep_only_tests(edit document: Document) {
   claim document == meaning.only_tests(old document)
 
-  document.cases.retain(case => not marks.says_damaged(case) and not is_nameless_pass(case))
+  document.cases.retain(is_test)
 }
 
 // An entry's own `suites` won't do, since they leave out any that became its class.
@@ -131,104 +122,6 @@ fn surroundings_of(document: Document) -> List<Text> {
   }
 
   names.keys()
-}
-
-fn unlisted_failure(is_declared: Bool, entries: [Entry]) -> Text? {
-  if not is_declared or entries.any(entry => has_failed(entry.attempts)) { return none }
-  "it declares failures, but lists none"
-}
-
-// A runner that's stopped early may still close its tags, and then only its totals give it away.
-// Runners differ on how they count reruns and errors, so listing too many is allowed, and one
-// listed failure is enough. A to-do test explains only one, since it won't fail the run.
-fn shortfall(document: Document) -> Text? {
-  for index, listed in listed_by_suite(document) {
-    suite = document.suites[index]
-    label = if suite.name.is_empty() { "a suite" } else { "the suite {suite.name}" }
-    (some(tests), some(failures), some(errors)) = (
-      parse_total(suite.tests),
-      parse_total(suite.failures),
-      parse_total(suite.errors),
-    ) else return "{label} has a total that isn't a count"
-
-    if listed.tests < tests {
-      return "{label} declares {counted(tests, "test")}, but lists {listed.tests}"
-    }
-
-    if (failures > listed.todos or errors > listed.todo_errors) and not listed.has_failure {
-      return "{label} declares failures, but lists none"
-    }
-  }
-
-  none
-}
-
-fn parse_total(text: Str) -> Int? {
-  if text.is_empty() { 0 } else { text.parse_digits(10) }
-}
-
-// `todo_errors` counts the to-do tests that hold an <error>.
-data Listed { tests: Int, has_failure: Bool, todos: Int = 0, todo_errors: Int = 0 }
-
-// Returns what's listed beneath each suite, at any depth.
-fn listed_by_suite(document: Document) -> List<Listed> {
-  spec is_plain = not meaning.has_suite_failure(document)
-  claim result.size == document.suites.size
-  claim if is_plain {
-    every index, each in result {
-      each.tests == document.cases.count(case => meaning.is_within(document, case.suite, index))
-    }
-  }
-
-  var listed = document.suites.map(suite => {
-    has_failure = not suite.children.is_empty()
-    Listed { tests: if has_failure { 1 } else { 0 }, has_failure }
-  })
-
-  for at, case in document.cases {
-    invariant if is_plain {
-      every index, each in listed {
-        each.tests == document.cases[..at].count(done => done.suite == index)
-      }
-    }
-
-    edit holder = listed[case.suite]
-    holder.tests += 1
-    if marks.says_never_ran(case) or outcomes.has_failure(case) {
-      holder.has_failure = true
-    } else if todo_of(case) is not none {
-      holder.todos += 1
-      if case.children.any(child => child.tag == "error") { holder.todo_errors += 1 }
-    }
-  }
-
-  for index, suite in reverse document.suites {
-    invariant if is_plain {
-      every at, each in listed {
-        each.tests == carried_count(document, document.cases, at, index)
-      }
-    }
-
-    prove every at in 0..listed.size {
-      carried_count(document, document.cases, at, index)
-        == carried_count(document, document.cases, at, index + 1)
-          + if suite.parent == at {
-            carried_count(document, document.cases, index, index + 1)
-          } else {
-            0
-          }
-    } by {
-      carrying_adds(document, document.cases, at, index)
-    }
-
-    parent = suite.parent else continue
-    listed[parent].tests += listed[index].tests
-    listed[parent].todos += listed[index].todos
-    listed[parent].todo_errors += listed[index].todo_errors
-    if listed[index].has_failure { listed[parent].has_failure = true }
-  }
-
-  listed
 }
 
 fn entries_of(document: Document, report: Str) -> List<Entry> {
