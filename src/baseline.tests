@@ -78,7 +78,7 @@ fn in_one_place_each(reports: [FewListings], separate: [Text]) -> List<Text> {
     for listing in listings {
       tried = files + [xml_of(kept + [listing])]
       entries = tried.flat_map(xml => Report.read("", xml).entries)
-      places = Set.of(entries.map(entry => (entry.suites, entry.class_name)))
+      places = Set.of(entries.map(entry => (entry.place.suites, entry.place.class_name)))
       if places.size == run_of(tried, separate: separate).tests.size { kept.push(listing) }
     }
 

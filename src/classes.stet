@@ -1,13 +1,14 @@
 // Settles on one spelling of a class that reports nest differently. One may have the class
 // com.shop.Cart, and another Cart inside the suite com.shop, or inside shop inside com.
+import ./places { Place }
 import ./reports { Entry, Report }
 import ./spelling { dotted_from, full_class, has_class, outer_suites }
 
 // A class and a name.
 pub type Title = (Text, Text)
 
-// Where an entry is, once its class is spelled in full.
-pub data Place { suites: [Text], class_name: Text }
+// What a place becomes once its class is spelled in full. It borrows the suites that are left.
+pub data FullPlace { suites: [Text], class_name: Text }
 
 pub type Classes {
   known: Set<Text>,
@@ -72,20 +73,20 @@ fn Classes.add_known(edit self, report: Report) {
     invariant every class_name: Text {
       @known.has(class_name)
         == ((old @known).has(class_name)
-          or any each in report.entries[..at] { each.class_name == class_name })
+          or any each in report.entries[..at] { each.place.class_name == class_name })
     }
 
     invariant every class_name in @known { class_name.size <= @longest }
     invariant every title: Title {
       @exact.has(title)
         == ((old @exact).has(title) or any each in report.entries[..at] {
-          each.is_class_exact and each.class_name == title.0 and each.name == title.1
+          each.place.is_class_exact and each.place.class_name == title.0 and each.name == title.1
         })
     }
 
-    @known.add(entry.class_name)
-    @longest = max(@longest, entry.class_name.size)
-    if entry.is_class_exact { @exact.add((entry.class_name, entry.name)) }
+    @known.add(entry.place.class_name)
+    @longest = max(@longest, entry.place.class_name.size)
+    if entry.place.is_class_exact { @exact.add((entry.place.class_name, entry.name)) }
   }
 
   @reports = proof_only(@reports + [report])
@@ -160,17 +161,17 @@ fn Classes.titles_in(self, reports: [Report]) -> Set<Title> {
 }
 
 // Joins on as many of the innermost suites as make the name of a class that some report has.
-pub fn Classes.joined(self, entry: Entry) -> Place {
+pub fn Classes.joined(self, entry: Entry) -> FullPlace {
   claim result.class_name == full_class(entry, @reports)
   claim result.suites == outer_suites(entry, @reports)
 
-  var place = Place { suites: entry.suites, class_name: entry.class_name }
-  if entry.is_class_exact { return place }
+  var place = FullPlace { suites: entry.place.suites, class_name: entry.place.class_name }
+  if entry.place.is_class_exact { return place }
 
-  var dotted = entry.class_name
-  for index, suite in reverse entry.suites {
+  var dotted = entry.place.class_name
+  for index, suite in reverse entry.place.suites {
     invariant place.class_name == dotted_from(entry, place.suites.size)
-    invariant place.suites.size == entry.suites.size or @known.has(place.class_name)
+    invariant place.suites.size == entry.place.suites.size or @known.has(place.class_name)
     invariant every first in index..place.suites.size {
       not has_class(@reports, dotted_from(entry, first))
     }
@@ -189,7 +190,7 @@ pub fn Classes.joined(self, entry: Entry) -> Place {
 
     if dotted.size > @longest { break }
     if @known.has(dotted) {
-      place = Place { suites: entry.suites[..index], class_name: dotted }
+      place = FullPlace { suites: entry.place.suites[..index], class_name: dotted }
     }
   }
 
@@ -207,18 +208,19 @@ pub spec fn Classes.class_of(self, entry: Entry) -> [u8] {
 
 pub spec fn Classes.suites_of(self, entry: Entry) -> [Text] { outer_suites(entry, @reports) }
 
-pub fn Classes.place_of(self, entry: Entry) -> Place {
+pub fn Classes.place_of(self, entry: Entry) -> FullPlace {
   claim result.class_name == @class_of(entry) and result.suites == @suites_of(entry)
-  claim if result.class_name == entry.class_name { result.suites == entry.suites }
+  claim if result.class_name == entry.place.class_name { result.suites == entry.place.suites }
 
   place = @joined(entry)
   class_name = @renamed.get((place.class_name, entry.name)) else return place
-  Place { suites: place.suites, class_name }
+  FullPlace { suites: place.suites, class_name }
 }
 
 // Whether a test that's been placed must keep its class when it's read back from a merged report.
 // Its suites may now spell another class with it, since the ones between them have been dropped.
 pub fn Classes.is_exact(self, suites: [Text], class_name: Str, name: Str) -> Bool {
   @exact.has((class_name, name))
-    or @joined(Entry { suites, class_name, name, attempts: [] }).class_name != class_name
+    or @joined(Entry { place: Place { suites, class_name }, name, attempts: [] }).class_name
+      != class_name
 }

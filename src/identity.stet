@@ -7,7 +7,7 @@
 part identity_terms
 
 import json { Json }
-import ./classes { Classes, Place, Title }
+import ./classes { Classes, FullPlace, Title }
 import ./reports { Entry, Report }
 import ./spelling { full_class, may_stand_for, outer_suites }
 
@@ -99,11 +99,11 @@ fn places_by_title(report: Report, classes: Classes) -> Map<Title, List<[Text]>>
   for at, entry in report.entries {
     invariant are_places_of(places, report.entries[..at], classes)
 
-    places.get_or_insert((entry.class_name, entry.name), []).push(entry.suites)
+    places.get_or_insert((entry.place.class_name, entry.name), []).push(entry.place.suites)
 
     // It may have namesakes under either spelling of its class.
     place = classes.place_of(entry)
-    if place.class_name != entry.class_name {
+    if place.class_name != entry.place.class_name {
       places.get_or_insert((place.class_name, entry.name), []).push(place.suites)
     }
   }
@@ -183,7 +183,7 @@ pub fn Naming.telling_suites(self) -> Set<Text> {
   suites
 }
 
-pub fn Naming.joined(self, entry: Entry) -> Place { @classes.joined(entry) }
+pub fn Naming.joined(self, entry: Entry) -> FullPlace { @classes.joined(entry) }
 
 pub fn Naming.is_class_exact(self, id: TestId) -> Bool {
   @classes.is_exact(id.suites, id.class_name, id.name)
@@ -207,7 +207,7 @@ pub proof fn keeps_its_title(
   claim id.name == entry.name
   claim id.class_name == full or may_stand_for(id.class_name, full, id.name, reports, baseline)
   claim if reports.has(report) { id.class_name == full }
-  claim if entry.is_class_exact { id.class_name == entry.class_name }
+  claim if entry.place.is_class_exact { id.class_name == entry.place.class_name }
 }
 
 // **Two of the baseline's classes never become one,** or one result would answer for both.

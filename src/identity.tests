@@ -1,9 +1,11 @@
+import ./places { Place }
+
 // An entry from a path such as suite/class/name.
 fn entry_at(path: Str) -> Entry {
   var suites = path.split('/').map(part => "{part}")
   name = suites.pop() else panic("a path has a name")
   class_name = suites.pop() else panic("a path has a class")
-  Entry { suites, class_name, name, attempts: [] }
+  Entry { place: Place { suites, class_name }, name, attempts: [] }
 }
 
 // Each report is given as its paths, with spaces between them.
@@ -84,7 +86,8 @@ test "one test can't stand for two of the baseline's" {
 type SuiteName = a | b | c
 
 fn entry_in(place: [SuiteName]) -> Entry {
-  Entry { suites: place.map(suite => "{suite.name}"), class_name: "C", name: "t", attempts: [] }
+  suites = place.map(suite => "{suite.name}")
+  Entry { place: Place { suites, class_name: "C" }, name: "t", attempts: [] }
 }
 
 test "entries in one report are the same test only if they're in the same place" (

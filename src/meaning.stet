@@ -140,9 +140,9 @@ spec fn suites_of(document: Document, case: Case) -> [Text] {
 
 pub spec fn is_placed_as(entry: Entry, case: Case, document: Document) -> Bool {
   entry.name == case.name
-    and entry.class_name == class_of(document, case)
-    and entry.suites == suites_of(document, case)
-    and entry.is_class_exact == (is_node_entry(case) or case.exact == "true")
+    and entry.place.class_name == class_of(document, case)
+    and entry.place.suites == suites_of(document, case)
+    and entry.place.is_class_exact == (is_node_entry(case) or case.exact == "true")
 }
 
 // Whether a Node entry in this place, with this name, failed and didn't go on to pass.

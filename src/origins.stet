@@ -3,6 +3,7 @@
 // where it was first listed.
 import ./classes { Title }
 import ./identity { Naming, TestId }
+import ./places { Place }
 import ./reports { Entry, Report }
 import ./runs { Tests }
 
@@ -36,13 +37,7 @@ fn origin_of(entry: Entry, id: TestId, naming: Naming) -> List<Text> {
 }
 
 fn at_origin(entry: Entry) -> Entry {
-  Entry {
-    suites: entry.origin,
-    class_name: entry.class_name,
-    name: entry.name,
-    attempts: [],
-    is_class_exact: entry.is_class_exact,
-  }
+  Entry { place: Place { ..entry.place, suites: entry.origin }, name: entry.name, attempts: [] }
 }
 
 // Learns how the tests are named. Any of a merged baseline's tests that has moved is first nested
@@ -69,11 +64,14 @@ fn moved_titles(reports: [Report], baseline: [Report], naming: Naming) -> Set<Ti
   for report in baseline {
     for entry in report.entries {
       if entry.origin.is_empty() { continue }
-      if is_told_apart_anew(entry, naming, telling) { moved.add((entry.class_name, entry.name)) }
+      if is_told_apart_anew(entry, naming, telling) {
+        moved.add((entry.place.class_name, entry.name))
+      }
 
       full = naming.joined(at_origin(entry)).class_name
-      if full != entry.class_name {
-        by_full_title.get_or_insert((full, entry.name), []).push((entry.class_name, entry.name))
+      if full != entry.place.class_name {
+        by_full_title.get_or_insert((full, entry.name), [])
+          .push((entry.place.class_name, entry.name))
       }
     }
   }
@@ -93,12 +91,13 @@ fn moved_titles(reports: [Report], baseline: [Report], naming: Naming) -> Set<Ti
 // `telling` has the suites that tell any test apart. It rules out most entries quickly.
 fn is_told_apart_anew(entry: Entry, naming: Naming, telling: Set<Text>) -> Bool {
   if entry.origin.count(suite => telling.has(suite))
-      == entry.suites.count(suite => telling.has(suite)) {
+      == entry.place.suites.count(suite => telling.has(suite)) {
     return false
   }
 
-  nesting = Set.of(entry.suites)
-  in_own_class = Entry { ..at_origin(entry), is_class_exact: true }
+  nesting = Set.of(entry.place.suites)
+  var in_own_class = at_origin(entry)
+  in_own_class.place.is_class_exact = true
   naming.identify(in_own_class).suites.any(suite => not nesting.has(suite))
 }
 
@@ -120,7 +119,7 @@ fn renest_report(edit report: Report, moved: Set<Title>, naming: Naming) {
       }
     }
 
-    if entry.origin.is_empty() or not moved.has((entry.class_name, entry.name)) { continue }
+    if entry.origin.is_empty() or not moved.has((entry.place.class_name, entry.name)) { continue }
     surroundings.extend(entry.origin)
     renest(edit entry, naming)
   }
@@ -131,19 +130,19 @@ fn renest_report(edit report: Report, moved: Set<Title>, naming: Naming) {
 // The rest of its origin is left out, or two namesakes' shards and hosts would tell them apart.
 fn renest(edit entry: Entry, naming: Naming) {
   claim entry.name == old entry.name and entry.attempts == old entry.attempts
-  claim if old entry.is_class_exact {
-    entry.is_class_exact and entry.class_name == old entry.class_name
+  claim if old entry.place.is_class_exact {
+    entry.place.is_class_exact and entry.place.class_name == old entry.place.class_name
   }
 
   original = at_origin(entry)
   place = naming.joined(original)
-  telling = Set.of(entry.suites + naming.identify(original).suites)
-  entry.suites = place.suites.filter(suite => telling.has(suite))
-  entry.class_name = place.class_name
+  telling = Set.of(entry.place.suites + naming.identify(original).suites)
+  entry.place.suites = place.suites.filter(suite => telling.has(suite))
+  entry.place.class_name = place.class_name
   entry.origin = place.suites
 
-  id = TestId { suites: entry.suites, class_name: entry.class_name, name: entry.name }
-  if naming.is_class_exact(id) { entry.is_class_exact = true }
+  id = TestId { suites: entry.place.suites, class_name: entry.place.class_name, name: entry.name }
+  if naming.is_class_exact(id) { entry.place.is_class_exact = true }
 }
 
 // Whether `baseline` has all the damage and entries of `given`, though some may be nested anew.
@@ -166,6 +165,6 @@ spec fn is_same_listing(entry: Entry, given: Entry) -> Bool {
   if given.origin.is_empty() { return entry == given }
   entry.name == given.name
     and entry.attempts == given.attempts
-    and (not given.is_class_exact
-      or (entry.is_class_exact and entry.class_name == given.class_name))
+    and (not given.place.is_class_exact
+      or (entry.place.is_class_exact and entry.place.class_name == given.place.class_name))
 }

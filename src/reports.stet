@@ -1,13 +1,15 @@
-// Turns a parsed file into the tests that it lists, and decides whether the file is whole.
+// Turns a parsed file into a report, with an entry for each test that it lists. The entries' places
+// come from places.stet, their attempts from outcomes.stet, and any damage from damage.stet.
 part reports_terms
 
 import ./attempts { Attempt, ever_failed, ever_passed, status_of }
 import ./damage { first_reason }
 import ./junit { Case, Document, Junit }
 import ./marks
-import ./meaning { host_around, is_node_entry, names_around, records_failure, records_pass }
-import ./node { is_node, node_classname }
+import ./meaning { is_node_entry, records_failure, records_pass }
+import ./node { is_node }
 import ./outcomes { attempts_of, failure_of, is_test }
+import ./places { Place }
 
 // A report with `damage` may be missing results, though the entries that it has are good.
 pub data Report {
@@ -29,23 +31,16 @@ pub fn Report.all_damage(self) -> List<Damage> {
 
 pub fn Report.is_whole(self) -> Bool { @damage is none and @listed_damage.is_empty() }
 
-// One listing of a test. `suites` are the names around its class, from the outermost in.
+// One listing of a test.
 pub data Entry {
-  suites: List<Text>,
-  class_name: Text,
+  place: Place,
   name: Text,
   attempts: List<Attempt>,
-  is_class_exact: Bool = false,  // If so, it's never taken for another spelling of some class.
-  origin: List<Text> = [],       // What a merged report says was around its class, if that's more.
+  origin: List<Text> = [],  // What a merged report says was around its class, if that's more.
 }
 
-// How a <testcase> gives its class. A merged report can mark its classname as exact.
-type ClassForm = ordinary | node | exact
-
-fn form_of(case: Case) -> ClassForm {
-  if marks.says_exact(case) { return :exact }
-  if case.class_name == node_classname { :node } else { :ordinary }
-}
+// The name of the entry for a failure that's in a suite, but in none of its tests.
+pub const suite_failure_name = "(the suite itself)"
 
 pub fn Report.read(name: Str, xml: [u8]) -> Report {
   // Whenever Go couldn't read a file to its end, the report is damaged.
@@ -94,7 +89,7 @@ pub fn Report.read(name: Str, xml: [u8]) -> Report {
 
   keep_only_tests(edit document)
   entries = entries_of(document, name)
-  surroundings = surroundings_of(document)
+  surroundings = places.surroundings_of(document)
   Report { name, entries, damage, listed_damage, surroundings, is_other_xml: document.is_other_xml }
 }
 
@@ -102,26 +97,6 @@ fn keep_only_tests(edit document: Document) {
   claim document == meaning.only_tests(old document)
 
   document.cases.retain(is_test)
-}
-
-// An entry's own `suites` won't do, since they leave out any that became its class.
-fn surroundings_of(document: Document) -> List<Text> {
-  claim every name: Text { result.has(name) == meaning.surrounds_a_test(document, name) }
-
-  with_cases = Set.of(document.cases.map(case => case.suite))
-  var names = Set<Text>()
-  for index, suite in document.suites {
-    invariant every name: Text {
-      names.has(name) == any at in 0..index { meaning.has_test_in(document, at, name) }
-    }
-
-    if with_cases.has(index) or not suite.children.is_empty() {
-      (suites, _) = place_of(document, index, "", :exact)
-      names.extend(suites)
-    }
-  }
-
-  names.keys()
 }
 
 fn entries_of(document: Document, report: Str) -> List<Entry> {
@@ -136,16 +111,9 @@ fn entries_of(document: Document, report: Str) -> List<Entry> {
         and ever_passed(entry.attempts) == records_pass(document.cases[index])
     }
 
-    form = form_of(case)
-    (suites, class_name) = place_of(document, case.suite, case.class_name, form)
-    entries.push(Entry {
-      suites,
-      class_name,
-      name: case.name,
-      attempts: attempts_of(case, report),
-      is_class_exact: form != :ordinary,
-      origin: marks.parse_origin(case.listed_in, suites),
-    })
+    place = places.of_case(document, case)
+    origin = marks.parse_origin(case.listed_in, place.suites)
+    entries.push(Entry { place, name: case.name, attempts: attempts_of(case, report), origin })
   }
 
   discount_namesakes(edit entries, document.cases)
@@ -156,15 +124,15 @@ fn entries_of(document: Document, report: Str) -> List<Entry> {
     invariant entries.size
       == document.cases.size + document.suites[..index].count(each => not each.children.is_empty())
     invariant every at in document.cases.size..entries.size {
-      entries[at].name == "(the suite itself)"
+      entries[at].name == suite_failure_name
         and ever_failed(entries[at].attempts)
         and not ever_passed(entries[at].attempts)
     }
 
     if suite.children.is_empty() { continue }
-    (suites, class_name) = place_of(document, index, "", :ordinary)
+    place = places.of_suite(document, index)
     attempts = suite.children.map(child => Attempt { outcome: :failed(failure_of(child)), report })
-    entries.push(Entry { suites, class_name, name: "(the suite itself)", attempts })
+    entries.push(Entry { place, name: suite_failure_name, attempts })
   }
 
   entries
@@ -183,19 +151,18 @@ fn discount_namesakes(edit entries: [Entry], cases: [Case]) {
     )
   }
 
-  var failed = Set<(List<Text>, Text, Text)>()
+  var failed = Set<(Place, Text)>()
   for index, entry in entries {
-    invariant every key: (List<Text>, Text, Text) {
+    invariant every key: (Place, Text) {
       failed.has(key) == any at in 0..index {
         is_node_failure(entries[at], cases[at])
-          and key.0 == entries[at].suites
-          and key.1 == entries[at].class_name
-          and key.2 == entries[at].name
+          and key.0 == entries[at].place
+          and key.1 == entries[at].name
       }
     }
 
     if is_node(cases[index]) and status_of(entry.attempts) == :failed {
-      failed.add((entry.suites, entry.class_name, entry.name))
+      failed.add((entry.place, entry.name))
     }
   }
 
@@ -210,7 +177,7 @@ fn discount_namesakes(edit entries: [Entry], cases: [Case]) {
 
     invariant every at in index..entries.size { entries[at] == given[at] }
 
-    if is_node(cases[index]) and failed.has((entry.suites, entry.class_name, entry.name)) {
+    if is_node(cases[index]) and failed.has((entry.place, entry.name)) {
       discount_passes(edit entry.attempts)
     }
   }
@@ -222,60 +189,4 @@ fn discount_passes(edit attempts: [Attempt]) {
   for edit attempt in attempts {
     if attempt.outcome is :passed { attempt.outcome = :skipped("") }
   }
-}
-
-// Returns the suites around a test's class, and that class. A Node test's class is made of every
-// <testsuite> around it. The innermost suite stands in for an ordinary class that isn't given. A
-// hostname counts as an outermost suite, since Playwright puts the browser there and nowhere else.
-fn place_of(
-  document: Document,
-  suite: Size,
-  given_class: Str,
-  form: ClassForm,
-) -> (List<Text>, Text) {
-  spec host = host_around(document, suite)
-  spec around = names_around(document, suite, :all)
-  claim if form == :node {
-    result.1 == names_around(document, suite, :testsuite).join(" > ")
-      and result.0 == host + names_around(document, suite, :testsuites)
-  } else if around.last() is some(innermost)
-      and (innermost == given_class or (form == :ordinary and given_class.is_empty())) {
-    result.1 == innermost and result.0 == host + around[..around.size - 1]
-  } else {
-    result.1 == given_class and result.0 == host + around
-  }
-
-  var names = List<Text>(), node_groups = List<Text>(), hostname = "", next: Size? = suite
-  while next is some(index) {
-    invariant host == if hostname.is_empty() { host_around(document, next) } else { [hostname] }
-    invariant if form == :node {
-      names_around(document, suite, :testsuite)
-          == names_around(document, next, :testsuite) + node_groups.reversed()
-        and names_around(document, suite, :testsuites)
-          == names_around(document, next, :testsuites) + names.reversed()
-    } else {
-      around == names_around(document, next, :all) + names.reversed()
-    }
-
-    enclosing = document.suites[index]
-    if not enclosing.name.is_empty() {
-      edit list = if form == :node and enclosing.tag == "testsuite" { node_groups } else { names }
-      list.push(enclosing.name)
-    }
-
-    if hostname.is_empty() { hostname = enclosing.hostname }
-    next = enclosing.parent
-  }
-
-  names.reverse()
-  class_name: Text = if form == :node {
-    node_groups.reversed().join(" > ")
-  } else if (form == :ordinary and given_class.is_empty()) or names.last() == given_class {
-    names.pop() else ""
-  } else {
-    given_class
-  }
-
-  if not hostname.is_empty() { names.insert(0, hostname) }
-  (names, class_name)
 }

@@ -7,36 +7,14 @@ pub fn todo_case(class_name: Str, children: Str) -> Text {
 }
 
 // Each entry as its suites, class and name.
-fn places(xml: Str) -> List<Text> {
-  read(xml).entries.map(entry => "{entry.suites.join("/")}|{entry.class_name}|{entry.name}")
-}
-
-test "a test's class is its classname, or else its innermost named suite" {
-  expect places("""
-    <testsuites><testsuite name="shard"><testsuite name="Cart"><testsuite>
-      <testcase classname="Other" name="a"/>
-      <testcase classname="Cart" name="b"/>
-      <testcase name="c"/>
-      <testcase classname="test" name="d"/>
-    </testsuite></testsuite></testsuite><testcase name="e"/></testsuites>
-    """)
-    == ["shard/Cart|Other|a", "shard|Cart|b", "shard|Cart|c", "|shard > Cart|d", "||e"]
-}
-
-test "a hostname or a <testsuites> is around a Node test's class, and no part of it" {
-  expect places("""
-    <testsuites name="all"><testcase classname="test" name="a"/>
-      <testsuite name="Cart" hostname="w1"><testsuites name="inner"><testsuite name="test">
-        <testcase classname="test" name="b"/>
-      </testsuite></testsuites></testsuite>
-    </testsuites>
-    """)
-    == ["all||a", "w1/all/inner|Cart > test|b"]
+pub fn listings(xml: Str) -> List<Text> {
+  read(xml).entries
+    .map(entry => "{entry.place.suites.join("/")}|{entry.place.class_name}|{entry.name}")
 }
 
 test "a suite's own error is a failed test" {
   xml = `<testsuite name="Db"><error message="no database"/></testsuite>`
-  expect places(xml) == ["|Db|(the suite itself)"]
+  expect listings(xml) == ["|Db|(the suite itself)"]
   expect status_of(read(xml).entries[0].attempts) == :failed
 }
 

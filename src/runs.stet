@@ -398,10 +398,12 @@ pub proof fn exact_tests_stay(
   entry: Entry,
 ) {
   require naming.is_learned_from(reports, baseline)
-  require reports.has(report), report.entries.has(entry), entry.is_class_exact
+  require reports.has(report), report.entries.has(entry), entry.place.is_class_exact
 
   claim if merge(reports, baseline, naming, rules) returns run {
-    any id, _ in run.tests { id.class_name == entry.class_name and id.name == entry.name }
+    any id, _ in run.tests {
+      id.class_name == entry.place.class_name and id.name == entry.name
+    }
   }
 
   prove entries_in(reports).has(entry)

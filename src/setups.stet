@@ -5,7 +5,7 @@ part setups_terms
 
 import ./attempts { Attempt, ever_failed, has_failed, has_passed }
 import ./identity { Class, Naming, TestId }
-import ./reports { Report }
+import ./reports { Report, suite_failure_name }
 import ./results { attempts_at, attempts_with_gains, clears, gain, share_class }
 import ./runs { Rules, Tests, gather }
 
@@ -17,10 +17,15 @@ pub fn is_setup_failure(id: TestId, attempts: [Attempt], last_good: Tests) -> Bo
       and ever_failed(attempts)
       and not (last_good.get(id) is some(earlier) and not ever_failed(earlier)))
 
-  id.name is "" | "(the suite itself)" | "initializationError" | "executionError" | "classMethod"
+  is_named_for_setup(id.name)
     and not id.class_name.is_empty()
     and has_failed(attempts)
     and (if last_good.get(id) is some(earlier) { has_failed(earlier) } else { true })
+}
+
+fn is_named_for_setup(name: Str) -> Bool {
+  name == suite_failure_name
+    or name is "" | "initializationError" | "executionError" | "classMethod"
 }
 
 // Only the baseline can say what a whole class is, since a failed setup hides its tests.

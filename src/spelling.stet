@@ -4,20 +4,20 @@ import ./reports { Entry, Report }
 
 pub spec fn has_class(reports: [Report], class_name: [u8]) -> Bool {
   any report in reports {
-    any entry in report.entries { entry.class_name == class_name }
+    any entry in report.entries { entry.place.class_name == class_name }
   }
 }
 
 // An entry's class, with its suites from `first` on joined to the front.
 pub spec fn dotted_from(entry: Entry, first: Int) -> [u8] {
-  decreases entry.suites.size - first
+  decreases entry.place.suites.size - first
 
-  suite = entry.suites.get(first) else return entry.class_name
+  suite = entry.place.suites.get(first) else return entry.place.class_name
   suite + "." + dotted_from(entry, first + 1)
 }
 
 pub proof fn joining_more_is_longer(entry: Entry, first: Int, later: Int) {
-  require 0 <= first <= later <= entry.suites.size
+  require 0 <= first <= later <= entry.place.suites.size
   decreases later - first
   claim dotted_from(entry, later).size <= dotted_from(entry, first).size
 
@@ -26,17 +26,20 @@ pub proof fn joining_more_is_longer(entry: Entry, first: Int, later: Int) {
 
 // How many of an entry's suites are left, once it has joined all that spell a class of `reports`.
 pub spec fn suites_left(entry: Entry, reports: [Report], least: Int) -> Int {
-  decreases entry.suites.size - least
+  decreases entry.place.suites.size - least
   require least >= 0
-  claim min(least, entry.suites.size) <= result <= entry.suites.size
-  claim result == entry.suites.size or has_class(reports, dotted_from(entry, result))
-  claim if entry.is_class_exact {
-    result == entry.suites.size
+  claim min(least, entry.place.suites.size) <= result <= entry.place.suites.size
+  claim result == entry.place.suites.size or has_class(reports, dotted_from(entry, result))
+  claim if entry.place.is_class_exact {
+    result == entry.place.suites.size
   } else {
     every first in least..result { not has_class(reports, dotted_from(entry, first)) }
   }
 
-  if entry.is_class_exact or least >= entry.suites.size { return entry.suites.size }
+  if entry.place.is_class_exact or least >= entry.place.suites.size {
+    return entry.place.suites.size
+  }
+
   if has_class(reports, dotted_from(entry, least)) { return least }
   suites_left(entry, reports, least + 1)
 }
@@ -46,7 +49,7 @@ pub spec fn full_class(entry: Entry, reports: [Report]) -> [u8] {
 }
 
 pub spec fn outer_suites(entry: Entry, reports: [Report]) -> [Text] {
-  entry.suites[..suites_left(entry, reports, 0)]
+  entry.place.suites[..suites_left(entry, reports, 0)]
 }
 
 // Whether an entry in `listing` has this name and full class. `reports` are all that were read.
@@ -61,7 +64,7 @@ pub spec fn has_title(listing: [Report], class_name: [u8], name: [u8], reports: 
 pub spec fn has_exact_title(reports: [Report], class_name: [u8], name: [u8]) -> Bool {
   any report in reports {
     any entry in report.entries {
-      entry.is_class_exact and entry.name == name and entry.class_name == class_name
+      entry.place.is_class_exact and entry.name == name and entry.place.class_name == class_name
     }
   }
 }
