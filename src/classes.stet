@@ -1,7 +1,7 @@
 // Settles on one spelling of a class that reports nest differently. One may have the class
 // com.shop.Cart, and another Cart inside the suite com.shop, or inside shop inside com.
 import ./places { Place }
-import ./reports { Entry, Report }
+import ./reports { Report }
 import ./spelling { dotted_from, full_class, has_class, outer_suites }
 
 // A class and a name.
@@ -92,9 +92,9 @@ fn Classes.add_known(edit self, report: Report) {
   @reports = proof_only(@reports + [report])
 }
 
-// A merged baseline has lost the suites around its classes, so its Cart may be this run's
-// shop.Cart. A test that would seem missing is taken to be a new one whose class only adds a
-// package, unless either class is exact.
+// The baseline's Cart may be this run's shop.Cart, with no suite `shop` around it to show that. So
+// a test that would seem missing is taken to be a new one whose class only adds a package, unless
+// either class is exact.
 fn Classes.renames(self, reports: [Report], baseline: [Report]) -> Map<Title, Text> {
   proved require @reports == reports + baseline
   claim are_sound(result, reports, baseline)
@@ -149,11 +149,11 @@ fn Classes.titles_in(self, reports: [Report]) -> Set<Title> {
         titles.has(title)
           == (spelling.has_title(reports[..done], title.0, title.1, @reports)
             or any each in report.entries[..at] {
-              each.name == title.1 and full_class(each, @reports) == title.0
+              each.name == title.1 and full_class(each.place, @reports) == title.0
             })
       }
 
-      titles.add((@joined(entry).class_name, entry.name))
+      titles.add((@joined(entry.place).class_name, entry.name))
     }
   }
 
@@ -161,66 +161,64 @@ fn Classes.titles_in(self, reports: [Report]) -> Set<Title> {
 }
 
 // Joins on as many of the innermost suites as make the name of a class that some report has.
-pub fn Classes.joined(self, entry: Entry) -> FullPlace {
-  claim result.class_name == full_class(entry, @reports)
-  claim result.suites == outer_suites(entry, @reports)
+pub fn Classes.joined(self, place: Place) -> FullPlace {
+  claim result.class_name == full_class(place, @reports)
+  claim result.suites == outer_suites(place, @reports)
 
-  var place = FullPlace { suites: entry.place.suites, class_name: entry.place.class_name }
-  if entry.place.is_class_exact { return place }
+  var full = FullPlace { suites: place.suites, class_name: place.class_name }
+  if place.is_class_exact { return full }
 
-  var dotted = entry.place.class_name
-  for index, suite in reverse entry.place.suites {
-    invariant place.class_name == dotted_from(entry, place.suites.size)
-    invariant place.suites.size == entry.place.suites.size or @known.has(place.class_name)
-    invariant every first in index..place.suites.size {
-      not has_class(@reports, dotted_from(entry, first))
+  var dotted = place.class_name
+  for index, suite in reverse place.suites {
+    invariant full.class_name == dotted_from(place, full.suites.size)
+    invariant full.suites.size == place.suites.size or @known.has(full.class_name)
+    invariant every first in index..full.suites.size {
+      not has_class(@reports, dotted_from(place, first))
     }
 
     dotted = "{suite}.{dotted}"
-    prove dotted == dotted_from(entry, index)
-    prove every first in 0..=index { dotted.size <= dotted_from(entry, first).size } by {
-      spelling.joining_more_is_longer(entry, first, index)
+    prove dotted == dotted_from(place, index)
+    prove every first in 0..=index { dotted.size <= dotted_from(place, first).size } by {
+      spelling.joining_more_is_longer(place, first, index)
     }
 
     prove every first in 0..=index {
-      if has_class(@reports, dotted_from(entry, first)) {
-        dotted_from(entry, first).size <= @longest
+      if has_class(@reports, dotted_from(place, first)) {
+        dotted_from(place, first).size <= @longest
       }
     }
 
     if dotted.size > @longest { break }
     if @known.has(dotted) {
-      place = FullPlace { suites: entry.place.suites[..index], class_name: dotted }
+      full = FullPlace { suites: place.suites[..index], class_name: dotted }
     }
   }
 
-  place
+  full
 }
 
-// An entry's full class, or the new one that stands for it.
-pub spec fn Classes.class_of(self, entry: Entry) -> [u8] {
-  full = full_class(entry, @reports)
-  rename = @renamed.entry_list()
-      .first_where(each => each.key.0 == full and each.key.1 == entry.name)
+// A test's full class, or the new one that stands for it.
+pub spec fn Classes.class_of(self, place: Place, name: [u8]) -> [u8] {
+  full = full_class(place, @reports)
+  rename = @renamed.entry_list().first_where(each => each.key.0 == full and each.key.1 == name)
     else return full
   rename.value
 }
 
-pub spec fn Classes.suites_of(self, entry: Entry) -> [Text] { outer_suites(entry, @reports) }
+pub spec fn Classes.suites_of(self, place: Place) -> [Text] { outer_suites(place, @reports) }
 
-pub fn Classes.place_of(self, entry: Entry) -> FullPlace {
-  claim result.class_name == @class_of(entry) and result.suites == @suites_of(entry)
-  claim if result.class_name == entry.place.class_name { result.suites == entry.place.suites }
+// Spells the class in full, and then gives way to any new class that stands for it.
+pub fn Classes.settled(self, place: Place, name: Str) -> FullPlace {
+  claim result.class_name == @class_of(place, name) and result.suites == @suites_of(place)
+  claim if result.class_name == place.class_name { result.suites == place.suites }
 
-  place = @joined(entry)
-  class_name = @renamed.get((place.class_name, entry.name)) else return place
-  FullPlace { suites: place.suites, class_name }
+  full = @joined(place)
+  class_name = @renamed.get((full.class_name, name)) else return full
+  FullPlace { suites: full.suites, class_name }
 }
 
 // Whether a test that's been placed must keep its class when it's read back from a merged report.
 // Its suites may now spell another class with it, since the ones between them have been dropped.
-pub fn Classes.is_exact(self, suites: [Text], class_name: Str, name: Str) -> Bool {
-  @exact.has((class_name, name))
-    or @joined(Entry { place: Place { suites, class_name }, name, attempts: [] }).class_name
-      != class_name
+pub fn Classes.is_exact(self, place: Place, name: Str) -> Bool {
+  @exact.has((place.class_name, name)) or @joined(place).class_name != place.class_name
 }

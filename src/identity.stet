@@ -8,6 +8,7 @@ part identity_terms
 
 import json { Json }
 import ./classes { Classes, FullPlace, Title }
+import ./places { Place }
 import ./reports { Entry, Report }
 import ./spelling { full_class, may_stand_for, outer_suites }
 
@@ -102,9 +103,9 @@ fn places_by_title(report: Report, classes: Classes) -> Map<Title, List<[Text]>>
     places.get_or_insert((entry.place.class_name, entry.name), []).push(entry.place.suites)
 
     // It may have namesakes under either spelling of its class.
-    place = classes.place_of(entry)
-    if place.class_name != entry.place.class_name {
-      places.get_or_insert((place.class_name, entry.name), []).push(place.suites)
+    full = classes.settled(entry.place, entry.name)
+    if full.class_name != entry.place.class_name {
+      places.get_or_insert((full.class_name, entry.name), []).push(full.suites)
     }
   }
 
@@ -156,24 +157,34 @@ spec fn Naming.keeps(self, suite: Text, title: Title) -> Bool {
 }
 
 pub fn Naming.identify(self, entry: Entry) -> TestId {
-  claim result.name == entry.name and result.class_name == @classes.class_of(entry)
-  claim result.suites
-    == @classes.suites_of(entry).filter(suite => @keeps(suite, (result.class_name, result.name)))
+  claim result.name == entry.name
+    and result.class_name == @classes.class_of(entry.place, entry.name)
+  claim result.suites == @classes.suites_of(entry.place)
+    .filter(suite => @keeps(suite, (result.class_name, result.name)))
 
-  place = @classes.place_of(entry)
-  distinguishing = @distinguishing.get((place.class_name, entry.name))
-  suites = place.suites.filter(
+  @identify_at(entry.place, entry.name)
+}
+
+// Returns the test that an entry with this name would be, if it were listed in `place`.
+pub fn Naming.identify_at(self, place: Place, name: Str) -> TestId {
+  claim result.name == name and result.class_name == @classes.class_of(place, name)
+  claim result.suites
+    == @classes.suites_of(place).filter(suite => @keeps(suite, (result.class_name, result.name)))
+
+  full = @classes.settled(place, name)
+  distinguishing = @distinguishing.get((full.class_name, name))
+  suites = full.suites.filter(
     suite => @separate.has(suite) or (distinguishing is some(names) and names.has(suite))
   )
 
-  spec title = (place.class_name, entry.name)
-  prove every suite in place.suites {
+  spec title = (full.class_name, name)
+  prove every suite in full.suites {
     @keeps(suite, title)
       == (@separate.has(suite) or (distinguishing is some(names) and names.has(suite)))
   }
 
-  prove suites == place.suites.filter(suite => @keeps(suite, title))
-  TestId { suites, class_name: place.class_name, name: entry.name }
+  prove suites == full.suites.filter(suite => @keeps(suite, title))
+  TestId { suites, class_name: full.class_name, name }
 }
 
 // The suites that tell at least one test apart.
@@ -183,10 +194,10 @@ pub fn Naming.telling_suites(self) -> Set<Text> {
   suites
 }
 
-pub fn Naming.joined(self, entry: Entry) -> FullPlace { @classes.joined(entry) }
+pub fn Naming.joined(self, place: Place) -> FullPlace { @classes.joined(place) }
 
 pub fn Naming.is_class_exact(self, id: TestId) -> Bool {
-  @classes.is_exact(id.suites, id.class_name, id.name)
+  @classes.is_exact(Place { suites: id.suites, class_name: id.class_name }, id.name)
 }
 
 // **An entry keeps its name and its class.** A class is only spelled in full, or in the baseline
@@ -203,7 +214,7 @@ pub proof fn keeps_its_title(
   require (reports + baseline).has(report), report.entries.has(entry)
 
   spec id = naming.identify(entry)
-  spec full = full_class(entry, reports + baseline)
+  spec full = full_class(entry.place, reports + baseline)
   claim id.name == entry.name
   claim id.class_name == full or may_stand_for(id.class_name, full, id.name, reports, baseline)
   claim if reports.has(report) { id.class_name == full }
@@ -222,7 +233,7 @@ pub proof fn keeps_classes_apart(
   require any report in baseline { report.entries.has(a) }
   require any report in baseline { report.entries.has(b) }
   claim if naming.identify(a) == naming.identify(b) {
-    full_class(a, reports + baseline) == full_class(b, reports + baseline)
+    full_class(a.place, reports + baseline) == full_class(b.place, reports + baseline)
   }
 }
 
@@ -238,18 +249,18 @@ pub proof fn keeps_places_apart(
   require naming.is_learned_from(reports, baseline)
   require (reports + baseline).has(report), report.entries.has(a), report.entries.has(b)
   claim if naming.identify(a) == naming.identify(b) {
-    outer_suites(a, reports + baseline) == outer_suites(b, reports + baseline)
+    outer_suites(a.place, reports + baseline) == outer_suites(b.place, reports + baseline)
   }
 
   if naming.identify(a) == naming.identify(b) {
     id = naming.identify(a)
     title = (id.class_name, id.name)
     prove is_listed_as(a, title, naming.classes) and is_listed_as(b, title, naming.classes)
-    prove place_under(title, a, naming.classes) == naming.classes.suites_of(a)
-    prove place_under(title, b, naming.classes) == naming.classes.suites_of(b)
+    prove place_under(title, a, naming.classes) == naming.classes.suites_of(a.place)
+    prove place_under(title, b, naming.classes) == naming.classes.suites_of(b.place)
     stay_apart(
-      naming.classes.suites_of(a),
-      naming.classes.suites_of(b),
+      naming.classes.suites_of(a.place),
+      naming.classes.suites_of(b.place),
       suites_for(title, naming.distinguishing),
       suite => naming.keeps(suite, title),
     )
@@ -262,7 +273,8 @@ pub proof fn ignores_nesting(naming: Naming, reports: [Report], baseline: [Repor
   require naming.is_learned_from(reports, baseline)
 
   spec id = naming.identify(entry)
-  spec named = outer_suites(entry, reports + baseline).filter(suite => naming.separates(suite))
+  spec named =
+    outer_suites(entry.place, reports + baseline).filter(suite => naming.separates(suite))
   claim every suite in named { id.suites.has(suite) }
   claim id.suites == named or any report in reports + baseline {
     lists_twice(report, (id.class_name, id.name), naming.classes)

@@ -42,11 +42,15 @@ spec fn lists_twice(report: Report, title: Title, classes: Classes) -> Bool {
 
 spec fn is_listed_as(entry: Entry, title: Title, classes: Classes) -> Bool {
   entry.name == title.1
-    and (entry.place.class_name == title.0 or classes.class_of(entry) == title.0)
+    and (entry.place.class_name == title.0 or classes.class_of(entry.place, entry.name) == title.0)
 }
 
 spec fn place_under(title: Title, entry: Entry, classes: Classes) -> [Text] {
-  if entry.place.class_name == title.0 { entry.place.suites } else { classes.suites_of(entry) }
+  if entry.place.class_name == title.0 {
+    entry.place.suites
+  } else {
+    classes.suites_of(entry.place)
+  }
 }
 
 spec fn has_grown(later: Distinguishing, earlier: Distinguishing) -> Bool {

@@ -29,15 +29,11 @@ pub fn gather(tests: Tests, reports: [Report], baseline: [Report], naming: Namin
 // An origin is handed on from one merge to the next, unless it would now be another test's.
 fn origin_of(entry: Entry, id: TestId, naming: Naming) -> List<Text> {
   if not entry.origin.is_empty() {
-    original = at_origin(entry)
-    if naming.identify(original) == id { return naming.joined(original).suites }
+    original = entry.original_place()
+    if naming.identify_at(original, entry.name) == id { return naming.joined(original).suites }
   }
 
-  naming.joined(entry).suites
-}
-
-fn at_origin(entry: Entry) -> Entry {
-  Entry { place: Place { ..entry.place, suites: entry.origin }, name: entry.name, attempts: [] }
+  naming.joined(entry.place).suites
 }
 
 // Learns how the tests are named. Any of a merged baseline's tests that has moved is first nested
@@ -68,7 +64,7 @@ fn moved_titles(reports: [Report], baseline: [Report], naming: Naming) -> Set<Ti
         moved.add((entry.place.class_name, entry.name))
       }
 
-      full = naming.joined(at_origin(entry)).class_name
+      full = naming.joined(entry.original_place()).class_name
       if full != entry.place.class_name {
         by_full_title.get_or_insert((full, entry.name), [])
           .push((entry.place.class_name, entry.name))
@@ -80,7 +76,7 @@ fn moved_titles(reports: [Report], baseline: [Report], naming: Naming) -> Set<Ti
   for report in reports {
     for entry in report.entries {
       titles =
-        by_full_title.swap_remove((naming.joined(entry).class_name, entry.name)) else continue
+        by_full_title.swap_remove((naming.joined(entry.place).class_name, entry.name)) else continue
       moved.extend(titles)
     }
   }
@@ -96,9 +92,13 @@ fn is_told_apart_anew(entry: Entry, naming: Naming, telling: Set<Text>) -> Bool 
   }
 
   nesting = Set.of(entry.place.suites)
-  var in_own_class = at_origin(entry)
-  in_own_class.place.is_class_exact = true
-  naming.identify(in_own_class).suites.any(suite => not nesting.has(suite))
+  in_own_class = Place {
+    suites: entry.origin,
+    class_name: entry.place.class_name,
+    is_class_exact: true,
+  }
+
+  naming.identify_at(in_own_class, entry.name).suites.any(suite => not nesting.has(suite))
 }
 
 // Namesakes move together, so that their class keeps one spelling. `--separate` may now name any
@@ -134,9 +134,9 @@ fn renest(edit entry: Entry, naming: Naming) {
     entry.place.is_class_exact and entry.place.class_name == old entry.place.class_name
   }
 
-  original = at_origin(entry)
+  original = entry.original_place()
   place = naming.joined(original)
-  telling = Set.of(entry.place.suites + naming.identify(original).suites)
+  telling = Set.of(entry.place.suites + naming.identify_at(original, entry.name).suites)
   entry.place.suites = place.suites.filter(suite => telling.has(suite))
   entry.place.class_name = place.class_name
   entry.origin = place.suites

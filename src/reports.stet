@@ -39,6 +39,9 @@ pub data Entry {
   origin: List<Text> = [],  // What a merged report says was around its class, if that's more.
 }
 
+// Where it was first listed, if it has an origin.
+pub fn Entry.original_place(self) -> Place { Place { ..@place, suites: @origin } }
+
 // The name of the entry for a failure that's in a suite, but in none of its tests.
 pub const suite_failure_name = "(the suite itself)"
 

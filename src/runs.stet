@@ -309,16 +309,17 @@ pub proof fn failures_stand(
 
   spec both = reports + baseline
   spec may_be_setup = results.is_setup_name(failed.name)
-    and not full_class(failed, both).is_empty()
+    and not full_class(failed.place, both).is_empty()
     and not baseline.is_empty()
   claim if merge(reports, baseline, naming, rules) returns run and run.verdict == :passed {
     any other in reports {
       any retry in other.entries {
         ever_passed(retry.attempts)
-          and full_class(retry, both) == full_class(failed, both)
+          and full_class(retry.place, both) == full_class(failed.place, both)
           and (may_be_setup
             or (retry.name == failed.name
-              and (other != report or outer_suites(retry, both) == outer_suites(failed, both))))
+              and (other != report
+                or outer_suites(retry.place, both) == outer_suites(failed.place, both))))
       }
     }
   }
@@ -362,13 +363,19 @@ pub proof fn losses_show(
   }
 
   spec both = reports + baseline
-  spec class_name = full_class(expected, both)
+  spec class_name = full_class(expected.place, both)
   claim if merge(reports, baseline, naming, rules) returns run and run.verdict == :passed {
     any entry in entries_in(reports) {
       not entry.attempts.is_empty()
         and entry.name == expected.name
-        and (full_class(entry, both) == class_name
-          or may_stand_for(full_class(entry, both), class_name, entry.name, reports, baseline))
+        and (full_class(entry.place, both) == class_name
+          or may_stand_for(
+            full_class(entry.place, both),
+            class_name,
+            entry.name,
+            reports,
+            baseline,
+          ))
     }
   }
 

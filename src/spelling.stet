@@ -1,6 +1,7 @@
 // How a class is spelled in full, in the words of README.md and NOTES.md. Only claims use this. It
 // shares nothing with classes.stet, so that one slip can't change both.
-import ./reports { Entry, Report }
+import ./places { Place }
+import ./reports { Report }
 
 pub spec fn has_class(reports: [Report], class_name: [u8]) -> Bool {
   any report in reports {
@@ -8,55 +9,53 @@ pub spec fn has_class(reports: [Report], class_name: [u8]) -> Bool {
   }
 }
 
-// An entry's class, with its suites from `first` on joined to the front.
-pub spec fn dotted_from(entry: Entry, first: Int) -> [u8] {
-  decreases entry.place.suites.size - first
+// A place's class, with its suites from `first` on joined to the front.
+pub spec fn dotted_from(place: Place, first: Int) -> [u8] {
+  decreases place.suites.size - first
 
-  suite = entry.place.suites.get(first) else return entry.place.class_name
-  suite + "." + dotted_from(entry, first + 1)
+  suite = place.suites.get(first) else return place.class_name
+  suite + "." + dotted_from(place, first + 1)
 }
 
-pub proof fn joining_more_is_longer(entry: Entry, first: Int, later: Int) {
-  require 0 <= first <= later <= entry.place.suites.size
+pub proof fn joining_more_is_longer(place: Place, first: Int, later: Int) {
+  require 0 <= first <= later <= place.suites.size
   decreases later - first
-  claim dotted_from(entry, later).size <= dotted_from(entry, first).size
+  claim dotted_from(place, later).size <= dotted_from(place, first).size
 
-  if first < later { joining_more_is_longer(entry, first + 1, later) }
+  if first < later { joining_more_is_longer(place, first + 1, later) }
 }
 
-// How many of an entry's suites are left, once it has joined all that spell a class of `reports`.
-pub spec fn suites_left(entry: Entry, reports: [Report], least: Int) -> Int {
-  decreases entry.place.suites.size - least
+// How many of a place's suites are left, once it has joined all that spell a class of `reports`.
+pub spec fn suites_left(place: Place, reports: [Report], least: Int) -> Int {
+  decreases place.suites.size - least
   require least >= 0
-  claim min(least, entry.place.suites.size) <= result <= entry.place.suites.size
-  claim result == entry.place.suites.size or has_class(reports, dotted_from(entry, result))
-  claim if entry.place.is_class_exact {
-    result == entry.place.suites.size
+  claim min(least, place.suites.size) <= result <= place.suites.size
+  claim result == place.suites.size or has_class(reports, dotted_from(place, result))
+  claim if place.is_class_exact {
+    result == place.suites.size
   } else {
-    every first in least..result { not has_class(reports, dotted_from(entry, first)) }
+    every first in least..result { not has_class(reports, dotted_from(place, first)) }
   }
 
-  if entry.place.is_class_exact or least >= entry.place.suites.size {
-    return entry.place.suites.size
-  }
+  if place.is_class_exact or least >= place.suites.size { return place.suites.size }
 
-  if has_class(reports, dotted_from(entry, least)) { return least }
-  suites_left(entry, reports, least + 1)
+  if has_class(reports, dotted_from(place, least)) { return least }
+  suites_left(place, reports, least + 1)
 }
 
-pub spec fn full_class(entry: Entry, reports: [Report]) -> [u8] {
-  dotted_from(entry, suites_left(entry, reports, 0))
+pub spec fn full_class(place: Place, reports: [Report]) -> [u8] {
+  dotted_from(place, suites_left(place, reports, 0))
 }
 
-pub spec fn outer_suites(entry: Entry, reports: [Report]) -> [Text] {
-  entry.place.suites[..suites_left(entry, reports, 0)]
+pub spec fn outer_suites(place: Place, reports: [Report]) -> [Text] {
+  place.suites[..suites_left(place, reports, 0)]
 }
 
 // Whether an entry in `listing` has this name and full class. `reports` are all that were read.
 pub spec fn has_title(listing: [Report], class_name: [u8], name: [u8], reports: [Report]) -> Bool {
   any report in listing {
     any entry in report.entries {
-      entry.name == name and full_class(entry, reports) == class_name
+      entry.name == name and full_class(entry.place, reports) == class_name
     }
   }
 }
