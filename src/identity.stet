@@ -187,8 +187,8 @@ pub fn Naming.identify_at(self, place: Place, name: Str) -> TestId {
   TestId { suites, class_name: full.class_name, name }
 }
 
-// The suites that tell at least one test apart.
-pub fn Naming.telling_suites(self) -> Set<Text> {
+// The suites that distinguish at least one test.
+pub fn Naming.distinguishing_suites(self) -> Set<Text> {
   var suites = copy @separate
   for _, names in @distinguishing { suites.add_all(names) }
   suites

@@ -8,8 +8,8 @@ import system { Setting }
 import ./inputs { Inputs }
 import ./meaning
 import ./merged
-import ./origins
 import ./plans
+import ./renesting { Renested }
 import ./reports { Report }
 import ./runs { Rules }
 import ./summary
@@ -131,7 +131,7 @@ fn merge_files(options: Options) -> u8 {
       identical(files, options.reports) and read.reports == reports
     })
       and (any inputs.read_all(files) returned read {
-        identical(files, options.baseline) and origins.are_renested(baseline, read.reports)
+        identical(files, options.baseline) and renesting.are_renested(baseline, read.reports)
       })
       and rules.fails_on_flaky == options.fail_on_flaky
       and every name: Text {
@@ -165,8 +165,7 @@ fn merge_files(options: Options) -> u8 {
 
   Inputs { reports, ignored } = inputs.read_all(options.reports)
   Inputs { reports: last_good, ignored: ignored_in_baseline } = inputs.read_all(options.baseline)
-  var baseline = last_good
-  naming = origins.learn_naming(reports, edit baseline, options.separate)
+  Renested { baseline, naming } = renesting.renest(last_good, reports, options.separate)
   if unknown_suite(options.separate, reports, baseline) is some(name) {
     return io.report(
       no_verdict,

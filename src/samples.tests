@@ -1,5 +1,5 @@
 // Builds reports for the other tests.
-import ./origins
+import ./renesting { renest }
 import ./reports { Report }
 import ./runs { Rules, Run }
 
@@ -34,9 +34,8 @@ pub fn run_from(
   baseline: [Report] = [],
   separate: [Text] = [],
 ) -> Run {
-  var nested = copy baseline
-  naming = origins.learn_naming(reports, edit nested, separate)
-  runs.merge(reports, nested, naming, rules)
+  renested = renest(baseline, reports, separate)
+  runs.merge(reports, renested.baseline, renested.naming, rules)
 }
 
 // The same, from each file's XML.
