@@ -7,6 +7,7 @@ import ./attempts { Attempt, ever_failed, ever_passed, ms_of, status_of }
 import ./identity { Class, TestId }
 import ./meaning
 import ./reports { Report }
+import ./results
 import ./runs { Run, Test, Tests, Verdict }
 import ./setups { is_setup_failure }
 import ./workers { Worker, share_out }
@@ -38,12 +39,10 @@ data Batch { class: Class, names: List<Text?>, weight: i128 }
 
 // `reports` are those that the run was merged from.
 pub fn plan(run: Run, reports: [Report], worker_count: Worker) -> Plan {
-  spec discardable = discardable_names(run, reports)
-
   // **Every test that's called failed or never ran is retried or stuck,** and so is any that would
   // be without the discardable reports.
   claim every id, attempts in run.tests {
-    if is_due(attempts, discardable) {
+    if results.is_due(attempts, discardable_names(run, reports)) {
       result.stuck.has(id) or any retry in result.retry { retry.reruns(id) }
     }
   }
@@ -62,41 +61,45 @@ pub fn plan(run: Run, reports: [Report], worker_count: Worker) -> Plan {
   claim every id: TestId {
     result.stuck.has(id)
       == (run.tests.get(id) is some(attempts)
-        and is_due(attempts, discardable)
+        and results.is_due(attempts, discardable_names(run, reports))
         and is_setup_failure(id, attempts, run.last_good)
         and not run.clearable.has(id))
   }
 
   // **Nothing is retried without cause.**
   claim every retry in result.retry {
-    any id, attempts in run.tests { retry.reruns(id) and is_due(attempts, discardable) }
+    any id, attempts in run.tests {
+      retry.reruns(id) and results.is_due(attempts, discardable_names(run, reports))
+    }
   }
 
   claim every name: Text {
     result.discard.has(name)
-      == (discardable.has(name)
-        and not any _, attempts in run.tests { needs_report(attempts, name, discardable) })
+      == (discardable_names(run, reports).has(name) and not any _, attempts in run.tests {
+        results.keeps(attempts, name, discardable_names(run, reports))
+      })
   }
 
-  names = discardable_names(run, reports)
-  needed = needed_names(run.tests, names)
+  discardable = discardable_names(run, reports)
+  kept = kept_names(run.tests, discardable)
   prove every _, attempts in run.tests {
     if ever_failed(attempts) and not ever_passed(attempts) {
       any each in attempts {
         each.outcome is :failed(_)
-          and (not names.has(each.report) or needs_report(attempts, each.report, names))
+          and (not discardable.has(each.report)
+            or results.keeps(attempts, each.report, discardable))
       }
     }
   }
 
-  candidates = candidates_of(run, names)
+  candidates = candidates_of(run, discardable)
   Plan {
     verdict: run.verdict,
     retry: retries_of(candidates, worker_count),
     stuck: candidates
       .filter(each => each.is_due and each.role == :unclearable_setup)
       .map(each => each.id),
-    discard: names.keys().filter(name => not needed.has(name)),
+    discard: discardable.keys().filter(name => not kept.has(name)),
   }
 }
 
@@ -114,25 +117,25 @@ fn discardable_names(run: Run, reports: [Report]) -> Set<Text> {
   Set.of(names)
 }
 
-// Returns the reports without which the next merge wouldn't know that a due test had failed.
-fn needed_names(tests: Tests, discardable: Set<Text>) -> Set<Text> {
+// A discardable report is kept if the next merge would otherwise not know that a due test had
+// failed.
+fn kept_names(tests: Tests, discardable: Set<Text>) -> Set<Text> {
   claim every name: Text {
-    result.has(name) == any _, attempts in tests { needs_report(attempts, name, discardable) }
+    result.has(name) == any _, attempts in tests { results.keeps(attempts, name, discardable) }
   }
 
-  var needed = Set<Text>()
-  for _, attempts in tests { needed.extend(needed_by(attempts, discardable)) }
-  needed
+  var kept = Set<Text>()
+  for _, attempts in tests { kept.extend(kept_by(attempts, discardable)) }
+  kept
 }
 
-fn needed_by(attempts: [Attempt], discardable: Set<Text>) -> List<Text> {
+fn kept_by(attempts: [Attempt], discardable: Set<Text>) -> List<Text> {
   claim every name: Text {
-    result.has(name) == needs_report(attempts, name, discardable)
+    result.has(name) == results.keeps(attempts, name, discardable)
   }
 
   failed = attempts.filter(each => each.outcome is :failed(_))
-  if failed.any(each => not discardable.has(each.report))
-      or not needs_retry(attempts, discardable) {
+  if failed.any(each => not discardable.has(each.report)) or not is_due(attempts, discardable) {
     return []
   }
 
@@ -162,14 +165,14 @@ fn candidate_of(test: Test, run: Run, discardable: Set<Text>) -> Candidate {
   }
 
   weight = max(ms_of(run.last_good.get(test.id) else test.attempts), 1)
-  Candidate { id: test.id, role, is_due: needs_retry(test.attempts, discardable), weight }
+  Candidate { id: test.id, role, is_due: is_due(test.attempts, discardable), weight }
 }
 
-fn needs_retry(attempts: [Attempt], discardable: Set<Text>) -> Bool {
-  claim result == is_due(attempts, discardable)
+fn is_due(attempts: [Attempt], discardable: Set<Text>) -> Bool {
+  claim result == results.is_due(attempts, discardable)
 
-  kept = attempts.filter(attempt => not discardable.has(attempt.report))
-  status_of(attempts) is :failed | :never_ran or status_of(kept) is :failed | :never_ran
+  remaining = attempts.filter(attempt => not discardable.has(attempt.report))
+  status_of(attempts) is :failed | :never_ran or status_of(remaining) is :failed | :never_ran
 }
 
 fn retries_of(candidates: [Candidate], worker_count: Worker) -> List<Retry> {

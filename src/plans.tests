@@ -65,7 +65,7 @@ test "reports that aren't whole are discarded only if the baseline has a test" {
   }
 }
 
-test "a test is due if it has a result, or a pass, only in a discarded report" {
+test "a test is due if it has a result, or a pass, only in a discardable report" {
   whole = cart(failing("a") + passing("c"))
   lost = cut(cart(passing("a") + skipping("b") + failing("c") + passing("new")))
   expect plan_of([whole, lost], good()).labels() == ["Cart > a", "Cart > b", "Cart > new"]

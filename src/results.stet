@@ -1,5 +1,6 @@
-// Which tests a run has, and which attempts, in the words of README.md. Only claims use this. It
-// shares nothing with setups.stet, so that one slip can't change both.
+// Which tests a run has, with which attempts, and which are due, in the words of README.md. Only
+// claims use this. It shares nothing with setups.stet or plans.stet, so that one slip can't change
+// both.
 import ./attempts { Attempt, ever_failed, ever_passed }
 import ./identity { Naming, TestId }
 import ./meaning { is_whole }
@@ -124,4 +125,21 @@ pub spec fn gain(
 ) -> [Attempt] {
   if not clears(report, id, ids, setups, naming) { return [] }
   [Attempt { outcome: :passed, report: report.name }]
+}
+
+spec fn is_unsettled(attempts: [Attempt]) -> Bool {
+  attempts.is_empty() or (ever_failed(attempts) and not ever_passed(attempts))
+}
+
+pub spec fn is_due(attempts: [Attempt], discardable: Set<Text>) -> Bool {
+  is_unsettled(attempts) or is_unsettled(attempts.filter(each => not discardable.has(each.report)))
+}
+
+// Whether a test keeps the report `name`: it's due, and failed there and in no whole report.
+pub spec fn keeps(attempts: [Attempt], name: Text, discardable: Set<Text>) -> Bool {
+  is_due(attempts, discardable)
+    and (any each in attempts { each.outcome is :failed(_) and each.report == name })
+    and not any each in attempts {
+      each.outcome is :failed(_) and not discardable.has(each.report)
+    }
 }

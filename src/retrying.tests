@@ -120,16 +120,16 @@ fn World.status(self, key: Key, files: [File]) -> Status {
   }
 }
 
-fn World.may_discard(self, file: File) -> Bool { file.is_cut and not @good.tries.is_empty() }
+fn World.is_discardable(self, file: File) -> Bool { file.is_cut and not @good.tries.is_empty() }
 
 fn World.is_due(self, key: Key) -> Bool {
-  kept = @files.filter(file => not @may_discard(file))
-  [@status(key, @files), @status(key, kept)].any(status => status is :failed | :never_ran)
+  remaining = @files.filter(file => not @is_discardable(file))
+  [@status(key, @files), @status(key, remaining)].any(status => status is :failed | :never_ran)
 }
 
 fn World.discards(self, file: File) -> Bool {
   whole = @files.filter(each => not each.is_cut)
-  @may_discard(file) and not file.tries.any(each => {
+  @is_discardable(file) and not file.tries.any(each => {
     each.result.has_failure and @is_due(each.key) and not fails_in(each.key, whole)
   })
 }
@@ -205,7 +205,7 @@ fn expect_as_modeled(world: World, worker_count: FewWorkers) {
     == positions.filter(at => world.discards(world.files[at])).map(at => "{at}.xml")
 }
 
-fn World.files_kept(self, plan: Plan) -> List<File> {
+fn World.files_left(self, plan: Plan) -> List<File> {
   var files = List<File>()
   for at, file in @files {
     if not plan.discard.has("{at}.xml") { files.push(file) }
@@ -216,7 +216,7 @@ fn World.files_kept(self, plan: Plan) -> List<File> {
 
 // Returns the world once a plan has been followed, and every retry has passed.
 fn World.after(self, plan: Plan) -> World {
-  var files = @files_kept(plan)
+  var files = @files_left(plan)
   for retry in plan.retry {
     group = Group.all.first_where(
       each => each.class == retry.class and each.suite == retry.suites.join("")
@@ -258,7 +258,7 @@ fn expect_plan_to_work(world: World) {
       if not further.stuck.is_empty() { return }
     } else if not has_new_ordinary_test(earlier, later) {
       // All that's left is to discard the reports that were kept for their failures.
-      kept = later.files.count(file => later.may_discard(file))
+      kept = later.files.count(file => later.is_discardable(file))
       expect further.retry.is_empty() and further.discard.size == kept
       if kept == 0 { break }
     }
@@ -286,7 +286,7 @@ test "an ordinary test that failed fails every round of retries until it passes"
 ) {
   var world = copy first, seen = copy first.files
   for retry in retries + [File { tries: [], is_cut: true }] {
-    world.files = world.files_kept(world.merge().1) + [retry]
+    world.files = world.files_left(world.merge().1) + [retry]
     seen.push(retry)
     keys = seen.flat_map(file => file.tries.map(each => each.key))
     if keys.any(
