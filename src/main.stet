@@ -8,10 +8,10 @@ import system { Setting }
 import ./inputs { Inputs }
 import ./meaning
 import ./merged
-import ./plans
+import ./plans { Plan }
 import ./renesting { Renested }
 import ./reports { Report }
-import ./runs { Rules }
+import ./runs { Rules, Run }
 import ./summary
 import ./workers { Worker }
 
@@ -42,58 +42,77 @@ Options is cli.Cli {
 
 const no_verdict: u8 = 2
 
-// Says why the command line names files that mustn't be used together, if it does.
-fn conflict(options: Options) -> LogLine? {
-  for report in options.reports {
-    // The next run would read this one's results as attempts.
-    if io.is_within(options.out.path(), report.path()) { return "--out is among the reports" }
-
-    // The baseline's passes would make this run's failures look flaky.
-    for good in options.baseline {
-      if io.is_within(good.path(), report.path()) or io.is_within(report.path(), good.path()) {
-        return "--baseline is among the reports"
-      }
-    }
-  }
-
-  // A bad run would replace the last good one.
-  for good in options.baseline {
-    if io.is_within(options.out.path(), good.path()) { return "--out is in the baseline" }
-  }
-
-  // The plan would replace that file, or be read with it next time.
-  plan = try options.retry?.path()
-  if io.is_within(plan, options.out.path()) { return "--retry is the same file as --out" }
-  for report in options.reports {
-    if io.is_within(plan, report.path()) { return "--retry is among the reports" }
-  }
-
-  for good in options.baseline {
-    if io.is_within(plan, good.path()) { return "--retry is in the baseline" }
-  }
-
-  none
-}
+// Each check of the command line fails with one of these, before anything is saved.
+type Refusal = baseline_pattern(report: Setting) | overlap(reason: LogLine) | unknown_suite(Text)
 
 const pattern_warning =
   "comes straight after a baseline in its folder, and would be read as part of this run."
     + " For several baselines, repeat --baseline or name their folder."
     + " If it is a report of this run, write --baseline=FILE."
 
-// The shell turns `--baseline old/*.xml` into a baseline and then some reports. Returns the first
-// of those. Options don't show their order, so this reads the arguments, which cli has found valid.
-fn report_after_baseline(arguments: [Setting]) -> Setting? {
+// Each line has its own prefix, since a name that began a LogLine would always be quoted.
+fn Refusal.log_line(self) -> LogLine {
+  match self {
+    :baseline_pattern(report) => "merge-reports: {report} {system.unquoted_line(pattern_warning)}"
+    :overlap(reason) => "merge-reports: {reason}"
+    :unknown_suite(name) => "merge-reports: --separate {name} isn't the suite or host of any test"
+  }
+}
+
+// The shell turns `--baseline old/*.xml` into a baseline and then some reports. Options don't show
+// their order, so this reads the arguments, which cli has found valid.
+fn check_baseline_pattern(arguments: [Setting]) {
   for at, argument in arguments {
     if argument == "--" { break }
     if argument == "--baseline"
         and arguments[at + 1..] is [good, next, ..]
         and not next.starts_with("-")
         and inputs.are_files_in_one_folder("{good}", "{next}") {
-      return next
+      fail Refusal.baseline_pattern(next)
+    }
+  }
+}
+
+// Refuses files that mustn't be used together.
+fn check_overlaps(options: Options) {
+  for report in options.reports {
+    // The next run would read this one's results as attempts.
+    if io.is_within(options.out.path(), report.path()) {
+      fail Refusal.overlap("--out is among the reports")
+    }
+
+    // The baseline's passes would make this run's failures look flaky.
+    for good in options.baseline {
+      if io.is_within(good.path(), report.path()) or io.is_within(report.path(), good.path()) {
+        fail Refusal.overlap("--baseline is among the reports")
+      }
     }
   }
 
-  none
+  // A bad run would replace the last good one.
+  for good in options.baseline {
+    if io.is_within(options.out.path(), good.path()) {
+      fail Refusal.overlap("--out is in the baseline")
+    }
+  }
+
+  // The plan would replace that file, or be read with it next time.
+  plan = options.retry?.path() else return
+  if io.is_within(plan, options.out.path()) {
+    fail Refusal.overlap("--retry is the same file as --out")
+  }
+
+  for report in options.reports {
+    if io.is_within(plan, report.path()) { fail Refusal.overlap("--retry is among the reports") }
+  }
+
+  for good in options.baseline {
+    if io.is_within(plan, good.path()) { fail Refusal.overlap("--retry is in the baseline") }
+  }
+}
+
+fn check_separate(names: [Text], current: [Report], baseline: [Report]) {
+  if unknown_suite(names, current, baseline) is some(name) { fail Refusal.unknown_suite(name) }
 }
 
 // Returns the first name that no test is in. It would tell nothing apart, so one browser's pass
@@ -111,6 +130,22 @@ fn unknown_suite(names: [Text], current: [Report], baseline: [Report]) -> Text? 
 }
 
 fn has_suite(all: [Report], name: Text) -> Bool { all.any(report => report.surroundings.has(name)) }
+
+fn merge_reports(reports: [Report], take given_baseline: List<Report>, options: Options) -> Run {
+  Renested { baseline, naming } = renesting.renest(given_baseline, reports, options.separate)
+  check_separate(options.separate, reports, baseline)
+
+  rules = Rules { fails_on_flaky: options.fail_on_flaky, removed: Set.of(options.removed) }
+  runs.merge(reports, baseline, naming, rules)
+}
+
+// Returns the plan that it saved, if the command line asks for one.
+fn save_plan(run: Run, reports: [Report], options: Options) -> Plan? {
+  file = try options.retry
+  plan = plans.plan(run, reports, options.workers else 1)
+  io.save(file.path(), plan.json())
+  plan
+}
 
 fn merge_files(options: Options) -> u8 {
   // The exit code is 0 only for a run that passed and was saved.
@@ -149,7 +184,7 @@ fn merge_files(options: Options) -> u8 {
   claim before merged.xml(written) { last runs.merge returned run and identical(run, written) }
   claim before io.save(_, contents) {
     (last merged.xml returned xml and xml.bytes == contents)
-      or (merged.xml never called and last plans.Plan.json returned json and json.bytes == contents)
+      or (merged.xml never called and last Plan.json returned json and json.bytes == contents)
   }
 
   // Any plan is for that run, and for the reports that it was merged from.
@@ -157,39 +192,29 @@ fn merge_files(options: Options) -> u8 {
     any runs.merge(reports, _, _, _) returned run { identical(run, planned) and reports == listed }
   }
 
-  if report_after_baseline(Env.args()) is some(name) {
-    return io.report(no_verdict, "merge-reports: {name} {system.unquoted_line(pattern_warning)}")
-  }
-
-  if conflict(options) is some(reason) { return io.report(no_verdict, "merge-reports: {reason}") }
+  check_baseline_pattern(Env.args())
+  check_overlaps(options)
 
   Inputs { reports, ignored } = inputs.read_all(options.reports)
-  Inputs { reports: last_good, ignored: ignored_in_baseline } = inputs.read_all(options.baseline)
-  Renested { baseline, naming } = renesting.renest(last_good, reports, options.separate)
-  if unknown_suite(options.separate, reports, baseline) is some(name) {
-    return io.report(
-      no_verdict,
-      "merge-reports: --separate {name} isn't the suite or host of any test",
-    )
-  }
-
-  rules = Rules { fails_on_flaky: options.fail_on_flaky, removed: Set.of(options.removed) }
-  run = runs.merge(reports, baseline, naming, rules)
+  Inputs { reports: baseline, ignored: ignored_in_baseline } = inputs.read_all(options.baseline)
+  run = merge_reports(reports, baseline, options)
 
   // The plan is saved first, since the merged report gives a verdict and there's none without it.
-  var plan: plans.Plan? = none
-  if options.retry is some(file) {
-    planned = plans.plan(run, reports, options.workers else 1)
-    io.save(file.path(), planned.json())
-    plan = planned
-  }
-
+  plan = save_plan(run, reports, options)
   io.save(options.out.path(), merged.xml(run))
   io.write_stdout(summary.text(run, plan, ignored + ignored_in_baseline))
   run.verdict.exit_code
 }
 
 fn main() -> u8 {
+  // A refusal, or a file that can't be read or written, never exits with 0.
+  claim if result == 0 and merge_files called { last merge_files returned 0 }
+
   options = cli.read<Options>("merge-reports") catch e { return cli.report(e) }
-  merge_files(options) catch e { io.report(no_verdict, "merge-reports: {e}") }
+  merge_files(options) catch e {
+    match e {
+      Refusal(refusal) => io.report(no_verdict, refusal.log_line())
+      io.Error(error) => io.report(no_verdict, "merge-reports: {error}")
+    }
+  }
 }
