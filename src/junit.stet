@@ -1,5 +1,6 @@
-// Parses JUnit-style XML with Go's encoding/xml. junit.go answers the port. It only says what the
-// file holds, and leaves what that means to reports.stet. A missing attribute is an empty text.
+// Parses JUnit-style XML with Go's encoding/xml. junit.go answers the port, once cleaning/ has
+// prepared the text. It only says what the file holds, and leaves what that means to reports.stet.
+// A missing attribute is an empty text.
 
 // If there's a `syntax_error`, the lists hold what came before it.
 pub data Document {

@@ -250,6 +250,11 @@ test "a lone surrogate is refused wherever another forbidden character is" {
   expect not is_other_xml("<coverage>{lone}</coverage>") and not is_other_xml("<coverage/>{lone}")
 }
 
+test "the first lone surrogate is the reason, even if it only shows once a code is dropped" {
+  expect syntax_error("<testsuite>&#xDC\x1b[0m00;\n&#xD800;</testsuite>")
+    == "XML syntax error on line 1: illegal character code U+DC00"
+}
+
 fn is_other_xml(xml: [u8]) -> Bool { Junit.parse(xml).is_other_xml }
 
 test "a file is other XML if none of its elements is a suite or a test" {
