@@ -1,7 +1,7 @@
 // Works out where a report lists a test: its class, and the suites around that.
 import ./junit { Case, Document }
 import ./marks
-import ./meaning { Tags, host_around, is_node_entry, names_around }
+import ./meaning { host_around, is_node_entry, names_around }
 import ./node
 
 // `suites` are the names around the class, from the outermost in.
@@ -32,22 +32,16 @@ pub fn of_case(document: Document, case: Case) -> Place {
   is_class_exact = marks.says_exact(case)
   if case.class_name.is_empty() and not is_class_exact { return of_suite(document, case.suite) }
 
-  var names = suite_names(document, case.suite, :either)
-  if names.last() == case.class_name { _ = names.pop() }
-  Place {
-    suites: on_host(document, case.suite, names),
-    class_name: case.class_name,
-    is_class_exact,
-  }
+  var nesting = nesting_of(document, case.suite)
+  if nesting.names.last() == case.class_name { _ = nesting.names.pop() }
+  Place { suites: nesting.into_suites(), class_name: case.class_name, is_class_exact }
 }
 
 // A Node test's class is made of every <testsuite> around it.
 fn of_node_test(document: Document, suite: Size) -> Place {
-  Place {
-    suites: on_host(document, suite, suite_names(document, suite, :plural)),
-    class_name: suite_names(document, suite, :singular).join(" > "),
-    is_class_exact: true,
-  }
+  nesting = nesting_of(document, suite, is_of_node: true)
+  class_name = nesting.node_groups.join(" > ")
+  Place { suites: nesting.into_suites(), class_name, is_class_exact: true }
 }
 
 // The place whose class is the suite itself, or else the nearest around it that has a name.
@@ -61,9 +55,9 @@ pub fn of_suite(document: Document, suite: Size) -> Place {
     result.class_name == "" and result.suites == host
   }
 
-  var names = suite_names(document, suite, :either)
-  class_name = names.pop() else ""
-  Place { suites: on_host(document, suite, names), class_name }
+  var nesting = nesting_of(document, suite)
+  class_name = nesting.names.pop() else ""
+  Place { suites: nesting.into_suites(), class_name }
 }
 
 // Returns each test's host, and the name of every suite around it, even one that became its class.
@@ -78,58 +72,58 @@ pub fn surroundings_of(document: Document) -> List<Text> {
     }
 
     if with_cases.has(index) or not suite.children.is_empty() {
-      names.extend(on_host(document, index, suite_names(document, index, :either)))
+      names.extend(nesting_of(document, index).into_suites())
     }
   }
 
   names.keys()
 }
 
-// Which suites to name: those with either tag, only <testsuite> or only <testsuites>.
-type Tag = either | singular | plural
+// The innermost hostname around a test, and the names of its suites from the outermost in. For a
+// Node test, those of each <testsuite> are in `node_groups` and not in `names`.
+data Nesting { host: Text, names: List<Text>, node_groups: List<Text> }
 
-// Returns the names of a suite and of those around it, from the outermost in.
-fn suite_names(document: Document, suite: Size, tag: Tag) -> List<Text> {
-  spec tags = match tag {
-    :either => Tags.all
-    :singular => Tags.testsuite
-    :plural => Tags.testsuites
+// It's all found in one walk up the suites, which may be thousands deep.
+fn nesting_of(document: Document, suite: Size, is_of_node: Bool = false) -> Nesting {
+  spec hosts = host_around(document, suite)
+  claim hosts == if result.host.is_empty() { [] } else { [result.host] }
+  claim if is_of_node {
+    result.node_groups == names_around(document, suite, :testsuite)
+      and result.names == names_around(document, suite, :testsuites)
+  } else {
+    result.names == names_around(document, suite, :all)
   }
 
-  claim result == names_around(document, suite, tags)
-
-  var names = List<Text>(), next: Size? = suite
+  var names = List<Text>(), node_groups = List<Text>(), host = "", next: Size? = suite
   while next is some(index) {
-    invariant names_around(document, suite, tags)
-      == names_around(document, next, tags) + names.reversed()
+    invariant hosts == if host.is_empty() { host_around(document, next) } else { [host] }
+    invariant if is_of_node {
+      names_around(document, suite, :testsuite)
+          == names_around(document, next, :testsuite) + node_groups.reversed()
+        and names_around(document, suite, :testsuites)
+          == names_around(document, next, :testsuites) + names.reversed()
+    } else {
+      names_around(document, suite, :all) == names_around(document, next, :all) + names.reversed()
+    }
 
     enclosing = document.suites[index]
-    is_wanted = tag == :either or (tag == :singular) == (enclosing.tag == "testsuite")
-    if is_wanted and not enclosing.name.is_empty() { names.push(enclosing.name) }
+    if not enclosing.name.is_empty() {
+      edit list = if is_of_node and enclosing.tag == "testsuite" { node_groups } else { names }
+      list.push(enclosing.name)
+    }
+
+    if host.is_empty() { host = enclosing.hostname }
     next = enclosing.parent
   }
 
   names.reverse()
-  names
+  node_groups.reverse()
+  Nesting { host, names, node_groups }
 }
 
-// The innermost hostname counts as an outermost suite, since Playwright puts the browser there and
-// nowhere else.
-fn on_host(document: Document, suite: Size, take names: List<Text>) -> List<Text> {
-  claim result == host_around(document, suite) + old names
-
-  var next: Size? = suite
-  while next is some(index) {
-    invariant host_around(document, suite) == host_around(document, next)
-
-    enclosing = document.suites[index]
-    if not enclosing.hostname.is_empty() {
-      names.insert(0, enclosing.hostname)
-      return names
-    }
-
-    next = enclosing.parent
-  }
-
-  names
+// A hostname counts as an outermost suite, since Playwright puts the browser there and nowhere
+// else.
+fn Nesting.into_suites(take self) -> List<Text> {
+  if not @host.is_empty() { @names.insert(0, @host) }
+  @names
 }
