@@ -19,6 +19,10 @@ pub fn first_reason(document: Document) -> Text? {
 
 // A runner that's stopped early may still close its tags, and then only its totals give it away.
 fn wrong_totals(document: Document) -> Text? {
+  claim result is not none
+    or meaning.has_suite_failure(document)
+    or every index in 0..document.suites.size { not meaning.lacks_cases(document, index) }
+
   for index, listed in listed_by_suite(document) {
     if wrong_total(document.suites[index], listed) is some(reason) { return reason }
   }
@@ -29,6 +33,10 @@ fn wrong_totals(document: Document) -> Text? {
 // Runners differ on how they count reruns and errors, so listing too many is allowed, and one
 // listed failure is enough. A to-do test explains only one, since it won't fail the run.
 fn wrong_total(suite: Suite, listed: Listed) -> Text? {
+  claim if result is none and suite.tests.parse_digits(10) is some(declared) {
+    declared <= listed.tests
+  }
+
   label = if suite.name.is_empty() { "a suite" } else { "the suite {suite.name}" }
   (some(tests), some(failures), some(errors)) = (
     parse_total(suite.tests),
