@@ -4,6 +4,7 @@ import ./classes { Title }
 import ./identity { Naming, TestId }
 import ./places { Place }
 import ./reports { Entry, Report }
+import ./spelling
 
 // What a merge needs besides the reports. Nesting changes how tests are named, so they go together.
 pub data Renested { baseline: List<Report>, naming: Naming }
@@ -106,10 +107,8 @@ fn renest_report(edit report: Report, moved: Set<Title>, naming: Naming) {
 
 // The rest of its origin is left out, or two namesakes' shards and hosts would tell them apart.
 fn renest_entry(edit entry: Entry, naming: Naming) {
-  claim entry.name == old entry.name and entry.attempts == old entry.attempts
-  claim if old entry.place.is_class_exact {
-    entry.place.is_class_exact and entry.place.class_name == old entry.place.class_name
-  }
+  proved require not entry.origin.is_empty()
+  claim is_same_listing(entry, old entry)
 
   original = entry.original_place()
   full = naming.joined(original)
@@ -142,6 +141,17 @@ spec fn is_same_listing(entry: Entry, given: Entry) -> Bool {
   if given.origin.is_empty() { return entry == given }
   entry.name == given.name
     and entry.attempts == given.attempts
+    and keeps_class(entry, given)
     and (not given.place.is_class_exact
       or (entry.place.is_class_exact and entry.place.class_name == given.place.class_name))
+}
+
+// **The class stays, or only gains suites of its origin in front.** Those are the innermost ones,
+// and the rest are still its origin.
+spec fn keeps_class(entry: Entry, given: Entry) -> Bool {
+  left = entry.origin.size
+  original = Place { ..given.place, suites: given.origin }
+  left <= given.origin.size
+    and entry.origin == given.origin[..left]
+    and entry.place.class_name == spelling.dotted_from(original, left)
 }
