@@ -137,7 +137,24 @@ fn add_report(
     ran_whole_is_clearing(report, id, ids, by_class[id.class()], listed, failures, naming)
   }
 
+  // These two steps keep the proof short, so that a small edit doesn't lose it.
+  prove every id in ids {
+    if failures.has(id) {
+      gain(report, id, ids, failures, naming)
+        == if cleared.has(id) { [Attempt { outcome: :passed, report: report.name }] } else { [] }
+    }
+  }
+
   spec own = tests
+  prove every id, attempts in own {
+    attempts
+      == if failures.has(id) {
+        (old tests)[id] + attempts_at(id, report.entries, naming)
+      } else {
+        (old tests)[id]
+      }
+  }
+
   for id in cleared {
     invariant tests.keys() == ids
     invariant every each, so_far in tests {
