@@ -72,6 +72,20 @@ test "it saves the merged report and prints the summary" with scenarios {
   })
 }
 
+const example = embed "../example/"
+const readme: [u8] = embed "../README.md"
+
+test "README.md's example runs as it's shown" with scenarios {
+  with_tool(() => {
+    for (name, xml) in example { write_file("example/{name}", xml) }
+    arguments = "example/reports --baseline example/last-good.xml --out merged.xml"
+    result = run_command(arguments)
+    expect result.exit_code == 1
+    expect readme.contains("merge-reports {arguments}\n")
+    expect readme.contains("```\n{result.stdout}```")
+  })
+}
+
 test "the exit code is the verdict" with scenarios {
   with_tool(() => {
     expect exit_code("retry.xml first.xml") == 0
