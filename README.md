@@ -341,9 +341,9 @@ baselines takes minutes, so name their folders.
 
 ## The proofs and tests in detail
 `stet prove --list-claims` prints every claim. src/meaning.stet, src/spelling.stet and
-src/results.stet restate the rules for them, and share no code with what they check. The proofs
-cover the calls that return, so they don't rule out a panic. That Go's suites and cases fit together
-is checked on every call.
+src/results.stet restate the rules for them, apart from the code that they check. The proofs cover
+the calls that return, so they don't rule out a panic. That Go's suites and cases fit together is
+checked on every call.
 
 | Job | Proved | Only tested |
 |-|-|-|

@@ -1,5 +1,5 @@
 // What a parsed report means, in the words of README.md and NOTES.md. Only claims use this. It
-// shares nothing with reports.stet, so that one slip can't change both.
+// shares nothing with the code that reads a report, so that one slip can't change both.
 import ./attempts { ever_failed, ever_passed }
 import ./junit { Case, Child, Document }
 import ./reports { Entry, Report }
